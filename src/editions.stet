@@ -1,0 +1,79 @@
+// The editions of the catalog: which subjects each one has, and the categories that they're in.
+import json { Json }
+import ./subjects { Level, Subject }
+
+// One edition, as the office supplies it. Master's degrees and doctorates often share one.
+pub data EditionSource { edition: Text, levels: Levels, subjects: List<SubjectSource> }
+pub type Levels = List<Level> where not it.is_empty(), "must name a degree level"
+
+// A category is a subject that has others inside it.
+pub data SubjectSource { code: Text, name: Text, subjects: List<SubjectSource> = [] }
+
+pub EditionSource is Json
+
+pub type EditionError = repeated_edition(Text, Level) | repeated_subject(Subject)
+
+pub EditionError is Shown {
+  fn text(self) -> Text {
+    match self {
+      :repeated_edition(edition, level) => "the {level.name} edition {edition} is given twice"
+      :repeated_subject(subject) => "{subject} is given twice"
+    }
+  }
+}
+
+// `categories` has the codes of the categories that the subject is in, nearest first.
+type Entry { name: Text, categories: List<Text> }
+
+pub type Editions { known: Set<(Text, Level)>, entries: Map<Subject, Entry> }
+
+pub fn Editions.new(sources: [EditionSource]) -> Editions {
+  var editions = Editions { known: Set(), entries: Map() }
+  for source in sources {
+    for level in source.levels {
+      if not editions.known.add((source.edition, level)) {
+        fail EditionError.repeated_edition(source.edition, level)
+      }
+
+      editions.add_subjects(source.edition, level, source.subjects, [])
+    }
+  }
+
+  editions
+}
+
+fn Editions.add_subjects(
+  edit self,
+  edition: Str,
+  level: Level,
+  sources: [SubjectSource],
+  categories: List<Text>,
+) {
+  for source in sources {
+    subject = Subject { edition, level, code: source.code }
+    if @entries.has(subject) { fail EditionError.repeated_subject(subject) }
+    @entries[subject] = Entry { name: source.name, categories: copy categories }
+    @add_subjects(edition, level, source.subjects, [source.code] + categories)
+  }
+}
+
+pub fn Editions.has_edition(self, edition: Str, level: Level) -> Bool {
+  @known.has((edition, level))
+}
+
+pub fn Editions.has(self, subject: Subject) -> Bool { @entries.has(subject) }
+
+pub fn Editions.name(self, subject: Subject) -> Str? { (try @entries.get(subject)).name }
+
+// Returns the subject, and then the categories that it's in, from the nearest to the broadest.
+pub fn Editions.lineage(self, subject: Subject) -> List<Subject> {
+  claim result.size > 0 and result[0] == subject
+
+  // Going up through categories never leaves the edition or the degree level.
+  claim every broader in result {
+    broader.edition == subject.edition and broader.level == subject.level
+  }
+
+  entry = @entries.get(subject) else return [subject]
+  [subject] + entry.categories.map(code => Subject { ..subject, code })
+}
