@@ -1,0 +1,38 @@
+// Short ways to write test data. Everything here is for bachelor's degrees.
+import ./editions { EditionSource, SubjectSource }
+import ./mappings { MappingSource, Row }
+import ./subjects { Subject }
+
+// Reads "2012/a".
+pub fn bachelor(text: Str) -> Subject {
+  (edition, some(code)) = text.cut('/') else panic("a sample subject has a slash")
+  Subject { edition, level: :bachelor, code }
+}
+
+pub fn codes(text: Str) -> List<Text> { text.words().map(word => copy word) }
+
+// Each path is a code after those of its categories, as in "K K.a K.b". A name is its code.
+pub fn edition(name: Str, paths: Str) -> EditionSource {
+  EditionSource { edition: name, levels: [:bachelor], subjects: subjects_under("", paths) }
+}
+
+fn subjects_under(prefix: Str, paths: Str) -> List<SubjectSource> {
+  var found = List<SubjectSource>()
+  for path in paths.words() {
+    code = path.strip_prefix(prefix) else continue
+    if code.has('.') { continue }
+    found.push(SubjectSource { code, name: code, subjects: subjects_under("{path}.", paths) })
+  }
+
+  found
+}
+
+// Each row is written as in "a b > c".
+pub fn mapping(from: Str, to: Str, rows: [Str]) -> MappingSource {
+  MappingSource { from, to, levels: [:bachelor], rows: rows.map(text => row(text)) }
+}
+
+fn row(text: Str) -> Row {
+  (from, some(to)) = text.cut('>') else panic("a sample row has a >")
+  Row { from: codes(from), to: codes(to) }
+}
