@@ -53,7 +53,7 @@ fn Editions.add_subjects(
     subject = Subject { edition, level, code: source.code }
     if @entries.has(subject) { fail EditionError.repeated_subject(subject) }
     @entries[subject] = Entry { name: source.name, categories: copy categories }
-    @add_subjects(edition, level, source.subjects, [source.code] + categories)
+    @add_subjects(edition, level, source.subjects, [source.code] + copy categories)
   }
 }
 

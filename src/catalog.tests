@@ -1,0 +1,39 @@
+import ./samples { edition, mapping }
+
+// Each pair is written as in "AB", for a mapping from edition A to edition B.
+fn catalog_with(pairs: Str) -> Catalog {
+  Catalog(CatalogSource {
+    editions: ["A", "B", "C", "D"].map(name => edition(name, "")),
+    mappings: pairs.words().map(pair => mapping(pair[..1], pair[1..], [])),
+  })
+}
+
+// Returns the editions that each route passes through.
+fn routes(pairs: Str, from: Str, to: Str, level: Level = :bachelor) -> List<Text> {
+  catalog = catalog_with(pairs)
+  catalog.routes_for(Journey { level, from, to }).map(route => route.map(each => each.to).join(""))
+}
+
+test "a route leads forward or backward through the editions between" {
+  expect routes("BC CD AB", "A", "D") == ["BCD"]
+  expect routes("BC CD AB", "D", "A") == ["CBA"]
+  expect routes("", "A", "A") == [""]
+}
+
+test "a shorter route is preferred, and equally short ones are all kept" {
+  expect routes("AB BC AC", "A", "C") == ["C"]
+  expect routes("AB BD AC CD", "A", "D") == ["BD", "CD"]
+  expect routes("AB BD AC CD", "D", "A") == ["BA", "CA"]
+}
+
+test "a route never turns around, or uses another level's mappings" {
+  expect routes("AC BC", "A", "B").is_empty()
+  expect routes("AB AC", "B", "C").is_empty()
+  expect routes("AB", "A", "B", :master).is_empty()
+}
+
+test "mappings that repeat or go in a circle are refused" {
+  expect catalog_with("AB AB") fails CatalogError.repeated_mapping(Journey { from: "A", .. })
+  expect catalog_with("AA") fails CatalogError.circular_mappings("A", :bachelor)
+  expect catalog_with("AB BC CD DB") fails CatalogError.circular_mappings("B", :bachelor)
+}
