@@ -26,7 +26,6 @@ pub MappingError is Shown {
 
 // How a subject leads to the next one in a chain. The cases that end in `from` go back in time.
 pub table Relation | words: Str {
-  in_category      | "has no row of its own, so follows its category"
   unchanged        | "is unchanged in"
   renamed_to       | "was renamed or renumbered to"
   renamed_from     | "was renamed or renumbered from"
@@ -38,9 +37,9 @@ pub table Relation | words: Str {
   regrouped_from   | "was divided and merged from"
 }
 
-pub data Step { relation: Relation, to: Subject }
+pub Relation is Json
 
-pub Step is Json
+pub data Step { relation: Relation, to: Subject }
 
 pub type Direction = forward | backward
 

@@ -1,0 +1,151 @@
+// Follows a subject along a route of mappings, down every branch.
+import json { Json }
+import ./editions { Editions }
+import ./mappings { Mapping, Relation, Step }
+import ./subjects { Subject }
+
+// One use of a mapping. If `from` has no row of its own, `category` is the one whose row was used.
+pub data Link { from: Subject, category: Subject?, relation: Relation, to: Subject }
+
+pub Link is Json
+
+// A branch that ends at `subject`, since the mapping to `edition` has no row for it.
+pub data DeadEnd { chain: List<Link>, subject: Subject, edition: Text }
+
+// `reached` has each subject at the end of the route, with one chain that leads to it. Keeping only
+// one stops the work from multiplying when branches divide and merge again.
+pub data Trace { reached: Map<Subject, List<Link>>, dead_ends: List<DeadEnd> }
+
+pub fn follow(editions: Editions, route: [Frozen<Mapping>], start: Subject) -> Trace {
+  // No branch is overlooked, and none is made up.
+  claim every end: Subject {
+    result.reached.has(end) == leads_to(editions, route, start, end)
+  }
+
+  claim result.dead_ends.is_empty() == not gets_lost(editions, route, start)
+
+  // Each chain that's returned is real.
+  claim every end, chain in result.reached {
+    chain.size == route.size and is_chain(editions, route, start, chain, end)
+  }
+
+  claim every dead_end in result.dead_ends {
+    is_chain(editions, route, start, dead_end.chain, dead_end.subject)
+  }
+
+  var trace = Trace { reached: Map(), dead_ends: [] }
+  trace.reached[start] = []
+  for at, mapping in route {
+    invariant every end: Subject {
+      trace.reached.has(end) == leads_to(editions, route[..at], start, end)
+    }
+
+    invariant trace.dead_ends.is_empty() == not gets_lost(editions, route[..at], start)
+    invariant every end, chain in trace.reached {
+      chain.size == at and is_chain(editions, route, start, chain, end)
+    }
+
+    invariant every dead_end in trace.dead_ends {
+      is_chain(editions, route, start, dead_end.chain, dead_end.subject)
+    }
+
+    next = cross(editions, mapping, trace.reached)
+    trace.dead_ends.append(next.dead_ends)
+    trace.reached = next.reached
+  }
+
+  trace
+}
+
+// Extends each chain by one mapping.
+fn cross(editions: Editions, mapping: Mapping, chains: Map<Subject, List<Link>>) -> Trace {
+  claim every subject, _ in chains {
+    every link in links_from(editions, mapping, subject) { result.reached.has(link.to) }
+  }
+
+  claim every end, chain in result.reached { is_extended(editions, mapping, chains, chain, end) }
+  claim result.dead_ends.is_empty()
+    == every subject, _ in chains { not links_from(editions, mapping, subject).is_empty() }
+  claim every dead_end in result.dead_ends { chains.get(dead_end.subject) == dead_end.chain }
+
+  var reached = Map<Subject, List<Link>>(), dead_ends = List<DeadEnd>()
+  for subject, chain in chains {
+    links = links_from(editions, mapping, subject)
+    if links.is_empty() {
+      dead_ends.push(DeadEnd { chain, subject, edition: mapping.to })
+    }
+
+    for link in links {
+      if not reached.has(link.to) { reached[link.to] = chain + [link] }
+    }
+  }
+
+  Trace { reached, dead_ends }
+}
+
+// Whether `chain` is one of `chains` with one more link, which leads to `end`.
+spec fn is_extended(
+  editions: Editions,
+  mapping: Mapping,
+  chains: Map<Subject, List<Link>>,
+  chain: [Link],
+  end: Subject,
+) -> Bool {
+  last = chain.last() else return false
+  last.to == end
+    and links_from(editions, mapping, last.from).has(last)
+    and chains.get(last.from) is some(before)
+    and before == chain[..chain.size - 1]
+}
+
+// Applies the subject's own row, or else that of the nearest of its categories that has one.
+pub fn links_from(editions: Editions, mapping: Mapping, subject: Subject) -> List<Link> {
+  claim every link in result {
+    link.from == subject and link.to.edition == mapping.to and link.to.level == subject.level
+  }
+
+  lineage = editions.lineage(subject)
+  holder = lineage.first_where(each => not mapping.steps_from(each).is_empty()) else return []
+  category: Subject? = if holder == subject { none } else { holder }
+  mapping.steps_from(holder).map(step => {
+    Link { from: subject, category, relation: step.relation, to: step.to }
+  })
+}
+
+// Whether some branch of `start` arrives at `end`, after all of the route's mappings.
+pub spec fn leads_to(
+  editions: Editions,
+  route: [Frozen<Mapping>],
+  start: Subject,
+  end: Subject,
+) -> Bool {
+  last = route.last() else return end == start
+  any middle: Subject {
+    leads_to(editions, route[..route.size - 1], start, middle)
+      and links_from(editions, last, middle).any(link => link.to == end)
+  }
+}
+
+// Whether some branch of `start` meets a mapping that has no row for it.
+pub spec fn gets_lost(editions: Editions, route: [Frozen<Mapping>], start: Subject) -> Bool {
+  last = route.last() else return false
+  before = route[..route.size - 1]
+  gets_lost(editions, before, start) or any middle: Subject {
+    leads_to(editions, before, start, middle) and links_from(editions, last, middle).is_empty()
+  }
+}
+
+// Whether the links run from `start` to `end` without a gap, each by the route's next mapping.
+pub spec fn is_chain(
+  editions: Editions,
+  route: [Frozen<Mapping>],
+  start: Subject,
+  chain: [Link],
+  end: Subject,
+) -> Bool {
+  last = chain.last() else return end == start
+  chain.size <= route.size
+    and last.to == end
+    and links_from(editions, route[chain.size - 1], last.from).has(last)
+    and is_chain(editions, route, start, chain[..chain.size - 1], last.from)
+}

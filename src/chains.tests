@@ -1,0 +1,45 @@
+import ./catalog { Catalog, CatalogSource, Journey }
+import ./samples { bachelor, edition, mapping }
+
+// Follows a subject between editions 1 and 3, given the rows from 1 to 2 and from 2 to 3.
+fn trace_of(first_rows: [Str], second_rows: [Str], start: Str) -> Trace {
+  catalog = Catalog(CatalogSource {
+    editions: ["1", "2", "3"].map(name => edition(name, "T T.K T.K.a T.K.b T.L T.L.c")),
+    mappings: [mapping("1", "2", first_rows), mapping("2", "3", second_rows)],
+  })
+
+  subject = bachelor(start)
+  to = if subject.edition == "1" { "3" } else { "1" }
+  [route] = catalog.routes_for(Journey { level: :bachelor, from: subject.edition, to })
+    else panic("there's one route")
+  follow(catalog.editions, route, subject)
+}
+
+fn Trace.paths(self) -> List<Text> {
+  @reached.values().map(chain => chain.map(link => link.to.code).join(" "))
+}
+
+test "every branch of a split is followed, either way" {
+  expect trace_of(["a > a b"], ["a > c", "b > a b"], "1/a").paths() == ["a c", "b a", "b b"]
+  expect trace_of(["a b > c"], ["c > a"], "3/a").paths() == ["c a", "c b"]
+}
+
+test "branches that merge again end only once" {
+  expect trace_of(["a > a b"], ["a b > c"], "1/a").paths() == ["a c"]
+}
+
+test "a branch with no row is a dead end, though the code is in the next edition" {
+  trace = trace_of(["a > a b"], ["a > c"], "1/a")
+  expect trace.paths() == ["a c"]
+  expect trace.dead_ends is [DeadEnd { chain: [_], subject, edition: "3" }]
+    and subject == bachelor("2/b")
+}
+
+test "a subject follows its nearest category's row only if it has none of its own" {
+  rows = ["T > T", "K > L", "a > a"]
+  expect trace_of(rows, ["a > a", "L > L"], "1/a").paths() == ["a a"]
+  expect trace_of(rows, ["T > T"], "1/c").paths() == ["T T"]
+  trace = trace_of(rows, ["L > K"], "1/b")
+  expect trace.paths() == ["L K"]
+  expect trace.reached[bachelor("3/K")].map(link => link.category) == [bachelor("1/K"), none]
+}
