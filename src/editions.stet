@@ -65,8 +65,8 @@ pub fn Editions.has(self, subject: Subject) -> Bool { @entries.has(subject) }
 
 pub fn Editions.name(self, subject: Subject) -> Str? { (try @entries.get(subject)).name }
 
-// Returns the subject, and then the categories that it's in, from the nearest to the broadest.
-pub fn Editions.lineage(self, subject: Subject) -> List<Subject> {
+// The subject, and then the categories that it's in, from the nearest to the broadest.
+pub spec fn Editions.lineage_of(self, subject: Subject) -> [Subject] {
   claim result.size > 0 and result[0] == subject
 
   // Going up through categories never leaves the edition or the degree level.
@@ -74,6 +74,27 @@ pub fn Editions.lineage(self, subject: Subject) -> List<Subject> {
     broader.edition == subject.edition and broader.level == subject.level
   }
 
-  entry = @entries.get(subject) else return [subject]
-  [subject] + entry.categories.map(code => Subject { ..subject, code })
+  [subject] + @category_codes(subject).map(code => Subject { ..subject, code })
+}
+
+pub fn Editions.lineage(self, subject: Subject) -> List<Subject> {
+  claim result == @lineage_of(subject)
+
+  [subject] + @category_codes(subject).map(code => Subject { ..subject, code })
+}
+
+// Whether `subject` is `other`, or is inside it at any depth.
+pub fn Editions.is_within(self, subject: Subject, other: Subject) -> Bool {
+  claim result == @lineage_of(subject).has(other)
+
+  if subject.edition != other.edition or subject.level != other.level { return false }
+  if subject.code == other.code { return true }
+  at = @category_codes(subject).find(other.code) else return false
+  prove @lineage_of(subject)[at + 1] == other
+  true
+}
+
+fn Editions.category_codes(self, subject: Subject) -> [Text] {
+  entry = @entries.get(subject) else return []
+  entry.categories
 }

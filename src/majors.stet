@@ -1,0 +1,121 @@
+// The majors that a posting lists for one degree level, and where a subject stands with that list.
+import json { Json }
+import ./editions { Editions }
+import ./subjects { Level, Subject }
+
+// The list as the posting gives it. Each code may be a major's or a category's.
+pub data MajorsSource { level: Level, edition: Text, accept: List<Text>, exclude: List<Text> = [] }
+
+pub MajorsSource is Json
+
+pub type MajorsError =
+  | nothing_accepted(Level)
+  | unknown_subject(Subject)
+  | listed_both_ways(Subject)
+
+pub MajorsError is Shown {
+  fn text(self) -> Text {
+    match self {
+      :nothing_accepted(level) => "it accepts no {level.name} major"
+      :unknown_subject(subject) => "{subject} isn't in the catalog"
+      :listed_both_ways(subject) => "{subject} is both accepted and excluded"
+    }
+  }
+}
+
+pub type Majors {
+  pub readonly level: Level,
+  pub readonly edition: Text,
+  pub readonly accepted: List<Subject>,
+  pub readonly excluded: List<Subject>,
+}
+  claim every subject in @accepted { subject.level == @level and subject.edition == @edition }
+
+// An unknown code is refused, since a mistyped exclusion would let in those it should keep out.
+pub fn Majors.new(editions: Editions, source: MajorsSource) -> Majors {
+  claim if succeeds {
+    result.level == source.level
+      and result.edition == source.edition
+      and result.accepted == source.accept.map(code => source.subject(code))
+      and result.excluded == source.exclude.map(code => source.subject(code))
+  }
+
+  accepted = source.accept.map(code => source.subject(code))
+  excluded = source.exclude.map(code => source.subject(code))
+  if accepted.is_empty() { fail MajorsError.nothing_accepted(source.level) }
+  for subject in accepted + excluded {
+    if not editions.has(subject) { fail MajorsError.unknown_subject(subject) }
+  }
+
+  if excluded.first_where(subject => accepted.has(subject)) is some(subject) {
+    fail MajorsError.listed_both_ways(subject)
+  }
+
+  Majors { level: source.level, edition: source.edition, accepted, excluded }
+}
+
+fn MajorsSource.subject(self, code: Str) -> Subject {
+  Subject { edition: @edition, level: @level, code }
+}
+
+// The subjects here are the ones in the posting's list that settle the matter.
+pub type Standing =
+  | accepted(Subject)
+  | excluded(Subject)
+  | not_listed
+  | contradictory(accepted: Subject, excluded: Subject)  // accepted inside an excluded category
+  | partly_accepted(Subject)  // a category, of which the posting accepts only something inside
+  | partly_excluded(Subject)  // an accepted category, with something excluded inside
+
+pub fn Majors.standing(self, editions: Editions, subject: Subject) -> Standing {
+  claim (result is :accepted(_)) == @accepts_all_of(editions, subject)
+  claim (result is :excluded(_) | :not_listed) == @rejects(editions, subject)
+  claim if result is :accepted(listed) {
+    @accepted.has(listed) and editions.lineage_of(subject).has(listed)
+  }
+
+  claim if result is :excluded(listed) {
+    @excluded.has(listed) and editions.lineage_of(subject).has(listed)
+  }
+
+  // A reused number never creates a match.
+  claim if result is :accepted(_) { subject.edition == @edition and subject.level == @level }
+
+  lineage = editions.lineage(subject)
+  accepted_at = lineage.find_where(each => @accepted.has(each))
+  if lineage.find_where(each => @excluded.has(each)) is some(excluded_at) {
+    if accepted_at is some(at) and at < excluded_at {
+      return :contradictory(lineage[at], lineage[excluded_at])
+    }
+
+    return :excluded(lineage[excluded_at])
+  }
+
+  if accepted_at is some(at) {
+    part = @excluded.first_where(each => editions.is_within(each, subject))
+      else return :accepted(lineage[at])
+    return :partly_excluded(part)
+  }
+
+  part = @accepted.first_where(each => editions.is_within(each, subject)) else return :not_listed
+  :partly_accepted(part)
+}
+
+// The subject or one of its categories is accepted, and no exclusion is above it, on it or in it.
+pub spec fn Majors.accepts_all_of(self, editions: Editions, subject: Subject) -> Bool {
+  @accepted.any(listed => editions.lineage_of(subject).has(listed)) and every listed in @excluded {
+    not editions.lineage_of(subject).has(listed) and not editions.lineage_of(listed).has(subject)
+  }
+}
+
+// Either an exclusion covers the subject, and only broader categories are accepted, if any, or else
+// nothing that's accepted is above the subject, on it or in it.
+pub spec fn Majors.rejects(self, editions: Editions, subject: Subject) -> Bool {
+  lineage = editions.lineage_of(subject)
+  (any at in 0..lineage.size {
+    @excluded.has(lineage[at]) and every nearer in 0..at { not @accepted.has(lineage[nearer]) }
+  })
+    or every listed in @accepted {
+      not lineage.has(listed) and not editions.lineage_of(listed).has(subject)
+    }
+}
