@@ -93,4 +93,8 @@ fn shortest_paths(
 }
 
 // Returns each route with the fewest mappings. An edition has one empty route to itself.
-pub fn Catalog.routes_for(self, journey: Journey) -> [Route] { @routes.get(journey) else return [] }
+pub fn Catalog.routes_for(self, journey: Journey) -> [Route] {
+  from self
+
+  @routes.get(journey) else return []
+}

@@ -23,6 +23,7 @@ pub fn follow(editions: Editions, route: [Frozen<Mapping>], start: Subject) -> T
   }
 
   claim result.dead_ends.is_empty() == not gets_lost(editions, route, start)
+  claim not result.reached.is_empty() or not result.dead_ends.is_empty()
 
   // Each chain that's returned is real.
   claim every end, chain in result.reached {
@@ -119,6 +120,8 @@ pub spec fn leads_to(
   start: Subject,
   end: Subject,
 ) -> Bool {
+  claim if result { end.level == start.level }
+
   last = route.last() else return end == start
   any middle: Subject {
     leads_to(editions, route[..route.size - 1], start, middle)

@@ -67,6 +67,8 @@ pub type Standing =
   | partly_accepted(Subject)  // a category, of which the posting accepts only something inside
   | partly_excluded(Subject)  // an accepted category, with something excluded inside
 
+pub Standing is Json
+
 pub fn Majors.standing(self, editions: Editions, subject: Subject) -> Standing {
   claim (result is :accepted(_)) == @accepts_all_of(editions, subject)
   claim (result is :excluded(_) | :not_listed) == @rejects(editions, subject)
@@ -103,6 +105,7 @@ pub fn Majors.standing(self, editions: Editions, subject: Subject) -> Standing {
 
 // The subject or one of its categories is accepted, and no exclusion is above it, on it or in it.
 pub spec fn Majors.accepts_all_of(self, editions: Editions, subject: Subject) -> Bool {
+  opaque
   @accepted.any(listed => editions.lineage_of(subject).has(listed)) and every listed in @excluded {
     not editions.lineage_of(subject).has(listed) and not editions.lineage_of(listed).has(subject)
   }
@@ -111,6 +114,7 @@ pub spec fn Majors.accepts_all_of(self, editions: Editions, subject: Subject) ->
 // Either an exclusion covers the subject, and only broader categories are accepted, if any, or else
 // nothing that's accepted is above the subject, on it or in it.
 pub spec fn Majors.rejects(self, editions: Editions, subject: Subject) -> Bool {
+  opaque
   lineage = editions.lineage_of(subject)
   (any at in 0..lineage.size {
     @excluded.has(lineage[at]) and every nearer in 0..at { not @accepted.has(lineage[nearer]) }

@@ -1,0 +1,138 @@
+// Assesses one degree against the majors that a posting lists for its level.
+import json { Json }
+import ./catalog { Catalog, Journey }
+import ./chains { DeadEnd, Link, follow, gets_lost, is_chain, leads_to }
+import ./editions { Editions }
+import ./majors { Majors, Standing }
+import ./mappings { Mapping }
+import ./subjects { Subject }
+import ./verdicts { Verdict, unanimous }
+
+pub data Assessment { degree: Subject, verdict: Verdict, branches: List<Branch> }
+
+// One thing that the degree's major became. `chain` leads from the major to `end`.
+pub data Branch { chain: List<Link>, end: Subject, finding: Finding }
+
+pub type Finding =
+  | arrived(Standing)        // it's in the posting's edition
+  | no_row(edition: Text)    // the mapping to this edition leaves it out
+  | no_route(edition: Text)  // no mappings lead to this edition, which is the posting's
+  | not_in_catalog
+
+pub Assessment is Json
+
+pub fn Finding.verdict(self) -> Verdict {
+  match self {
+    :arrived(:accepted(_)) => :eligible
+    :arrived(:excluded(_) | :not_listed) => :ineligible
+    :arrived(:contradictory(_, _) | :partly_accepted(_) | :partly_excluded(_)) => :needs_ruling
+    :no_row(_) | :no_route(_) | :not_in_catalog => :needs_ruling
+  }
+}
+
+pub fn assess(catalog: Catalog, majors: Majors, degree: Subject) -> Assessment {
+  claim result.degree == degree
+  claim (result.verdict == :eligible) == is_accepted(catalog, majors, degree)
+  claim (result.verdict == :ineligible) == is_rejected(catalog, majors, degree)
+
+  // Each chain that's shown is real.
+  claim every branch in result.branches {
+    (branch.chain.is_empty() and branch.end == degree)
+      or any route in routes_to(catalog, majors, degree) {
+        is_chain(catalog.editions, route, degree, branch.chain, branch.end)
+      }
+  }
+
+  if not catalog.editions.has(degree) { return unfollowed(degree, :not_in_catalog) }
+  routes = routes_to(catalog, majors, degree)
+  if routes.is_empty() { return unfollowed(degree, :no_route(majors.edition)) }
+  branches = routes.flat_map(route => branches_along(catalog.editions, route, majors, degree))
+  Assessment {
+    degree,
+    verdict: unanimous(branches.map(branch => branch.finding.verdict())),
+    branches,
+  }
+}
+
+fn unfollowed(degree: Subject, take finding: Finding) -> Assessment {
+  Assessment {
+    degree,
+    verdict: :needs_ruling,
+    branches: [Branch { chain: [], end: degree, finding }],
+  }
+}
+
+pub fn routes_to(catalog: Catalog, majors: Majors, degree: Subject) -> [List<Frozen<Mapping>>] {
+  catalog.routes_for(Journey { level: degree.level, from: degree.edition, to: majors.edition })
+}
+
+fn branches_along(
+  editions: Editions,
+  route: [Frozen<Mapping>],
+  majors: Majors,
+  degree: Subject,
+) -> List<Branch> {
+  claim not result.is_empty()
+  claim result.all(branch => branch.finding.verdict() == :eligible)
+    == is_accepted_along(editions, route, majors, degree)
+  claim result.all(branch => branch.finding.verdict() == :ineligible)
+    == is_rejected_along(editions, route, majors, degree)
+  claim every branch in result { is_chain(editions, route, degree, branch.chain, branch.end) }
+
+  trace = follow(editions, route, degree)
+  var branches = List<Branch>()
+  for end, chain in trace.reached {
+    branches.push(Branch { chain, end, finding: :arrived(majors.standing(editions, end)) })
+  }
+
+  prove branches.all(branch => branch.finding.verdict() == :ineligible)
+    == every end, _ in trace.reached { majors.rejects(editions, end) }
+  prove branches.all(branch => branch.finding.verdict() == :eligible)
+    == every end, _ in trace.reached { majors.accepts_all_of(editions, end) }
+
+  for DeadEnd { chain, subject, edition } in trace.dead_ends {
+    branches.push(Branch { chain, end: subject, finding: :no_row(edition) })
+  }
+
+  branches
+}
+
+// The major can be followed to the posting's edition, and all that it became there is accepted.
+pub spec fn is_accepted(catalog: Catalog, majors: Majors, degree: Subject) -> Bool {
+  can_follow(catalog, majors, degree) and every route in routes_to(catalog, majors, degree) {
+    is_accepted_along(catalog.editions, route, majors, degree)
+  }
+}
+
+// The major can be followed to the posting's edition, and all that it became there is rejected.
+pub spec fn is_rejected(catalog: Catalog, majors: Majors, degree: Subject) -> Bool {
+  can_follow(catalog, majors, degree) and every route in routes_to(catalog, majors, degree) {
+    is_rejected_along(catalog.editions, route, majors, degree)
+  }
+}
+
+spec fn can_follow(catalog: Catalog, majors: Majors, degree: Subject) -> Bool {
+  catalog.editions.has(degree) and routes_to(catalog, majors, degree).size > 0
+}
+
+spec fn is_accepted_along(
+  editions: Editions,
+  route: [Frozen<Mapping>],
+  majors: Majors,
+  degree: Subject,
+) -> Bool {
+  not gets_lost(editions, route, degree) and every end: Subject {
+    if leads_to(editions, route, degree, end) { majors.accepts_all_of(editions, end) }
+  }
+}
+
+spec fn is_rejected_along(
+  editions: Editions,
+  route: [Frozen<Mapping>],
+  majors: Majors,
+  degree: Subject,
+) -> Bool {
+  not gets_lost(editions, route, degree) and every end: Subject {
+    if leads_to(editions, route, degree, end) { majors.rejects(editions, end) }
+  }
+}

@@ -1,0 +1,80 @@
+import ./catalog { CatalogSource }
+import ./majors { MajorsSource }
+import ./mappings { MappingSource }
+import ./samples { bachelor, codes, edition, mapping }
+
+// Assesses a degree for a list that's written against edition 4.
+fn assessment(
+  mappings: List<MappingSource>,
+  degree: Str,
+  accept: Str,
+  exclude: Str = "",
+) -> Assessment {
+  editions = ["1", "2", "3", "4"].map(name => edition(name, "K K.a K.b L L.c"))
+  catalog = Catalog(CatalogSource { editions, mappings })
+  source = MajorsSource {
+    level: :bachelor,
+    edition: "4",
+    accept: codes(accept),
+    exclude: codes(exclude),
+  }
+
+  assess(catalog, Majors(catalog.editions, source), bachelor(degree))
+}
+
+fn verdict(rows: [Str], accept: Str, exclude: Str = "") -> Verdict {
+  assessment([mapping("1", "4", rows)], "1/a", accept, exclude).verdict
+}
+
+test "a split needs a ruling only if its parts differ" {
+  expect verdict(["a > b c"], accept: "b") == :needs_ruling
+  expect verdict(["a > a b"], accept: "K", exclude: "b") == :needs_ruling
+  expect verdict(["a > b c"], accept: "K c") == :eligible
+  expect verdict(["a > b c"], accept: "a") == :ineligible
+}
+
+test "a merged major is accepted or excluded as what it became" {
+  expect verdict(["a c > b"], accept: "b") == :eligible
+  expect verdict(["a c > b"], accept: "K", exclude: "b") == :ineligible
+}
+
+test "a merger that's read backward is a split" {
+  editions = [edition("old", "a b"), edition("new", "c")]
+  catalog = Catalog(CatalogSource { editions, mappings: [mapping("old", "new", ["a b > c"])] })
+  source = MajorsSource { level: :bachelor, edition: "old", accept: ["a"] }
+  expect assess(catalog, Majors(catalog.editions, source), bachelor("new/c")).verdict
+    == :needs_ruling
+}
+
+test "a reused number doesn't match" {
+  expect verdict(["a > c", "b > a"], accept: "a") == :ineligible
+}
+
+fn expect_unfollowed(mappings: List<MappingSource>, degree: Str, finding: Finding) {
+  found = assessment(mappings, degree, accept: "a")
+  expect found.verdict == :needs_ruling
+  expect found.branches == [Branch { chain: [], end: bachelor(degree), finding }]
+}
+
+test "a major that can't be followed needs a ruling, and the finding says why" {
+  expect_unfollowed([mapping("1", "4", ["b > b"])], "1/a", :no_row("4"))
+  expect_unfollowed([], "1/a", :no_route("4"))
+  expect_unfollowed([], "4/z", :not_in_catalog)
+  expect_unfollowed([], "5/a", :not_in_catalog)
+}
+
+test "one lost branch keeps the others from settling it" {
+  mappings: List<MappingSource> = [mapping("1", "2", ["a > a c"]), mapping("2", "4", ["a > a"])]
+  expect assessment(mappings, "1/a", accept: each("a", "b")).verdict == :needs_ruling
+}
+
+test "equally short routes have to agree" {
+  mappings: List<MappingSource> = [
+    mapping("1", "2", ["a > a"]),
+    mapping("2", "4", ["a > a"]),
+    mapping("1", "3", ["a > a"]),
+    mapping("3", "4", ["a > b"]),
+  ]
+  expect assessment(mappings, "1/a", accept: "a").verdict == :needs_ruling
+  expect assessment(mappings, "1/a", accept: "K").verdict == :eligible
+}
