@@ -17,6 +17,18 @@ pub fn unanimous(verdicts: [Verdict]) -> Verdict {
   :needs_ruling
 }
 
+// For alternatives, of which one is enough.
+pub fn best(verdicts: [Verdict]) -> Verdict {
+  if verdicts.has(:eligible) { return :eligible }
+  if verdicts.has(:needs_ruling) { :needs_ruling } else { :ineligible }
+}
+
+// For requirements that all have to be met.
+pub fn worst(verdicts: [Verdict]) -> Verdict {
+  if verdicts.has(:ineligible) { return :ineligible }
+  if verdicts.has(:needs_ruling) { :needs_ruling } else { :eligible }
+}
+
 expect unanimous([:eligible, :eligible]) == :eligible
 expect unanimous([:ineligible]) == :ineligible
 expect unanimous([:eligible, :ineligible]) == :needs_ruling
