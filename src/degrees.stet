@@ -34,14 +34,7 @@ pub fn assess(catalog: Catalog, majors: Majors, degree: Subject) -> Assessment {
   claim result.degree == degree
   claim (result.verdict == :eligible) == is_accepted(catalog, majors, degree)
   claim (result.verdict == :ineligible) == is_rejected(catalog, majors, degree)
-
-  // Each chain that's shown is real.
-  claim every branch in result.branches {
-    (branch.chain.is_empty() and branch.end == degree)
-      or any route in routes_to(catalog, majors, degree) {
-        is_chain(catalog.editions, route, degree, branch.chain, branch.end)
-      }
-  }
+  claim has_real_chains(catalog, majors, result)
 
   if not catalog.editions.has(degree) { return unfollowed(degree, :not_in_catalog) }
   routes = routes_to(catalog, majors, degree)
@@ -108,6 +101,17 @@ pub spec fn is_accepted(catalog: Catalog, majors: Majors, degree: Subject) -> Bo
 pub spec fn is_rejected(catalog: Catalog, majors: Majors, degree: Subject) -> Bool {
   can_follow(catalog, majors, degree) and every route in routes_to(catalog, majors, degree) {
     is_rejected_along(catalog.editions, route, majors, degree)
+  }
+}
+
+// Each chain starts at the degree's major, and follows a route to the posting's edition.
+pub spec fn has_real_chains(catalog: Catalog, majors: Majors, assessment: Assessment) -> Bool {
+  degree = assessment.degree
+  every branch in assessment.branches {
+    (branch.chain.is_empty() and branch.end == degree)
+      or any route in routes_to(catalog, majors, degree) {
+        is_chain(catalog.editions, route, degree, branch.chain, branch.end)
+      }
   }
 }
 

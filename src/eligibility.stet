@@ -1,7 +1,7 @@
 // Decides whether a graduate's degrees satisfy a posting.
 import json { Json }
 import ./catalog { Catalog }
-import ./degrees { Assessment, assess, is_accepted, is_rejected }
+import ./degrees { Assessment, assess, has_real_chains, is_accepted, is_rejected }
 import ./majors { Majors }
 import ./postings { DegreeRule, Posting }
 import ./subjects { Level, Subject }
@@ -18,6 +18,11 @@ pub Decision is Json
 pub fn decide(catalog: Catalog, posting: Posting, degrees: [Subject]) -> Decision {
   claim (result.verdict == :eligible) == qualifies(catalog, posting, degrees, :refused)
   claim (result.verdict == :ineligible) == not qualifies(catalog, posting, degrees, :granted)
+  claim result.levels.size == posting.lists.size and every at, level in result.levels {
+    every shown in level.degrees {
+      degrees.has(shown.degree) and has_real_chains(catalog, posting.lists[at], shown)
+    }
+  }
 
   levels = posting.lists.map(list => decide_level(catalog, posting.rule, list, degrees))
   verdicts = levels.map(level => level.verdict)
@@ -41,6 +46,9 @@ fn decide_level(
 ) -> LevelDecision {
   claim (result.verdict == :eligible) == meets(catalog, rule, list, degrees, :refused)
   claim (result.verdict == :ineligible) == not meets(catalog, rule, list, degrees, :granted)
+  claim every shown in result.degrees {
+    degrees.has(shown.degree) and has_real_chains(catalog, list, shown)
+  }
 
   assessments = degrees
     .filter(degree => counts(rule, list, degrees, degree))
