@@ -1,0 +1,185 @@
+// Compares the library with a slow model that works straight from the office's data, and so covers
+// what the proofs take as given: reading that data, and choosing routes. Every edition and level
+// uses the same few codes, in different categories, so reused numbers are everywhere.
+import random
+import ./catalog { Catalog, CatalogSource }
+import ./editions { EditionSource, SubjectSource }
+import ./eligibility { decide }
+import ./majors { MajorsSource }
+import ./mappings { MappingSource, Row }
+import ./postings { DegreeRule, Posting, PostingSource }
+import ./samples { edition }
+import ./subjects { Level, Subject }
+import ./verdicts { Verdict }
+
+const edition_names: List<Text> = ["1", "2", "3", "4"]
+const all_codes: List<Text> = ["T", "K", "L", "a", "b", "c"]
+const levels: List<Level> = [:bachelor, :master]
+
+const layouts: List<Text> = [
+  "T T.K T.K.a T.K.b T.L T.L.c",
+  "K K.a L L.b L.c T",
+  "a a.T a.T.c b b.K b.L",
+]
+
+fn pick<T: Copy>(edit rng: random.Rng, choices: [T]) -> T { choices[rng.below(choices.size)] }
+
+fn random_catalog(edit rng: random.Rng) -> CatalogSource {
+  var source = CatalogSource { editions: [] }
+  for level in levels {
+    for at, from in edition_names {
+      layout = pick(edit rng, layouts)
+      source.editions.push(EditionSource { ..edition(from, layout), levels: [level] })
+      for to in edition_names[at + 1..] {
+        if rng.below(3) == 0 { continue }
+        rows = List.filled_by(rng.below(10), _ => {
+          Row { from: [pick(edit rng, all_codes)], to: some_codes(edit rng) }
+        })
+
+        source.mappings.push(MappingSource { from, to, levels: [level], rows })
+      }
+    }
+  }
+
+  source
+}
+
+fn some_codes(edit rng: random.Rng) -> List<Text> {
+  List.filled_by(1 + rng.below(2), _ => pick(edit rng, all_codes))
+}
+
+fn random_posting(edit rng: random.Rng) -> PostingSource {
+  var majors = List<MajorsSource>()
+  for level in if rng.below(2) == 0 { levels[..] } else { levels[..1] } {
+    accept = some_codes(edit rng) + some_codes(edit rng)
+    exclude = all_codes.filter(code => not accept.has(code) and rng.below(5) == 0)
+    majors.push(MajorsSource { level, edition: pick(edit rng, edition_names), accept, exclude })
+  }
+
+  PostingSource { id: "P", title: "Clerk", rule: pick(edit rng, DegreeRule.all), majors }
+}
+
+fn random_degrees(edit rng: random.Rng) -> List<Subject> {
+  List.filled_by(1 + rng.below(3), _ => Subject {
+    edition: pick(edit rng, edition_names),
+    level: pick(edit rng, levels),
+    code: pick(edit rng, all_codes),
+  })
+}
+
+// Returns the code and then its categories, or nothing if it isn't among the subjects.
+fn path_up(subjects: [SubjectSource], code: Str) -> List<Text> {
+  for subject in subjects {
+    if subject.code == code { return [subject.code] }
+    below = path_up(subject.subjects, code)
+    if not below.is_empty() { return below + [subject.code] }
+  }
+
+  []
+}
+
+fn model_lineage(source: CatalogSource, name: Str, level: Level, code: Str) -> List<Text> {
+  found = source.editions.first_where(each => each.edition == name and each.levels.has(level))
+    else panic("every edition has every level")
+  path_up(found.subjects, code)
+}
+
+fn reversed(mapping: MappingSource) -> MappingSource {
+  rows = mapping.rows.map(row => Row { from: row.to, to: row.from })
+  MappingSource { from: mapping.to, to: mapping.from, levels: mapping.levels, rows }
+}
+
+fn all_routes(mappings: [MappingSource], from: Str, to: Str) -> List<List<MappingSource>> {
+  if from == to { return [[]] }
+  var routes = List<List<MappingSource>>()
+  for first in mappings.filter(mapping => mapping.from == from) {
+    for rest in all_routes(mappings, first.to, to) { routes.push([first] + rest) }
+  }
+
+  routes
+}
+
+fn model_standing(source: CatalogSource, list: MajorsSource, code: Str) -> Verdict {
+  above = model_lineage(source, list.edition, list.level, code)
+  inside =
+    all_codes.filter(other => model_lineage(source, list.edition, list.level, other).has(code))
+  nearest = above.first_where(each => list.accept.has(each) or list.exclude.has(each))
+    else return if inside.any(each => list.accept.has(each)) { :needs_ruling } else { :ineligible }
+  if list.exclude.has(nearest) { return :ineligible }
+  if (above + inside).any(each => list.exclude.has(each)) { :needs_ruling } else { :eligible }
+}
+
+// Returns a verdict for every path that the code can take.
+fn model_paths(
+  source: CatalogSource,
+  list: MajorsSource,
+  route: [MappingSource],
+  code: Str,
+) -> List<Verdict> {
+  mapping = route.first() else return [model_standing(source, list, code)]
+  for holder in model_lineage(source, mapping.from, list.level, code) {
+    next = mapping.rows.filter(row => row.from.has(holder)).flat_map(row => row.to)
+    if not next.is_empty() {
+      return next.flat_map(each => model_paths(source, list, route[1..], each))
+    }
+  }
+
+  [:needs_ruling]
+}
+
+// Scores are 0 for ineligible, 1 for a ruling and 2 for eligible.
+fn model_score(source: CatalogSource, list: MajorsSource, degree: Subject) -> Int {
+  forward = source.mappings.filter(mapping => mapping.levels.has(degree.level))
+  mappings = if degree.edition < list.edition {
+    forward
+  } else {
+    forward.map(each => reversed(each))
+  }
+
+  routes = all_routes(mappings, degree.edition, list.edition)
+  fewest = routes.map(route => route.size).min() else return 1
+  outcomes = routes
+    .filter(route => route.size == fewest)
+    .flat_map(route => model_paths(source, list, route, degree.code))
+  if outcomes.all(each => each == :eligible) { return 2 }
+  if outcomes.all(each => each == :ineligible) { 0 } else { 1 }
+}
+
+fn model_verdict(source: CatalogSource, posting: PostingSource, degrees: [Subject]) -> Verdict {
+  highest: Level = if degrees.any(degree => degree.level == :master) { :master } else { :bachelor }
+  scores = posting.majors.map(list => {
+    if posting.rule == :highest_degree and list.level != highest { return 0 }
+    held = degrees.filter(degree => degree.level == list.level)
+    held.map(degree => model_score(source, list, degree)).max() else 0
+  })
+
+  match if posting.rule == :every_level { scores.min() } else { scores.max() } {
+    some(2) => :eligible
+    some(1) => :needs_ruling
+    else => :ineligible
+  }
+}
+
+// Compares some pairings in one random catalog, and returns their verdicts.
+fn compare(seed: u64) -> List<Verdict> {
+  var rng = random.new(seed), verdicts = List<Verdict>()
+  source = random_catalog(edit rng)
+  catalog = Catalog(source)
+  for _ in 0..20 {
+    posting = random_posting(edit rng)
+    degrees = random_degrees(edit rng)
+    verdict = decide(catalog, Posting(catalog.editions, posting), degrees).verdict
+    expect verdict == model_verdict(source, posting, degrees)
+    verdicts.push(verdict)
+  }
+
+  verdicts
+}
+
+test "decisions agree with the model" (seed: u64) { _ = compare(seed) }
+
+test "the random pairings often reach each verdict" {
+  var verdicts = List<Verdict>()
+  for seed in 0..50 { verdicts.append(compare(u64(seed))) }
+  for verdict in Verdict.all { expect verdicts.count(each => each == verdict) > 100 }
+}
