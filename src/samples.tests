@@ -1,4 +1,4 @@
-// Short ways to write test data. Everything here is for bachelor's degrees.
+// The example files, and short ways to write test data for bachelor's degrees.
 import ./editions { EditionSource, SubjectSource }
 import ./mappings { MappingSource, Row }
 import ./subjects { Subject }
@@ -36,3 +36,7 @@ fn row(text: Str) -> Row {
   (from, some(to)) = text.cut('>') else panic("a sample row has a >")
   Row { from: codes(from), to: codes(to) }
 }
+
+pub const example_catalog: [u8] = embed "../example/catalog.json"
+pub const example_postings: [u8] = embed "../example/postings.json"
+pub const example_students: [u8] = embed "../example/students.json"

@@ -1,0 +1,46 @@
+// Reads the office's three kinds of file. An unknown field is refused, since a misspelled "exclude"
+// would otherwise let in those whom it should keep out.
+import json { Json }
+import ./catalog { Catalog, CatalogSource }
+import ./postings { Posting, PostingSource }
+import ./subjects { Subject }
+
+// The degrees aren't checked against the catalog. One that isn't in it, such as a foreign degree,
+// needs a ruling, and shouldn't hold up the other students.
+pub data Student { id: Text, name: Text, degrees: List<Subject> }
+
+pub Student is Json
+
+pub type InputError = repeated_id(Text) | invalid_posting(id: Text, reason: Text)
+
+pub InputError is Shown {
+  fn text(self) -> Text {
+    match self {
+      :repeated_id(id) => "the id {id} is given twice"
+      :invalid_posting(id, reason) => "posting {id}: {reason}"
+    }
+  }
+}
+
+pub fn read_catalog(file: [u8]) -> Catalog { Catalog(json.decode_strict<CatalogSource>(file)) }
+
+pub fn read_postings(catalog: Catalog, file: [u8]) -> List<Posting> {
+  sources = json.decode_strict<List<PostingSource>>(file)
+  check_ids(sources.map(source => source.id))
+  sources.map(source => {
+    Posting(catalog.editions, source) catch e { fail InputError.invalid_posting(source.id, "{e}") }
+  })
+}
+
+pub fn read_students(file: [u8]) -> List<Student> {
+  students = json.decode_strict<List<Student>>(file)
+  check_ids(students.map(student => student.id))
+  students
+}
+
+fn check_ids(ids: [Text]) {
+  var seen = Set<Text>()
+  for id in ids {
+    if not seen.add(id) { fail InputError.repeated_id(id) }
+  }
+}
