@@ -1,0 +1,73 @@
+#!/usr/bin/env python3
+"""Runs the built program, $PROGRAM, on a province's worth of data, and counts its verdicts."""
+import collections
+import json
+import os
+import subprocess
+import time
+
+MAJORS = 1000
+EDITIONS = 6
+
+
+def code(number):
+    return f"{number % MAJORS:06}"
+
+
+def catalog(editions, successors):
+    """Each edition has the same codes, in categories of ten."""
+    subjects = [
+        {"code": f"C{first // 10}", "name": "类", "subjects": [
+            {"code": code(number), "name": "专业"} for number in range(first, first + 10)]}
+        for first in range(0, MAJORS, 10)]
+    rows = [{"from": [code(number)], "to": [code(each) for each in successors(number)]}
+            for number in range(MAJORS)]
+    return {
+        "editions": [{"edition": str(edition), "levels": ["bachelor"], "subjects": subjects}
+                     for edition in range(editions)],
+        "mappings": [{"from": str(edition), "to": str(edition + 1), "levels": ["bachelor"], "rows": rows}
+                     for edition in range(editions - 1)]}
+
+
+def student(number):
+    degree = {"level": "bachelor", "edition": "0", "code": code(number)}
+    return {"id": f"S{number}", "name": "学生", "degrees": [degree]}
+
+
+def posting(number, edition, accept, exclude=()):
+    majors = {"level": "bachelor", "edition": str(edition), "accept": accept, "exclude": exclude}
+    return {"id": f"P{number}", "title": "岗位", "rule": "any_degree", "majors": [majors]}
+
+
+def check(title, files, expected):
+    names = ["catalog.json", "postings.json", "students.json"]
+    for name, contents in zip(names, files):
+        with open(name, "w", encoding="utf-8") as file:
+            file.write(json.dumps(contents, ensure_ascii=False))
+    started = time.monotonic()
+    with subprocess.Popen([os.environ["PROGRAM"], *names], stdout=subprocess.PIPE) as process:
+        found = collections.Counter(
+            line.decode().split(": ")[1].strip() for line in process.stdout if line[:1] != b" ")
+    assert process.returncode == 0, f"{title}: exit code {process.returncode}"
+    assert found == expected, f"{title}: {found}"
+    print(f"{title}: {time.monotonic() - started:.1f} s")
+
+
+# Each edition moves every major up by ten, and so into the next category.
+renumbered = catalog(EDITIONS, lambda number: [number + 10])
+last = EDITIONS - 1
+
+check("300,000 students",
+      [renumbered, [posting(0, last, ["C7"], [code(71)])], [student(n) for n in range(300_000)]],
+      {"eligible": 2700, "ineligible": 297_300})
+
+check("20,000 postings",
+      [renumbered,
+       [posting(n, last, [code(n + k) for k in range(30)]) for n in range(20_000)],
+       [student(0)]],
+      {"eligible": 600, "ineligible": 19_400})
+
+# There are 2^39 paths here, which end at 40 majors.
+check("40 editions that divide every major",
+      [catalog(40, lambda number: [number, number + 1]), [posting(0, 39, ["C0"])], [student(0)]],
+      {"needs the employer's ruling": 1})
