@@ -105,6 +105,20 @@ pub fn links_from(editions: Editions, mapping: Mapping, subject: Subject) -> Lis
     link.from == subject and link.to.edition == mapping.to and link.to.level == subject.level
   }
 
+  // The links are that row's steps, with none left out.
+  spec above = editions.lineage_of(subject)
+  claim result.is_empty() == every each in above { mapping.steps_from(each).is_empty() }
+  claim every at, each in above {
+    steps = mapping.steps_from(each)
+    if not steps.is_empty() and above[..at].all(nearer => mapping.steps_from(nearer).is_empty()) {
+      result.size == steps.size and every index, link in result {
+        link.to == steps[index].to
+          and link.relation == steps[index].relation
+          and (link.category else subject) == each
+      }
+    }
+  }
+
   lineage = editions.lineage(subject)
   holder = lineage.first_where(each => not mapping.steps_from(each).is_empty()) else return []
   category: Subject? = if holder == subject { none } else { holder }
