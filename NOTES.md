@@ -16,3 +16,14 @@ SPEC.md doesn't settle these. Each says what the program does today.
 4. A graduate whose major became only accepted subjects is eligible, and one whose major can't be followed to the posting's edition gets a ruling, and isn't turned away.
 5. Only the degree that the posting asks about can make a graduate eligible.
 6. The chain that's shown is real: it starts at the graduate's major, and each step comes from the office's own catalog and mappings.
+
+## Other rules
+- Between two editions, the route with the fewest mappings is used. It goes only forward in time, or only backward. If several are equally short, all are followed, and they must agree or it needs a ruling. With no route, it needs a ruling.
+- If several chains on one route end at the same subject, one of them is shown.
+- A category crosses a mapping by its own row, or a broader category's, and never by its members' rows. If it should count as divided because a member left, its row has to say so.
+- A subject's categories come from how the catalog nests it, and not from the digits of its code.
+- Codes, edition names and ids are compared exactly as they're written, so 080904 isn't 080904K.
+- A degree that isn't in the catalog, such as a foreign one, needs a ruling.
+- A degree at a level that the posting doesn't list never counts, even if it's higher. So under `highest_degree`, a doctor is ineligible for a posting that lists only master's majors. A student with no degree that counts is ineligible.
+- Of two degrees at one level, either may match.
+- Any of these stops the run before anything is decided: an unknown field; a repeated id, edition, code or mapping; mappings that go in a circle; a row with an empty side; a mapping or a posting that names a code that isn't in the catalog; a posting with no list, or two for one level; and a list that accepts nothing, or both accepts and excludes one code.
