@@ -41,6 +41,7 @@ pub fn follow(editions: Editions, route: [Frozen<Mapping>], start: Subject) -> T
       trace.reached.has(end) == leads_to(editions, route[..at], start, end)
     }
 
+    invariant not trace.reached.is_empty() or not trace.dead_ends.is_empty()
     invariant trace.dead_ends.is_empty() == not gets_lost(editions, route[..at], start)
     invariant every end, chain in trace.reached {
       chain.size == at and is_chain(editions, route, start, chain, end)
@@ -67,6 +68,7 @@ fn cross(editions: Editions, mapping: Mapping, chains: Map<Subject, List<Link>>)
   claim every end, chain in result.reached { is_extended(editions, mapping, chains, chain, end) }
   claim result.dead_ends.is_empty()
     == every subject, _ in chains { not links_from(editions, mapping, subject).is_empty() }
+  claim chains.is_empty() or not result.reached.is_empty() or not result.dead_ends.is_empty()
   claim every dead_end in result.dead_ends { chains.get(dead_end.subject) == dead_end.chain }
 
   var reached = Map<Subject, List<Link>>(), dead_ends = List<DeadEnd>()
