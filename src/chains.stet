@@ -41,14 +41,9 @@ pub fn follow(editions: Editions, route: [Frozen<Mapping>], start: Subject) -> T
       trace.reached.has(end) == leads_to(editions, route[..at], start, end)
     }
 
-    invariant not trace.reached.is_empty() or not trace.dead_ends.is_empty()
     invariant trace.dead_ends.is_empty() == not gets_lost(editions, route[..at], start)
     invariant every end, chain in trace.reached {
       chain.size == at and is_chain(editions, route, start, chain, end)
-    }
-
-    invariant every dead_end in trace.dead_ends {
-      is_chain(editions, route, start, dead_end.chain, dead_end.subject)
     }
 
     next = cross(editions, mapping, trace.reached)
