@@ -1,4 +1,7 @@
+import ./editions { Levels }
+import ./mappings { MappingError }
 import ./samples { edition, mapping }
+import ./subjects { Subject }
 
 // Each pair is written as in "AB", for a mapping from edition A to edition B.
 fn catalog_with(pairs: Str) -> Catalog {
@@ -36,4 +39,40 @@ test "mappings that repeat or go in a circle are refused" {
   expect catalog_with("AB AB") fails CatalogError.repeated_mapping(Journey { from: "A", .. })
   expect catalog_with("AA") fails CatalogError.circular_mappings("A", :bachelor)
   expect catalog_with("AB BC CD DB") fails CatalogError.circular_mappings("B", :bachelor)
+}
+
+// Edition A is for every level. B is too, but only has the code y for masters and doctors.
+fn catalog_for(mapped_levels: [Levels]) -> Catalog {
+  Catalog(CatalogSource {
+    editions: [
+      EditionSource { ..edition("A", "x"), levels: copy Level.all },
+      EditionSource { ..edition("B", "y"), levels: [:master, :doctor] },
+      EditionSource { ..edition("B", "z"), levels: [:associate, :bachelor] },
+    ],
+    mappings: mapped_levels.map(levels => MappingSource { ..mapping("A", "B", ["x > y"]), levels }),
+  })
+}
+
+test "a mapping for several levels leads both ways at each of them, and at no other" {
+  catalog = catalog_for([[:master, :doctor]])
+  level = each(Level.all)
+  (x, y) = (Subject { edition: "A", level, code: "x" }, Subject { edition: "B", level, code: "y" })
+  for (from, to) in [(x, y), (y, x)] {
+    found = catalog.routes_for(Journey { level, from: from.edition, to: to.edition })
+    ends = found.flat_map(route => route[0].steps_from(from).map(step => step.to))
+    expect ends == if level is :master | :doctor { [to] } else { [] }
+  }
+}
+
+test "a mistake at a mapping's later level is refused" {
+  expect catalog_for([[:master, :bachelor]]) fails MappingError.unknown_subject(Subject {
+    level: :bachelor,
+    code: "y",
+    ..,
+  })
+
+  expect catalog_for([[:doctor], [:master, :doctor]]) fails CatalogError.repeated_mapping(Journey {
+    level: :doctor,
+    ..,
+  })
 }

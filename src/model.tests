@@ -12,9 +12,10 @@ import ./samples { edition }
 import ./subjects { Level, Subject }
 import ./verdicts { Verdict }
 
-const edition_names: List<Text> = ["1", "2", "3", "4"]
+// The editions are in order of time, which isn't the order of their names.
+const edition_names: List<Text> = ["9", "10", "2", "4"]
 const all_codes: List<Text> = ["T", "K", "L", "a", "b", "c"]
-const levels: List<Level> = [:bachelor, :master]
+const rising_levels: List<Level> = [:associate, :bachelor, :master, :doctor]
 
 const layouts: List<Text> = [
   "T T.K T.K.a T.K.b T.L T.L.c",
@@ -24,23 +25,40 @@ const layouts: List<Text> = [
 
 fn pick<T: Copy>(edit rng: random.Rng, choices: [T]) -> T { choices[rng.below(choices.size)] }
 
+fn shuffled<T: Copy>(edit rng: random.Rng, items: [T]) -> List<T> { rng.sample(items, items.size) }
+
+// Divides the levels into groups, in any order, each of which shares an edition or a mapping.
+fn level_groups(edit rng: random.Rng) -> List<List<Level>> {
+  var groups = List<List<Level>>()
+  for level in shuffled(edit rng, rising_levels) {
+    if groups.is_empty() or rng.below(2) == 0 { groups.push([]) }
+    groups[groups.size - 1].push(level)
+  }
+
+  groups
+}
+
 fn random_catalog(edit rng: random.Rng) -> CatalogSource {
   var source = CatalogSource { editions: [] }
-  for level in levels {
-    for at, from in edition_names {
-      layout = pick(edit rng, layouts)
-      source.editions.push(EditionSource { ..edition(from, layout), levels: [level] })
-      for to in edition_names[at + 1..] {
+  for at, from in edition_names {
+    for levels in level_groups(edit rng) {
+      source.editions.push(EditionSource { ..edition(from, pick(edit rng, layouts)), levels })
+    }
+
+    for to in edition_names[at + 1..] {
+      for levels in level_groups(edit rng) {
         if rng.below(3) == 0 { continue }
         rows = List.filled_by(rng.below(10), _ => {
-          Row { from: [pick(edit rng, all_codes)], to: some_codes(edit rng) }
+          Row { from: some_codes(edit rng), to: some_codes(edit rng) }
         })
 
-        source.mappings.push(MappingSource { from, to, levels: [level], rows })
+        source.mappings.push(MappingSource { from, to, levels, rows })
       }
     }
   }
 
+  rng.shuffle(edit source.editions)
+  rng.shuffle(edit source.mappings)
   source
 }
 
@@ -50,7 +68,8 @@ fn some_codes(edit rng: random.Rng) -> List<Text> {
 
 fn random_posting(edit rng: random.Rng) -> PostingSource {
   var majors = List<MajorsSource>()
-  for level in if rng.below(2) == 0 { levels[..] } else { levels[..1] } {
+  list_count = 1 + rng.below(rising_levels.size)
+  for level in rng.sample(rising_levels, list_count) {
     accept = some_codes(edit rng) + some_codes(edit rng)
     exclude = all_codes.filter(code => not accept.has(code) and rng.below(5) == 0)
     majors.push(MajorsSource { level, edition: pick(edit rng, edition_names), accept, exclude })
@@ -59,11 +78,12 @@ fn random_posting(edit rng: random.Rng) -> PostingSource {
   PostingSource { id: "P", title: "Clerk", rule: pick(edit rng, DegreeRule.all), majors }
 }
 
+// Now and then there's no degree, or one whose edition or code isn't in the catalog.
 fn random_degrees(edit rng: random.Rng) -> List<Subject> {
-  List.filled_by(1 + rng.below(3), _ => Subject {
-    edition: pick(edit rng, edition_names),
-    level: pick(edit rng, levels),
-    code: pick(edit rng, all_codes),
+  List.filled_by(rng.below(8), _ => Subject {
+    edition: if rng.below(30) == 0 { "foreign" } else { pick(edit rng, edition_names) },
+    level: pick(edit rng, rising_levels),
+    code: if rng.below(30) == 0 { "z" } else { pick(edit rng, all_codes) },
   })
 }
 
@@ -80,7 +100,7 @@ fn path_up(subjects: [SubjectSource], code: Str) -> List<Text> {
 
 fn model_lineage(source: CatalogSource, name: Str, level: Level, code: Str) -> List<Text> {
   found = source.editions.first_where(each => each.edition == name and each.levels.has(level))
-    else panic("every edition has every level")
+    else return []
   path_up(found.subjects, code)
 }
 
@@ -129,14 +149,11 @@ fn model_paths(
 
 // Scores are 0 for ineligible, 1 for a ruling and 2 for eligible.
 fn model_score(source: CatalogSource, list: MajorsSource, degree: Subject) -> Int {
+  if model_lineage(source, degree.edition, degree.level, degree.code).is_empty() { return 1 }
   forward = source.mappings.filter(mapping => mapping.levels.has(degree.level))
-  mappings = if degree.edition < list.edition {
-    forward
-  } else {
-    forward.map(each => reversed(each))
-  }
-
-  routes = all_routes(mappings, degree.edition, list.edition)
+  backward = forward.map(each => reversed(each))
+  routes = all_routes(forward, degree.edition, list.edition)
+    + all_routes(backward, degree.edition, list.edition)
   fewest = routes.map(route => route.size).min() else return 1
   outcomes = routes
     .filter(route => route.size == fewest)
@@ -146,9 +163,9 @@ fn model_score(source: CatalogSource, list: MajorsSource, degree: Subject) -> In
 }
 
 fn model_verdict(source: CatalogSource, posting: PostingSource, degrees: [Subject]) -> Verdict {
-  highest: Level = if degrees.any(degree => degree.level == :master) { :master } else { :bachelor }
+  highest = rising_levels.last_where(level => degrees.any(degree => degree.level == level))
   scores = posting.majors.map(list => {
-    if posting.rule == :highest_degree and list.level != highest { return 0 }
+    if posting.rule == :highest_degree and highest != list.level { return 0 }
     held = degrees.filter(degree => degree.level == list.level)
     held.map(degree => model_score(source, list, degree)).max() else 0
   })

@@ -23,6 +23,16 @@ expect_exit 0 "$PROGRAM" "$example/catalog.json" "$example/postings.json" "$exam
 expect_text out "S2 李强 for P2 国土空间规划: needs the employer's ruling"
 expect_text out '1998/080619W 计算机软件 was merged into 2012/080902 软件工程'
 
+# The example's graduate editions and their mapping list master first, and then doctor.
+echo '[{"id": "P", "title": "研究员", "rule": "highest_degree", "majors": [
+  {"level": "doctor", "edition": "2022", "accept": ["0812"]}]}]' > postings.json
+echo '[{"id": "S", "name": "赵磊", "degrees": [
+  {"level": "doctor", "edition": "2011", "code": "081201"},
+  {"level": "master", "edition": "2011", "code": "081201"}]}]' > students.json
+expect_exit 0 "$PROGRAM" "$example/catalog.json" postings.json students.json
+expect_text out 'S 赵磊 for P 研究员: eligible'
+expect_text out 'doctor 2011/081201 计算机系统结构: eligible'
+
 expect_exit 2 "$PROGRAM" missing missing missing
 expect_text err 'no such file or folder'
 
