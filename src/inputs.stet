@@ -25,6 +25,13 @@ pub InputError is Shown {
 pub fn read_catalog(file: [u8]) -> Catalog { Catalog(json.decode_strict<CatalogSource>(file)) }
 
 pub fn read_postings(catalog: Catalog, file: [u8]) -> List<Posting> {
+  // No posting is left out, and each is as it was decoded.
+  claim if succeeds {
+    json.decode_strict<List<PostingSource>>(file) returns given
+      and result.size == given.size
+      and every at, posting in result { posting.is_loaded_from(given[at]) }
+  }
+
   sources = json.decode_strict<List<PostingSource>>(file)
   check_ids(sources.map(source => source.id))
   sources.map(source => {

@@ -33,12 +33,8 @@ pub type Majors {
 
 // An unknown code is refused, since a mistyped exclusion would let in those it should keep out.
 pub fn Majors.new(editions: Editions, source: MajorsSource) -> Majors {
-  claim if succeeds {
-    result.level == source.level
-      and result.edition == source.edition
-      and result.accepted == source.accept.map(code => source.subject(code))
-      and result.excluded == source.exclude.map(code => source.subject(code))
-  }
+  claim if succeeds { result.is_loaded_from(source) }
+  claim succeeds == source.is_valid(editions)
 
   accepted = source.accept.map(code => source.subject(code))
   excluded = source.exclude.map(code => source.subject(code))
@@ -56,6 +52,21 @@ pub fn Majors.new(editions: Editions, source: MajorsSource) -> Majors {
 
 fn MajorsSource.subject(self, code: Str) -> Subject {
   Subject { edition: @edition, level: @level, code }
+}
+
+// The list has just the office's codes, each in the list's own edition and at its own level.
+pub spec fn Majors.is_loaded_from(self, source: MajorsSource) -> Bool {
+  @level == source.level
+    and @edition == source.edition
+    and @accepted == source.accept.map(code => Subject { edition: @edition, level: @level, code })
+    and @excluded == source.exclude.map(code => Subject { edition: @edition, level: @level, code })
+}
+
+// It accepts something, has only codes that are in the catalog, and has none both ways.
+pub spec fn MajorsSource.is_valid(self, editions: Editions) -> Bool {
+  not @accept.is_empty()
+    and (every code in @accept { editions.has(@subject(code)) })
+    and every code in @exclude { editions.has(@subject(code)) and not @accept.has(code) }
 }
 
 // The subjects here are the ones in the posting's list that settle the matter.

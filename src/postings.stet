@@ -35,8 +35,14 @@ pub type Posting {
   claim not @lists.is_empty()
 
 pub fn Posting.new(editions: Editions, source: PostingSource) -> Posting {
+  claim if succeeds { result.is_loaded_from(source) }
+  claim succeeds == source.is_valid(editions)
+
   var lists = List<Majors>()
-  for majors in source.majors {
+  for at, majors in source.majors {
+    invariant lists.size == at
+      and every index, list in lists { list.is_loaded_from(source.majors[index]) }
+
     if lists.any(list => list.level == majors.level) {
       fail PostingError.repeated_level(majors.level)
     }
@@ -46,4 +52,20 @@ pub fn Posting.new(editions: Editions, source: PostingSource) -> Posting {
 
   if lists.is_empty() { fail PostingError.no_majors }
   Posting { id: source.id, title: source.title, rule: source.rule, lists }
+}
+
+// The posting has the office's rule, and each of the office's lists, in order.
+pub spec fn Posting.is_loaded_from(self, source: PostingSource) -> Bool {
+  @id == source.id
+    and @title == source.title
+    and @rule == source.rule
+    and @lists.size == source.majors.size
+    and every at, list in @lists { list.is_loaded_from(source.majors[at]) }
+}
+
+// There's at least one list, each is valid, and no two are for the same level.
+spec fn PostingSource.is_valid(self, editions: Editions) -> Bool {
+  not @majors.is_empty() and every at, list in @majors {
+    list.is_valid(editions) and every earlier in 0..at { @majors[earlier].level != list.level }
+  }
 }

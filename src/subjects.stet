@@ -8,6 +8,9 @@ pub table Level | rank: Int {
   doctor        | 4
 }
 
+// `highest_degree` goes by this order.
+claim Level.associate.rank < Level.bachelor.rank < Level.master.rank < Level.doctor.rank
+
 pub Level is Json
 
 // A major, or a category of majors, in one edition of the catalog for one degree level.
