@@ -28,9 +28,31 @@ type Entry { name: Text, categories: List<Text> }
 pub type Editions { known: Set<(Text, Level)>, entries: Map<Subject, Entry> }
 
 pub fn Editions.new(sources: [EditionSource]) -> Editions {
+  claim if succeeds { result.is_loaded_from(sources) }
+
   var editions = Editions { known: Set(), entries: Map() }
-  for source in sources {
-    for level in source.levels {
+  for at, source in sources {
+    invariant editions.is_loaded_from(sources[..at])
+
+    for done, level in source.levels {
+      invariant every edition: Text {
+        every other: Level {
+          editions.has_edition(edition, other)
+            == (sources[..at].any(each => each.is_for(edition, other))
+              or (edition == source.edition and source.levels[..done].has(other)))
+        }
+      }
+
+      invariant every subject: Subject {
+        every categories: List<Text> {
+          editions.places(subject, categories)
+            == (is_placed(sources[..at], subject, categories)
+              or (subject.edition == source.edition
+                and source.levels[..done].has(subject.level)
+                and is_nested(source.subjects, [], subject.code, categories)))
+        }
+      }
+
       if not editions.known.add((source.edition, level)) {
         fail EditionError.repeated_edition(source.edition, level)
       }
@@ -49,12 +71,67 @@ fn Editions.add_subjects(
   sources: [SubjectSource],
   categories: List<Text>,
 ) {
+  // It adds these subjects and all that's inside them, and changes nothing else.
+  claim identical(@known, old @known)
+  claim if succeeds {
+    every other: Subject {
+      every found: List<Text> {
+        @places(other, found)
+          == ((old self).places(other, found)
+            or (other.edition == edition
+              and other.level == level
+              and is_nested(sources, categories, other.code, found)))
+      }
+    }
+  }
+
   for source in sources {
     subject = Subject { edition, level, code: source.code }
     if @entries.has(subject) { fail EditionError.repeated_subject(subject) }
     @entries[subject] = Entry { name: source.name, categories: copy categories }
     @add_subjects(edition, level, source.subjects, [source.code] + copy categories)
   }
+}
+
+// It has just the office's editions and subjects, and each subject is in just the categories that
+// the office nested it in.
+pub spec fn Editions.is_loaded_from(self, sources: [EditionSource]) -> Bool {
+  (every edition: Text {
+    every level: Level {
+      @has_edition(edition, level) == sources.any(source => source.is_for(edition, level))
+    }
+  })
+    and every subject: Subject {
+      every categories: List<Text> {
+        @places(subject, categories) == is_placed(sources, subject, categories)
+      }
+    }
+}
+
+spec fn Editions.places(self, subject: Subject, categories: [Text]) -> Bool {
+  @has(subject) and @category_codes(subject) == categories
+}
+
+pub spec fn EditionSource.is_for(self, edition: Str, level: Level) -> Bool {
+  @edition == edition and @levels.has(level)
+}
+
+// Whether the office has `subject` inside exactly these categories, nearest first.
+pub spec fn is_placed(sources: [EditionSource], subject: Subject, categories: [Text]) -> Bool {
+  any source in sources {
+    source.is_for(subject.edition, subject.level)
+      and is_nested(source.subjects, [], subject.code, categories)
+  }
+}
+
+spec fn is_nested(sources: [SubjectSource], above: [Text], code: Str, categories: [Text]) -> Bool {
+  any source in sources { source.holds(above, code, categories) }
+}
+
+// Whether this subject, which is in the categories `above`, is `code` or has it inside.
+spec fn SubjectSource.holds(self, above: [Text], code: Str, categories: [Text]) -> Bool {
+  (@code == code and categories == above)
+    or any inner in @subjects { inner.holds([@code] + above, code, categories) }
 }
 
 pub fn Editions.has_edition(self, edition: Str, level: Level) -> Bool {
