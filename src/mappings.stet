@@ -56,6 +56,9 @@ pub fn Mapping.new(
   level: Level,
   direction: Direction,
 ) -> Mapping {
+  claim if succeeds { result.is_loaded_from(source, level, direction) }
+  claim succeeds == source.is_valid(editions, level)
+
   links = find_links(editions, source, level)
   var successors = Map<Text, Int>(), predecessors = Map<Text, Int>()
   for (earlier, later) in links {
@@ -70,6 +73,15 @@ pub fn Mapping.new(
 
   var mapping = Mapping { to, rows: Map() }
   for (earlier, later) in links {
+    invariant mapping.to == source.end(direction)
+    invariant every one: Subject {
+      every other: Subject {
+        pair = if direction is :forward { (one.code, other.code) } else { (other.code, one.code) }
+        mapping.leads(one, other)
+          == (source.joins(level, direction, one, other) and not _rest.has(pair))
+      }
+    }
+
     is_same = earlier == later
       and editions.name(Subject { edition: source.from, level, code: earlier })
         == editions.name(Subject { edition: source.to, level, code: later })
@@ -81,18 +93,98 @@ pub fn Mapping.new(
   mapping
 }
 
+// The mapping has exactly the pairs that are in the office's rows.
+pub spec fn Mapping.is_loaded_from(
+  self,
+  source: MappingSource,
+  level: Level,
+  direction: Direction,
+) -> Bool {
+  @to == source.end(direction) and every from: Subject {
+    every to: Subject { @leads(from, to) == source.joins(level, direction, from, to) }
+  }
+}
+
+pub spec fn Mapping.leads(self, from: Subject, to: Subject) -> Bool {
+  @steps_from(from).any(step => step.to == to)
+}
+
+// Whether a row leads from one subject to the other, when it's read at this level and this way.
+pub spec fn MappingSource.joins(
+  self,
+  level: Level,
+  direction: Direction,
+  from: Subject,
+  to: Subject,
+) -> Bool {
+  (earlier, later) = if direction is :forward { (from, to) } else { (to, from) }
+  earlier.edition == @from
+    and later.edition == @to
+    and earlier.level == level
+    and later.level == level
+    and @has_pair(earlier.code, later.code)
+}
+
+pub spec fn MappingSource.end(self, direction: Direction) -> Text {
+  if direction is :forward { @to } else { @from }
+}
+
+spec fn MappingSource.has_pair(self, earlier: Str, later: Str) -> Bool {
+  any row in @rows { row.has_pair(earlier, later) }
+}
+
+spec fn Row.has_pair(self, earlier: Str, later: Str) -> Bool {
+  @from.has(earlier) and @to.has(later)
+}
+
+// The catalog has both editions at this level, and every code that the rows name.
+spec fn MappingSource.is_valid(self, editions: Editions, level: Level) -> Bool {
+  editions.has_edition(@from, level) and editions.has_edition(@to, level) and every row in @rows {
+    (every code in row.from { editions.has(Subject { edition: @from, level, code }) })
+      and every code in row.to { editions.has(Subject { edition: @to, level, code }) }
+  }
+}
+
 // Returns the distinct pairs of an earlier code and a later one that the rows join.
 fn find_links(editions: Editions, source: MappingSource, level: Level) -> Set<(Text, Text)> {
-  check_codes(editions, source.from, level, source.rows.flat_map(row => row.from))
-  check_codes(editions, source.to, level, source.rows.flat_map(row => row.to))
-  var links = Set<(Text, Text)>()
-  for row in source.rows {
-    for earlier in row.from {
-      for later in row.to { links.add((earlier, later)) }
+  claim succeeds == source.is_valid(editions, level)
+  claim if succeeds {
+    every earlier: Text {
+      every later: Text {
+        result.has((earlier, later)) == source.has_pair(earlier, later)
+      }
     }
   }
 
+  check_codes(editions, source.from, level, source.rows.flat_map(row => row.from))
+  check_codes(editions, source.to, level, source.rows.flat_map(row => row.to))
+  var links = Set<(Text, Text)>()
+  for at, row in source.rows {
+    invariant every pair: (Text, Text) {
+      links.has(pair) == any done in source.rows[..at] { done.has_pair(pair.0, pair.1) }
+    }
+
+    add_links(edit links, row)
+  }
+
   links
+}
+
+fn add_links(edit links: Set<(Text, Text)>, row: Row) {
+  claim every pair: (Text, Text) {
+    links.has(pair) == ((old links).has(pair) or row.has_pair(pair.0, pair.1))
+  }
+
+  for earlier in row.from {
+    spec before = links
+    for done, later in row.to {
+      invariant every pair: (Text, Text) {
+        links.has(pair) == (before.has(pair) or (pair.0 == earlier and row.to[..done].has(pair.1)))
+      }
+
+      links.add((earlier, later))
+    }
+  }
 }
 
 fn check_codes(editions: Editions, edition: Str, level: Level, codes: [Text]) {
@@ -121,6 +213,15 @@ table relation_of(
 }
 
 fn Mapping.add(edit self, subject: Subject, relation: Relation, code: Str) {
+  claim @to == old @to
+  claim every from: Subject {
+    every to: Subject {
+      @leads(from, to)
+        == ((old self).leads(from, to)
+          or (from == subject and to == Subject { edition: @to, level: subject.level, code }))
+    }
+  }
+
   step = Step { relation, to: Subject { edition: @to, level: subject.level, code } }
   @rows.get_or_insert(subject, []).push(step)
 }
