@@ -2,6 +2,7 @@
 import json { Json }
 import ./editions { EditionSource, Editions }
 import ./mappings { Mapping, MappingSource }
+import ./paths { Journey, shortest_paths }
 import ./subjects { Level }
 
 pub data CatalogSource { editions: List<EditionSource>, mappings: List<MappingSource> = [] }
@@ -21,9 +22,6 @@ pub CatalogError is Shown {
   }
 }
 
-// From one edition to another, at one degree level.
-pub data Journey { level: Level, from: Text, to: Text }
-
 // The mappings to apply, in order. They all go forward in time, or they all go backward.
 pub type Route = List<Frozen<Mapping>>
 
@@ -39,10 +37,15 @@ pub fn Catalog.new(source: CatalogSource) -> Catalog {
   for edition in source.editions {
     for level in edition.levels {
       from = edition.edition
-      for to, paths in shortest_paths(bridges, level, from) {
-        routes[Journey { level, from, to }] = paths.map(path => path.map(bridge => bridge.forward))
+      found = shortest_paths(source.mappings, level, from) catch _ {
+        fail CatalogError.circular_mappings(from, level)
+      }
+
+      for to, paths in found {
+        routes[Journey { level, from, to }] =
+          paths.map(legs => legs.map(leg => bridges[leg].forward))
         routes[Journey { level, from: to, to: from }] =
-          paths.map(path => path.reversed().map(bridge => bridge.backward))
+          paths.map(legs => legs.reversed().map(leg => bridges[leg].backward))
       }
     }
   }
@@ -64,32 +67,6 @@ fn build_bridges(editions: Editions, sources: [MappingSource]) -> Map<Journey, B
   }
 
   bridges
-}
-
-// Returns all of the shortest paths from `start` to itself and to each later edition.
-fn shortest_paths(
-  bridges: Map<Journey, Bridge>,
-  level: Level,
-  start: Str,
-) -> Map<Text, List<List<Bridge>>> {
-  var found = Map<Text, List<List<Bridge>>>()
-  var frontier = Map<Text, List<List<Bridge>>>()
-  frontier[start] = [[]]
-  while not frontier.is_empty() {
-    for edition, paths in frontier { found[edition] = copy paths }
-    var next = Map<Text, List<List<Bridge>>>()
-    for journey, bridge in bridges {
-      if journey.level != level { continue }
-      paths = frontier.get(journey.from) else continue
-      if journey.to == start { fail CatalogError.circular_mappings(start, level) }
-      if found.has(journey.to) { continue }
-      next.get_or_insert(journey.to, []).append(paths.map(path => path + [bridge]))
-    }
-
-    frontier = next
-  }
-
-  found
 }
 
 // Returns each route with the fewest mappings. An edition has one empty route to itself.

@@ -1,4 +1,5 @@
-import ./catalog { Catalog, CatalogSource, Journey }
+import ./catalog { Catalog, CatalogSource }
+import ./paths { Journey }
 import ./samples { bachelor, edition, mapping }
 
 // Follows a subject between editions 1 and 3, given the rows from 1 to 2 and from 2 to 3.

@@ -1,10 +1,11 @@
 // Assesses one degree against the majors that a posting lists for its level.
 import json { Json }
-import ./catalog { Catalog, Journey }
+import ./catalog { Catalog }
 import ./chains { DeadEnd, Link, follow, gets_lost, is_chain, leads_to }
 import ./editions { Editions }
 import ./majors { Majors, Standing }
 import ./mappings { Mapping }
+import ./paths { Journey }
 import ./subjects { Subject }
 import ./verdicts { Verdict, unanimous }
 
