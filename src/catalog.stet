@@ -1,8 +1,10 @@
 // The whole catalog: its editions, and the routes of mappings that lead from one to another.
+part proofs/catalog
+
 import json { Json }
 import ./editions { EditionSource, Editions }
-import ./mappings { Mapping, MappingSource }
-import ./paths { Journey, shortest_paths }
+import ./mappings { Direction, Mapping, MappingSource }
+import ./paths { Journey, Legs, are_shortest, is_for, is_path, shortest_paths }
 import ./subjects { Level }
 
 pub data CatalogSource { editions: List<EditionSource>, mappings: List<MappingSource> = [] }
@@ -25,35 +27,99 @@ pub CatalogError is Shown {
 // The mappings to apply, in order. They all go forward in time, or they all go backward.
 pub type Route = List<Frozen<Mapping>>
 
-pub type Catalog { pub readonly editions: Editions, routes: Map<Journey, List<Route>> }
+pub type Catalog { pub readonly editions: Editions, routes: Routes }
+type Routes = Map<Journey, List<Route>>
 
 // One of the office's mappings, for one degree level.
 type Bridge { forward: Frozen<Mapping>, backward: Frozen<Mapping> }
 
 pub fn Catalog.new(source: CatalogSource) -> Catalog {
+  claim if succeeds { result.is_loaded_from(source) }
+
   editions = Editions(source.editions)
   bridges = build_bridges(editions, source.mappings)
-  var routes = Map<Journey, List<Route>>()
-  for edition in source.editions {
-    for level in edition.levels {
-      from = edition.edition
-      found = shortest_paths(source.mappings, level, from) catch _ {
-        fail CatalogError.circular_mappings(from, level)
+  var routes = Routes()
+  for at, edition in source.editions {
+    invariant every journey, found in routes { are_routes(source.mappings, journey, found) }
+    invariant every earlier in source.editions[..at] {
+      every level in earlier.levels {
+        has_routes_from(source.mappings, routes, level, earlier.edition)
+      }
+    }
+
+    for done, level in edition.levels {
+      invariant every earlier in source.editions[..at] {
+        every other in earlier.levels {
+          has_routes_from(source.mappings, routes, other, earlier.edition)
+        }
       }
 
-      for to, paths in found {
-        routes[Journey { level, from, to }] =
-          paths.map(legs => legs.map(leg => bridges[leg].forward))
-        routes[Journey { level, from: to, to: from }] =
-          paths.map(legs => legs.reversed().map(leg => bridges[leg].backward))
+      invariant every other in edition.levels[..done] {
+        has_routes_from(source.mappings, routes, other, edition.edition)
       }
+
+      add_routes(edit routes, source.mappings, bridges, level, edition.edition)
     }
   }
 
   Catalog { editions, routes }
 }
 
+// Adds the routes from an edition to itself and to each later one, and the routes back.
+fn add_routes(
+  edit routes: Routes,
+  sources: [MappingSource],
+  bridges: Map<Journey, Bridge>,
+  level: Level,
+  from: Str,
+) {
+  proved require are_bridges(sources, bridges)
+  proved require every journey, found in routes { are_routes(sources, journey, found) }
+
+  claim every journey, found in routes { are_routes(sources, journey, found) }
+  claim every journey, _ in old routes { routes.has(journey) }
+  claim if succeeds { has_routes_from(sources, routes, level, from) }
+
+  shortest = shortest_paths(sources, level, from) catch _ {
+    fail CatalogError.circular_mappings(from, level)
+  }
+
+  for to, paths in shortest {
+    invariant every journey, found in routes { are_routes(sources, journey, found) }
+    invariant every end, _ in shortest {
+      _rest.has(end)
+        or (routes.has(Journey { level, from, to: end })
+          and routes.has(Journey { level, from: end, to: from }))
+    }
+
+    forward = paths.map(legs => route_along(bridges, legs, :forward))
+    backward = paths.map(legs => route_along(bridges, legs, :backward))
+    prove follow_paths(sources, Journey { level, from, to }, :forward, paths, forward)
+    prove follow_paths(sources, Journey { level, from: to, to: from }, :backward, paths, backward)
+    routes[Journey { level, from, to }] = forward
+    routes[Journey { level, from: to, to: from }] = backward
+  }
+}
+
+fn route_along(bridges: Map<Journey, Bridge>, legs: [Journey], direction: Direction) -> Route {
+  claim every sources: List<MappingSource> {
+    if are_bridges(sources, bridges) { applies(sources, legs, direction, result) }
+  }
+
+  match direction {
+    :forward => legs.map(leg => bridges[leg].forward)
+    :backward => legs.reversed().map(leg => bridges[leg].backward)
+  }
+}
+
 fn build_bridges(editions: Editions, sources: [MappingSource]) -> Map<Journey, Bridge> {
+  claim if succeeds { are_bridges(sources, result) }
+  claim if succeeds {
+    every source in sources {
+      every level in source.levels { source.is_valid(editions, level) }
+    }
+  }
+
   var bridges = Map<Journey, Bridge>()
   for source in sources {
     for level in source.levels {
@@ -74,4 +140,147 @@ pub fn Catalog.routes_for(self, journey: Journey) -> [Route] {
   from self
 
   @routes.get(journey) else return []
+}
+
+// The catalog has the office's editions, and just the shortest routes along the office's mappings.
+pub spec fn Catalog.is_loaded_from(self, source: CatalogSource) -> Bool {
+  @editions.is_loaded_from(source.editions)
+    and (every mapping in source.mappings {
+      every level in mapping.levels { mapping.is_valid(@editions, level) }
+    })
+    and (every journey, routes in @routes { are_routes(source.mappings, journey, routes) })
+    and every edition in source.editions {
+      every level in edition.levels {
+        has_routes_from(source.mappings, @routes, level, edition.edition)
+      }
+    }
+}
+
+// Wherever the mappings lead from this edition, there are routes both ways, and no path leads back.
+spec fn has_routes_from(
+  sources: [MappingSource],
+  routes: Routes,
+  level: Level,
+  from: Text,
+) -> Bool {
+  every to: Text {
+    every legs: Legs {
+      if is_path(sources, Journey { level, from, to }, legs) {
+        back = Journey { level, from: to, to: from }
+        routes.has(Journey { level, from, to }) and routes.has(back) and every others: Legs {
+          if is_path(sources, back, others) { others.is_empty() }
+        }
+      }
+    }
+  }
+}
+
+// Whether these are the routes along the shortest paths, going either forward or backward.
+spec fn are_routes(sources: [MappingSource], journey: Journey, routes: [Route]) -> Bool {
+  opaque
+  any direction: Direction {
+    any paths: List<Legs> { follow_paths(sources, journey, direction, paths, routes) }
+  }
+}
+
+// `paths` are the shortest between the journey's editions, and there's a route along each.
+spec fn follow_paths(
+  sources: [MappingSource],
+  journey: Journey,
+  direction: Direction,
+  paths: [Legs],
+  routes: [Route],
+) -> Bool {
+  are_shortest(sources, in_order_of_time(journey, direction), paths)
+    and routes.size == paths.size
+    and every at, route in routes { applies(sources, paths[at], direction, route) }
+}
+
+spec fn in_order_of_time(journey: Journey, direction: Direction) -> Journey {
+  if direction is :forward {
+    journey
+  } else {
+    Journey { ..journey, from: journey.to, to: journey.from }
+  }
+}
+
+// The route has the office's mapping for each leg, in order. Going backward, the last comes first.
+spec fn applies(
+  sources: [MappingSource],
+  legs: [Journey],
+  direction: Direction,
+  route: [Frozen<Mapping>],
+) -> Bool {
+  route.size == legs.size and every at, mapping in route {
+    leg = legs[if direction is :forward { at } else { legs.size - 1 - at }]
+    every source in sources {
+      if is_for(source, leg) { mapping.is_loaded_from(source, leg.level, direction) }
+    }
+  }
+}
+
+// The route starts at the journey's first edition, has no gap, and ends at its last. Each mapping
+// on it is one of the office's for that level, and they're all read in the same direction.
+pub spec fn is_route(
+  sources: [MappingSource],
+  journey: Journey,
+  direction: Direction,
+  route: [Frozen<Mapping>],
+) -> Bool {
+  edition_after(journey, route, route.size) == journey.to and every at, mapping in route {
+    any source in sources {
+      source.levels.has(journey.level)
+        and source.start(direction) == edition_after(journey, route, at)
+        and mapping.is_loaded_from(source, journey.level, direction)
+    }
+  }
+}
+
+spec fn edition_after(journey: Journey, route: [Frozen<Mapping>], count: Int) -> Text {
+  if 0 < count <= route.size { route[count - 1].to } else { journey.from }
+}
+
+pub proof fn every_route_is_real(source: CatalogSource, catalog: Catalog, journey: Journey) {
+  require catalog.is_loaded_from(source)
+
+  claim every route in catalog.routes_for(journey) {
+    is_route(source.mappings, journey, :forward, route)
+      or is_route(source.mappings, journey, :backward, route)
+  }
+
+  routes = catalog.routes_for(journey)
+  prove every direction: Direction {
+    every paths: List<Legs> {
+      every at, route in routes {
+        if follow_paths(source.mappings, journey, direction, paths, routes) {
+          is_route(source.mappings, journey, direction, route)
+        }
+      }
+    }
+  } by {
+    a_path_makes_a_route(source.mappings, journey, direction, paths[at], route)
+  }
+}
+
+// If the office's mappings lead from one edition to the other, either way, then the catalog has a
+// route that way along each of the shortest paths, and no other.
+pub proof fn no_route_is_missed(
+  source: CatalogSource,
+  catalog: Catalog,
+  journey: Journey,
+  direction: Direction,
+  legs: Legs,
+) {
+  require catalog.is_loaded_from(source)
+  require catalog.editions.has_edition(journey.from, journey.level)
+  require is_path(source.mappings, in_order_of_time(journey, direction), legs)
+
+  claim any paths: List<Legs> {
+    follow_paths(source.mappings, journey, direction, paths, catalog.routes_for(journey))
+  }
+
+  earlier = in_order_of_time(journey, direction).from
+  prove catalog.editions.has_edition(earlier, journey.level)
+  prove has_routes_from(source.mappings, catalog.routes, journey.level, earlier)
+  prove are_routes(source.mappings, journey, catalog.routes_for(journey))
 }

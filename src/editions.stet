@@ -96,6 +96,7 @@ fn Editions.add_subjects(
 // It has just the office's editions and subjects, and each subject is in just the categories that
 // the office nested it in.
 pub spec fn Editions.is_loaded_from(self, sources: [EditionSource]) -> Bool {
+  opaque
   (every edition: Text {
     every level: Level {
       @has_edition(edition, level) == sources.any(source => source.is_for(edition, level))

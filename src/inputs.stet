@@ -22,7 +22,13 @@ pub InputError is Shown {
   }
 }
 
-pub fn read_catalog(file: [u8]) -> Catalog { Catalog(json.decode_strict<CatalogSource>(file)) }
+pub fn read_catalog(file: [u8]) -> Catalog {
+  claim if succeeds {
+    json.decode_strict<CatalogSource>(file) returns given and result.is_loaded_from(given)
+  }
+
+  Catalog(json.decode_strict<CatalogSource>(file))
+}
 
 pub fn read_postings(catalog: Catalog, file: [u8]) -> List<Posting> {
   // No posting is left out, and each is as it was decoded.

@@ -100,6 +100,7 @@ pub spec fn Mapping.is_loaded_from(
   level: Level,
   direction: Direction,
 ) -> Bool {
+  opaque
   @to == source.end(direction) and every from: Subject {
     every to: Subject { @leads(from, to) == source.joins(level, direction, from, to) }
   }
@@ -125,6 +126,10 @@ pub spec fn MappingSource.joins(
     and @has_pair(earlier.code, later.code)
 }
 
+pub spec fn MappingSource.start(self, direction: Direction) -> Text {
+  if direction is :forward { @from } else { @to }
+}
+
 pub spec fn MappingSource.end(self, direction: Direction) -> Text {
   if direction is :forward { @to } else { @from }
 }
@@ -138,7 +143,7 @@ spec fn Row.has_pair(self, earlier: Str, later: Str) -> Bool {
 }
 
 // The catalog has both editions at this level, and every code that the rows name.
-spec fn MappingSource.is_valid(self, editions: Editions, level: Level) -> Bool {
+pub spec fn MappingSource.is_valid(self, editions: Editions, level: Level) -> Bool {
   editions.has_edition(@from, level) and editions.has_edition(@to, level) and every row in @rows {
     (every code in row.from { editions.has(Subject { edition: @from, level, code }) })
       and every code in row.to { editions.has(Subject { edition: @to, level, code }) }
