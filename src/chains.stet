@@ -31,7 +31,18 @@ pub fn follow(editions: Editions, route: [Frozen<Mapping>], start: Subject) -> T
   }
 
   claim every dead_end in result.dead_ends {
-    is_chain(editions, route, start, dead_end.chain, dead_end.subject)
+    is_dead_end(editions, route, start, dead_end.chain, dead_end.subject, dead_end.edition)
+  }
+
+  // Each branch that's lost has its dead end.
+  claim every at, mapping in route {
+    every subject: Subject {
+      if is_lost_at(editions, route, start, at, subject) {
+        any dead_end in result.dead_ends {
+          dead_end.subject == subject and dead_end.edition == mapping.to
+        }
+      }
+    }
   }
 
   var trace = Trace { reached: Map(), dead_ends: [] }
@@ -44,6 +55,20 @@ pub fn follow(editions: Editions, route: [Frozen<Mapping>], start: Subject) -> T
     invariant trace.dead_ends.is_empty() == not gets_lost(editions, route[..at], start)
     invariant every end, chain in trace.reached {
       chain.size == at and is_chain(editions, route, start, chain, end)
+    }
+
+    invariant every dead_end in trace.dead_ends {
+      is_dead_end(editions, route, start, dead_end.chain, dead_end.subject, dead_end.edition)
+    }
+
+    invariant every before in 0..at {
+      every subject: Subject {
+        if is_lost_at(editions, route, start, before, subject) {
+          any dead_end in trace.dead_ends {
+            dead_end.subject == subject and dead_end.edition == route[before].to
+          }
+        }
+      }
     }
 
     next = cross(editions, mapping, trace.reached)
@@ -64,7 +89,17 @@ fn cross(editions: Editions, mapping: Mapping, chains: Map<Subject, List<Link>>)
   claim result.dead_ends.is_empty()
     == every subject, _ in chains { not links_from(editions, mapping, subject).is_empty() }
   claim chains.is_empty() or not result.reached.is_empty() or not result.dead_ends.is_empty()
-  claim every dead_end in result.dead_ends { chains.get(dead_end.subject) == dead_end.chain }
+  claim every dead_end in result.dead_ends {
+    chains.get(dead_end.subject) == dead_end.chain
+      and dead_end.edition == mapping.to
+      and links_from(editions, mapping, dead_end.subject).is_empty()
+  }
+
+  claim every subject, _ in chains {
+    if links_from(editions, mapping, subject).is_empty() {
+      any dead_end in result.dead_ends { dead_end.subject == subject }
+    }
+  }
 
   var reached = Map<Subject, List<Link>>(), dead_ends = List<DeadEnd>()
   for subject, chain in chains {
@@ -162,4 +197,32 @@ pub spec fn is_chain(
     and last.to == end
     and links_from(editions, route[chain.size - 1], last.from).has(last)
     and is_chain(editions, route, start, chain[..chain.size - 1], last.from)
+}
+
+// Whether a branch of `start` gets as far as `subject`, which `route[at]` has no row for.
+pub spec fn is_lost_at(
+  editions: Editions,
+  route: [Frozen<Mapping>],
+  start: Subject,
+  at: Int,
+  subject: Subject,
+) -> Bool {
+  0 <= at < route.size
+    and leads_to(editions, route[..at], start, subject)
+    and links_from(editions, route[at], subject).is_empty()
+}
+
+// Whether the chain stops at `end` because the next mapping, to `edition`, has no row for it.
+pub spec fn is_dead_end(
+  editions: Editions,
+  route: [Frozen<Mapping>],
+  start: Subject,
+  chain: [Link],
+  end: Subject,
+  edition: Text,
+) -> Bool {
+  next = route.get(chain.size) else return false
+  is_chain(editions, route, start, chain, end)
+    and next.to == edition
+    and links_from(editions, next, end).is_empty()
 }

@@ -1,7 +1,7 @@
 // Assesses one degree against the majors that a posting lists for its level.
 import json { Json }
 import ./catalog { Catalog }
-import ./chains { DeadEnd, Link, follow, gets_lost, is_chain, leads_to }
+import ./chains { DeadEnd, Link, follow, gets_lost, is_chain, is_dead_end, is_lost_at, leads_to }
 import ./editions { Editions }
 import ./majors { Majors, Standing }
 import ./mappings { Mapping }
@@ -36,6 +36,7 @@ pub fn assess(catalog: Catalog, majors: Majors, degree: Subject) -> Assessment {
   claim (result.verdict == :eligible) == is_accepted(catalog, majors, degree)
   claim (result.verdict == :ineligible) == is_rejected(catalog, majors, degree)
   claim has_real_chains(catalog, majors, result)
+  claim has_every_branch(catalog, majors, result)
 
   if not catalog.editions.has(degree) { return unfollowed(degree, :not_in_catalog) }
   routes = routes_to(catalog, majors, degree)
@@ -71,7 +72,8 @@ fn branches_along(
     == is_accepted_along(editions, route, majors, degree)
   claim result.all(branch => branch.finding.verdict() == :ineligible)
     == is_rejected_along(editions, route, majors, degree)
-  claim every branch in result { is_chain(editions, route, degree, branch.chain, branch.end) }
+  claim every branch in result { is_branch(editions, route, majors, degree, branch) }
+  claim covers(editions, route, degree, result)
 
   trace = follow(editions, route, degree)
   var branches = List<Branch>()
@@ -83,6 +85,8 @@ fn branches_along(
     == every end, _ in trace.reached { majors.rejects(editions, end) }
   prove branches.all(branch => branch.finding.verdict() == :eligible)
     == every end, _ in trace.reached { majors.accepts_all_of(editions, end) }
+
+  prove every end, _ in trace.reached { has_arrival(branches, end) }
 
   for DeadEnd { chain, subject, edition } in trace.dead_ends {
     branches.push(Branch { chain, end: subject, finding: :no_row(edition) })
@@ -105,15 +109,71 @@ pub spec fn is_rejected(catalog: Catalog, majors: Majors, degree: Subject) -> Bo
   }
 }
 
-// Each chain starts at the degree's major, and follows a route to the posting's edition.
+// Each chain starts at the degree's major and follows a route to the posting's edition, as far as
+// it can, and its finding is true. A major that can't be followed has one branch, which says why.
 pub spec fn has_real_chains(catalog: Catalog, majors: Majors, assessment: Assessment) -> Bool {
+  opaque
   degree = assessment.degree
-  every branch in assessment.branches {
-    (branch.chain.is_empty() and branch.end == degree)
-      or any route in routes_to(catalog, majors, degree) {
-        is_chain(catalog.editions, route, degree, branch.chain, branch.end)
+  if can_follow(catalog, majors, degree) {
+    not assessment.branches.is_empty() and every branch in assessment.branches {
+      any route in routes_to(catalog, majors, degree) {
+        is_branch(catalog.editions, route, majors, degree, branch)
+      }
+    }
+  } else {
+    why: Finding = if catalog.editions.has(degree) {
+      :no_route(majors.edition)
+    } else {
+      :not_in_catalog
+    }
+
+    assessment.branches == [Branch { chain: [], end: degree, finding: why }]
+  }
+}
+
+spec fn is_branch(
+  editions: Editions,
+  route: [Frozen<Mapping>],
+  majors: Majors,
+  degree: Subject,
+  branch: Branch,
+) -> Bool {
+  match branch.finding {
+    :arrived(standing) => branch.chain.size == route.size
+      and is_chain(editions, route, degree, branch.chain, branch.end)
+      and majors.is_reason(editions, branch.end, standing)
+    :no_row(edition) => is_dead_end(editions, route, degree, branch.chain, branch.end, edition)
+    :no_route(_) | :not_in_catalog => false
+  }
+}
+
+// There's a branch for each subject that the major became, and for each that was lost on the way.
+pub spec fn has_every_branch(catalog: Catalog, majors: Majors, assessment: Assessment) -> Bool {
+  opaque
+  degree = assessment.degree
+  not catalog.editions.has(degree) or every route in routes_to(catalog, majors, degree) {
+    covers(catalog.editions, route, degree, assessment.branches)
+  }
+}
+
+spec fn covers(
+  editions: Editions,
+  route: [Frozen<Mapping>],
+  degree: Subject,
+  branches: [Branch],
+) -> Bool {
+  every end: Subject {
+    (not leads_to(editions, route, degree, end) or has_arrival(branches, end))
+      and every at, mapping in route {
+        if is_lost_at(editions, route, degree, at, end) {
+          any branch in branches { branch.end == end and branch.finding == :no_row(mapping.to) }
+        }
       }
   }
+}
+
+pub spec fn has_arrival(branches: [Branch], end: Subject) -> Bool {
+  any branch in branches { branch.end == end and branch.finding is :arrived(_) }
 }
 
 spec fn can_follow(catalog: Catalog, majors: Majors, degree: Subject) -> Bool {

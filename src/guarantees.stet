@@ -24,6 +24,9 @@ pub proof fn a_mixed_split_needs_a_ruling(
   require not majors.accepts_all_of(catalog.editions, unwanted)
 
   claim assess(catalog, majors, degree).verdict == :needs_ruling
+
+  // The wanted subject is what keeps the degree from being ineligible.
+  prove not majors.rejects(catalog.editions, wanted)
 }
 
 pub proof fn an_excluded_major_is_never_accepted(

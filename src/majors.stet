@@ -83,13 +83,7 @@ pub Standing is Json
 pub fn Majors.standing(self, editions: Editions, subject: Subject) -> Standing {
   claim (result is :accepted(_)) == @accepts_all_of(editions, subject)
   claim (result is :excluded(_) | :not_listed) == @rejects(editions, subject)
-  claim if result is :accepted(listed) {
-    @accepted.has(listed) and editions.lineage_of(subject).has(listed)
-  }
-
-  claim if result is :excluded(listed) {
-    @excluded.has(listed) and editions.lineage_of(subject).has(listed)
-  }
+  claim @is_reason(editions, subject, result)
 
   // A reused number never creates a match.
   claim if result is :accepted(_) { subject.edition == @edition and subject.level == @level }
@@ -112,6 +106,39 @@ pub fn Majors.standing(self, editions: Editions, subject: Subject) -> Standing {
 
   part = @accepted.first_where(each => editions.is_within(each, subject)) else return :not_listed
   :partly_accepted(part)
+}
+
+// Whether `standing` is the subject's, and the list really has the subjects that it names.
+pub spec fn Majors.is_reason(
+  self,
+  editions: Editions,
+  subject: Subject,
+  standing: Standing,
+) -> Bool {
+  opaque
+  lineage = editions.lineage_of(subject)
+  is_under_accepted = @accepted.any(listed => lineage.has(listed))
+  is_under_excluded = @excluded.any(listed => lineage.has(listed))
+  match standing {
+    :accepted(listed) =>
+      @accepts_all_of(editions, subject) and @accepted.has(listed) and lineage.has(listed)
+    :excluded(listed) =>
+      @rejects(editions, subject) and @excluded.has(listed) and lineage.has(listed)
+    :not_listed => @rejects(editions, subject) and not is_under_excluded
+    :contradictory(accepted, excluded) => not @rejects(editions, subject)
+      and @accepted.has(accepted)
+      and lineage.has(accepted)
+      and @excluded.has(excluded)
+      and lineage.has(excluded)
+    :partly_accepted(part) => not is_under_accepted
+      and not is_under_excluded
+      and @accepted.has(part)
+      and editions.lineage_of(part).has(subject)
+    :partly_excluded(part) => is_under_accepted
+      and not is_under_excluded
+      and @excluded.has(part)
+      and editions.lineage_of(part).has(subject)
+  }
 }
 
 // The subject or one of its categories is accepted, and no exclusion is above it, on it or in it.
