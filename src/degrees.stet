@@ -95,6 +95,14 @@ fn branches_along(
   branches
 }
 
+// It has the degree's true verdict, and shows all of the reasons for that and nothing else.
+pub spec fn Assessment.is_right(self, catalog: Catalog, majors: Majors) -> Bool {
+  (@verdict == :eligible) == is_accepted(catalog, majors, @degree)
+    and (@verdict == :ineligible) == is_rejected(catalog, majors, @degree)
+    and has_real_chains(catalog, majors, self)
+    and has_every_branch(catalog, majors, self)
+}
+
 // The major can be followed to the posting's edition, and all that it became there is accepted.
 pub spec fn is_accepted(catalog: Catalog, majors: Majors, degree: Subject) -> Bool {
   can_follow(catalog, majors, degree) and every route in routes_to(catalog, majors, degree) {

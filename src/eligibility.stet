@@ -1,7 +1,7 @@
 // Decides whether a graduate's degrees satisfy a posting.
 import json { Json }
 import ./catalog { Catalog }
-import ./degrees { Assessment, assess, has_real_chains, is_accepted, is_rejected }
+import ./degrees { Assessment, assess, is_accepted, is_rejected }
 import ./majors { Majors }
 import ./postings { DegreeRule, Posting }
 import ./subjects { Level, Subject }
@@ -18,11 +18,15 @@ pub Decision is Json
 pub fn decide(catalog: Catalog, posting: Posting, degrees: [Subject]) -> Decision {
   claim (result.verdict == :eligible) == qualifies(catalog, posting, degrees, :refused)
   claim (result.verdict == :ineligible) == not qualifies(catalog, posting, degrees, :granted)
+
+  // Each list is shown, and each degree is shown under the list that it counts for, or as ignored.
   claim result.levels.size == posting.lists.size and every at, level in result.levels {
-    every shown in level.degrees {
-      degrees.has(shown.degree) and has_real_chains(catalog, posting.lists[at], shown)
-    }
+    level.is_right(catalog, posting.rule, posting.lists[at], degrees)
   }
+
+  claim result.ignored == degrees.filter(degree => {
+    not posting.lists.any(list => is_asked_about(posting.rule, list, degrees, degree))
+  })
 
   levels = posting.lists.map(list => decide_level(catalog, posting.rule, list, degrees))
   verdicts = levels.map(level => level.verdict)
@@ -44,11 +48,7 @@ fn decide_level(
   list: Majors,
   degrees: [Subject],
 ) -> LevelDecision {
-  claim (result.verdict == :eligible) == meets(catalog, rule, list, degrees, :refused)
-  claim (result.verdict == :ineligible) == not meets(catalog, rule, list, degrees, :granted)
-  claim every shown in result.degrees {
-    degrees.has(shown.degree) and has_real_chains(catalog, list, shown)
-  }
+  claim result.is_right(catalog, rule, list, degrees)
 
   assessments = degrees
     .filter(degree => counts(rule, list, degrees, degree))
@@ -62,6 +62,8 @@ fn decide_level(
 
 // Whether `degree`, which is one of `degrees`, is compared with this list.
 fn counts(rule: DegreeRule, list: Majors, degrees: [Subject], degree: Subject) -> Bool {
+  claim result == is_asked_about(rule, list, degrees, degree)
+
   degree.level == list.level and match rule {
     :any_degree | :every_level => true
     :highest_degree => degrees.all(other => other.level.rank <= degree.level.rank)
@@ -93,12 +95,36 @@ spec fn meets(
   rulings: Rulings,
 ) -> Bool {
   any degree in degrees {
-    degree.level == list.level
-      and not (rule == :highest_degree
-        and any other in degrees { other.level.rank > degree.level.rank })
-      and match rulings {
-        :refused => is_accepted(catalog, list, degree)
-        :granted => not is_rejected(catalog, list, degree)
-      }
+    is_asked_about(rule, list, degrees, degree) and match rulings {
+      :refused => is_accepted(catalog, list, degree)
+      :granted => not is_rejected(catalog, list, degree)
+    }
   }
+}
+
+spec fn is_asked_about(
+  rule: DegreeRule,
+  list: Majors,
+  degrees: [Subject],
+  degree: Subject,
+) -> Bool {
+  degree.level == list.level
+    and not (rule == :highest_degree
+      and any other in degrees { other.level.rank > degree.level.rank })
+}
+
+// It has the list's true verdict, and a right assessment of just the degrees that count, in order.
+spec fn LevelDecision.is_right(
+  self,
+  catalog: Catalog,
+  rule: DegreeRule,
+  list: Majors,
+  degrees: [Subject],
+) -> Bool {
+  @level == list.level
+    and (@verdict == :eligible) == meets(catalog, rule, list, degrees, :refused)
+    and (@verdict == :ineligible) == not meets(catalog, rule, list, degrees, :granted)
+    and @degrees.map(shown => shown.degree)
+      == degrees.filter(degree => is_asked_about(rule, list, degrees, degree))
+    and every shown in @degrees { shown.is_right(catalog, list) }
 }
