@@ -82,21 +82,21 @@ pub fn follow(editions: Editions, route: [Frozen<Mapping>], start: Subject) -> T
 // Extends each chain by one mapping.
 fn cross(editions: Editions, mapping: Mapping, chains: Map<Subject, List<Link>>) -> Trace {
   claim every subject, _ in chains {
-    every link in links_from(editions, mapping, subject) { result.reached.has(link.to) }
+    every link in links_of(editions, mapping, subject) { result.reached.has(link.to) }
   }
 
   claim every end, chain in result.reached { is_extended(editions, mapping, chains, chain, end) }
   claim result.dead_ends.is_empty()
-    == every subject, _ in chains { not links_from(editions, mapping, subject).is_empty() }
+    == every subject, _ in chains { not links_of(editions, mapping, subject).is_empty() }
   claim chains.is_empty() or not result.reached.is_empty() or not result.dead_ends.is_empty()
   claim every dead_end in result.dead_ends {
     chains.get(dead_end.subject) == dead_end.chain
       and dead_end.edition == mapping.to
-      and links_from(editions, mapping, dead_end.subject).is_empty()
+      and links_of(editions, mapping, dead_end.subject).is_empty()
   }
 
   claim every subject, _ in chains {
-    if links_from(editions, mapping, subject).is_empty() {
+    if links_of(editions, mapping, subject).is_empty() {
       any dead_end in result.dead_ends { dead_end.subject == subject }
     }
   }
@@ -126,13 +126,27 @@ spec fn is_extended(
 ) -> Bool {
   last = chain.last() else return false
   last.to == end
-    and links_from(editions, mapping, last.from).has(last)
+    and links_of(editions, mapping, last.from).has(last)
     and chains.get(last.from) is some(before)
     and before == chain[..chain.size - 1]
 }
 
 // Applies the subject's own row, or else that of the nearest of its categories that has one.
 pub fn links_from(editions: Editions, mapping: Mapping, subject: Subject) -> List<Link> {
+  claim result == links_of(editions, mapping, subject)
+
+  lineage = editions.lineage(subject)
+  holder = lineage.first_where(each => not mapping.steps_from(each).is_empty()) else return []
+  category: Subject? = if holder == subject { none } else { holder }
+  mapping.steps_from(holder).map(step => {
+    Link { from: subject, category, relation: step.relation, to: step.to }
+  })
+}
+
+// The same rule, for claims. A proof can't suppose that the code above returns.
+pub spec fn links_of(editions: Editions, mapping: Mapping, subject: Subject) -> [Link] {
+  opaque
+
   claim every link in result {
     link.from == subject and link.to.edition == mapping.to and link.to.level == subject.level
   }
@@ -151,7 +165,7 @@ pub fn links_from(editions: Editions, mapping: Mapping, subject: Subject) -> Lis
     }
   }
 
-  lineage = editions.lineage(subject)
+  lineage = editions.lineage_of(subject)
   holder = lineage.first_where(each => not mapping.steps_from(each).is_empty()) else return []
   category: Subject? = if holder == subject { none } else { holder }
   mapping.steps_from(holder).map(step => {
@@ -171,7 +185,7 @@ pub spec fn leads_to(
   last = route.last() else return end == start
   any middle: Subject {
     leads_to(editions, route[..route.size - 1], start, middle)
-      and links_from(editions, last, middle).any(link => link.to == end)
+      and links_of(editions, last, middle).any(link => link.to == end)
   }
 }
 
@@ -180,7 +194,7 @@ pub spec fn gets_lost(editions: Editions, route: [Frozen<Mapping>], start: Subje
   last = route.last() else return false
   before = route[..route.size - 1]
   gets_lost(editions, before, start) or any middle: Subject {
-    leads_to(editions, before, start, middle) and links_from(editions, last, middle).is_empty()
+    leads_to(editions, before, start, middle) and links_of(editions, last, middle).is_empty()
   }
 }
 
@@ -192,10 +206,15 @@ pub spec fn is_chain(
   chain: [Link],
   end: Subject,
 ) -> Bool {
+  claim if result {
+    chain.size <= route.size
+      and every at, link in chain { links_of(editions, route[at], link.from).has(link) }
+  }
+
   last = chain.last() else return end == start
   chain.size <= route.size
     and last.to == end
-    and links_from(editions, route[chain.size - 1], last.from).has(last)
+    and links_of(editions, route[chain.size - 1], last.from).has(last)
     and is_chain(editions, route, start, chain[..chain.size - 1], last.from)
 }
 
@@ -209,7 +228,7 @@ pub spec fn is_lost_at(
 ) -> Bool {
   0 <= at < route.size
     and leads_to(editions, route[..at], start, subject)
-    and links_from(editions, route[at], subject).is_empty()
+    and links_of(editions, route[at], subject).is_empty()
 }
 
 // Whether the chain stops at `end` because the next mapping, to `edition`, has no row for it.
@@ -224,5 +243,5 @@ pub spec fn is_dead_end(
   next = route.get(chain.size) else return false
   is_chain(editions, route, start, chain, end)
     and next.to == edition
-    and links_from(editions, next, end).is_empty()
+    and links_of(editions, next, end).is_empty()
 }

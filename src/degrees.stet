@@ -42,6 +42,13 @@ pub fn assess(catalog: Catalog, majors: Majors, degree: Subject) -> Assessment {
   routes = routes_to(catalog, majors, degree)
   if routes.is_empty() { return unfollowed(degree, :no_route(majors.edition)) }
   branches = routes.flat_map(route => branches_along(catalog.editions, route, majors, degree))
+
+  // The branches agree exactly when the routes do.
+  prove branches.all(branch => branch.finding.verdict() == :eligible)
+    == every route in routes { is_accepted_along(catalog.editions, route, majors, degree) }
+  prove branches.all(branch => branch.finding.verdict() == :ineligible)
+    == every route in routes { is_rejected_along(catalog.editions, route, majors, degree) }
+
   Assessment {
     degree,
     verdict: unanimous(branches.map(branch => branch.finding.verdict())),
