@@ -284,3 +284,29 @@ pub proof fn no_route_is_missed(
   prove has_routes_from(source.mappings, catalog.routes, journey.level, earlier)
   prove are_routes(source.mappings, journey, catalog.routes_for(journey))
 }
+
+// If the office maps one edition straight to another, that mapping is the whole route.
+pub proof fn a_direct_mapping_is_the_route(
+  source: CatalogSource,
+  catalog: Catalog,
+  mapping: MappingSource,
+  level: Level,
+  direction: Direction,
+) {
+  require catalog.is_loaded_from(source)
+  require source.mappings.has(mapping) and mapping.levels.has(level)
+
+  spec journey = Journey { level, from: mapping.start(direction), to: mapping.end(direction) }
+  claim not catalog.routes_for(journey).is_empty() and every route in catalog.routes_for(journey) {
+    route.size == 1 and route[0].is_loaded_from(mapping, level, direction)
+  }
+
+  leg = Journey { level, from: mapping.from, to: mapping.to }
+  prove has_routes_from(source.mappings, catalog.routes, level, mapping.from)
+  no_route_is_missed(source, catalog, journey, direction, [leg])
+  prove every paths: List<Legs> {
+    if are_shortest(source.mappings, leg, paths) {
+      every legs in paths { legs == [leg] }
+    }
+  }
+}

@@ -49,6 +49,13 @@ pub fn assess(catalog: Catalog, majors: Majors, degree: Subject) -> Assessment {
   prove branches.all(branch => branch.finding.verdict() == :ineligible)
     == every route in routes { is_rejected_along(catalog.editions, route, majors, degree) }
 
+  // Joining the routes' branches loses none of them.
+  prove every route in routes { covers(catalog.editions, route, degree, branches) } by {
+    prove every branch in branches_along(catalog.editions, route, majors, degree) {
+      branches.has(branch)
+    }
+  }
+
   Assessment {
     degree,
     verdict: unanimous(branches.map(branch => branch.finding.verdict())),

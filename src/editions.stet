@@ -125,6 +125,26 @@ pub spec fn is_placed(sources: [EditionSource], subject: Subject, categories: [T
   }
 }
 
+// Whether the office nested the subject in the category with this code, at any depth.
+pub spec fn is_nested_in(sources: [EditionSource], subject: Subject, code: Text) -> Bool {
+  any categories: List<Text> {
+    is_placed(sources, subject, categories) and categories.has(code)
+  }
+}
+
+pub proof fn lineage_is_the_offices(
+  editions: Editions,
+  sources: [EditionSource],
+  subject: Subject,
+) {
+  require editions.is_loaded_from(sources)
+
+  claim every code: Text {
+    editions.lineage_of(subject).has(Subject { ..subject, code })
+      == (code == subject.code or is_nested_in(sources, subject, code))
+  }
+}
+
 spec fn is_nested(sources: [SubjectSource], above: [Text], code: Str, categories: [Text]) -> Bool {
   any source in sources { source.holds(above, code, categories) }
 }

@@ -1,0 +1,205 @@
+// What the office can rely on, stated about its own editions, rows and lists.
+import ./catalog {
+  Catalog, CatalogSource, a_direct_mapping_is_the_route, every_route_is_real, no_route_is_missed,
+}
+import ./chains { Link, gets_lost, is_chain, leads_to, links_of }
+import ./degrees { assess, routes_to }
+import ./editions { is_nested_in, is_placed, lineage_is_the_offices }
+import ./majors { Majors, MajorsSource }
+import ./mappings { Direction, Mapping, MappingSource }
+import ./paths { Journey }
+import ./subjects { Subject }
+
+// Whether one of the office's mappings has a row that leads from `from` to `to`, read this way.
+spec fn has_row(source: CatalogSource, direction: Direction, from: Subject, to: Subject) -> Bool {
+  any mapping in source.mappings {
+    mapping.levels.has(from.level) and mapping.joins(from.level, direction, from, to)
+  }
+}
+
+// If a major has rows of its own into the list's edition, it's eligible exactly when all that
+// they lead to is accepted, and ineligible exactly when all is rejected.
+pub proof fn a_majors_own_rows_decide(
+  source: CatalogSource,
+  catalog: Catalog,
+  majors: Majors,
+  mapping: MappingSource,
+  direction: Direction,
+  degree: Subject,
+  one: Subject,
+) {
+  require catalog.is_loaded_from(source)
+  require source.mappings.has(mapping) and mapping.levels.has(degree.level)
+  require mapping.joins(degree.level, direction, degree, one) and one.edition == majors.edition
+
+  claim (assess(catalog, majors, degree).verdict == :eligible) == every end: Subject {
+    if mapping.joins(degree.level, direction, degree, end) {
+      majors.accepts_all_of(catalog.editions, end)
+    }
+  }
+
+  claim (assess(catalog, majors, degree).verdict == :ineligible) == every end: Subject {
+    if mapping.joins(degree.level, direction, degree, end) { majors.rejects(catalog.editions, end) }
+  }
+
+  a_direct_mapping_is_the_route(source, catalog, mapping, degree.level, direction)
+  prove catalog.editions.has(degree)
+  prove every route in routes_to(catalog, majors, degree) {
+    not gets_lost(catalog.editions, route, degree) and every end: Subject {
+      leads_to(catalog.editions, route, degree, end)
+        == mapping.joins(degree.level, direction, degree, end)
+    }
+  } by {
+    one_mapping_leads_by_its_rows(catalog, route, mapping, direction, degree, one)
+  }
+}
+
+proof fn one_mapping_leads_by_its_rows(
+  catalog: Catalog,
+  route: [Frozen<Mapping>],
+  mapping: MappingSource,
+  direction: Direction,
+  degree: Subject,
+  one: Subject,
+) {
+  require route.size == 1 and route[0].is_loaded_from(mapping, degree.level, direction)
+  require mapping.joins(degree.level, direction, degree, one)
+
+  claim not gets_lost(catalog.editions, route, degree)
+  claim every end: Subject {
+    leads_to(catalog.editions, route, degree, end)
+      == mapping.joins(degree.level, direction, degree, end)
+  }
+
+  prove route[0].leads(degree, one)
+  prove every end: Subject {
+    links_of(catalog.editions, route[0], degree).any(link => link.to == end)
+      == route[0].leads(degree, end)
+  }
+}
+
+// In the list's own edition, a major is eligible if the posting accepts it or one of its
+// categories, and excludes nothing.
+pub proof fn a_listed_major_is_eligible(
+  source: CatalogSource,
+  catalog: Catalog,
+  list: MajorsSource,
+  majors: Majors,
+  degree: Subject,
+  categories: List<Text>,
+  code: Text,
+) {
+  require catalog.is_loaded_from(source) and majors.is_loaded_from(list)
+  require degree.edition == list.edition and degree.level == list.level
+  require is_placed(source.editions, degree, categories)
+  require list.accept.has(code) and (code == degree.code or categories.has(code))
+  require list.exclude.is_empty()
+
+  claim assess(catalog, majors, degree).verdict == :eligible
+
+  prove catalog.editions.lineage_of(degree).has(Subject { ..degree, code })
+
+  journey = Journey { level: list.level, from: list.edition, to: list.edition }
+  no_route_is_missed(source, catalog, journey, :forward, [])
+}
+
+// A degree is never eligible if a branch ends at a code that the posting excludes, or at one that
+// the office nested in an excluded category.
+pub proof fn an_excluded_code_is_never_accepted(
+  source: CatalogSource,
+  catalog: Catalog,
+  list: MajorsSource,
+  majors: Majors,
+  degree: Subject,
+  end: Subject,
+  code: Text,
+) {
+  require catalog.is_loaded_from(source) and majors.is_loaded_from(list)
+  require any route in routes_to(catalog, majors, degree) {
+    leads_to(catalog.editions, route, degree, end)
+  }
+
+  require list.exclude.has(code) and (end.code == code or is_nested_in(source.editions, end, code))
+
+  claim assess(catalog, majors, degree).verdict != :eligible
+
+  prove not majors.accepts_all_of(catalog.editions, end)
+}
+
+// Whether the link is in a row of the subject's own, or of a category that it's nested in.
+spec fn is_offices(source: CatalogSource, link: Link) -> Bool {
+  holder = link.category else link.from
+  (has_row(source, :forward, holder, link.to) or has_row(source, :backward, holder, link.to))
+    and holder.edition == link.from.edition
+    and holder.level == link.from.level
+    and (holder == link.from or is_nested_in(source.editions, link.from, holder.code))
+}
+
+// Each link that's shown is in one of the office's rows, for the link's own degree level.
+pub proof fn every_link_is_in_the_offices_rows(
+  source: CatalogSource,
+  catalog: Catalog,
+  majors: Majors,
+  degree: Subject,
+) {
+  require catalog.is_loaded_from(source)
+
+  claim every branch in assess(catalog, majors, degree).branches {
+    every link in branch.chain { is_offices(source, link) }
+  }
+
+  journey = Journey { level: degree.level, from: degree.edition, to: majors.edition }
+  every_route_is_real(source, catalog, journey)
+  prove every route in routes_to(catalog, majors, degree) {
+    every mapping in route {
+      every subject: Subject {
+        every link in links_of(catalog.editions, mapping, subject) { is_offices(source, link) }
+      }
+    }
+  } by {
+    links_are_the_offices(source, catalog, mapping, subject)
+  }
+
+  prove every branch in assess(catalog, majors, degree).branches {
+    every route in routes_to(catalog, majors, degree) {
+      if is_chain(catalog.editions, route, degree, branch.chain, branch.end) {
+        every link in branch.chain { is_offices(source, link) }
+      }
+    }
+  }
+}
+
+proof fn links_are_the_offices(
+  source: CatalogSource,
+  catalog: Catalog,
+  mapping: Mapping,
+  subject: Subject,
+) {
+  require catalog.editions.is_loaded_from(source.editions)
+  require any given in source.mappings {
+    any level in given.levels {
+      any direction: Direction { mapping.is_loaded_from(given, level, direction) }
+    }
+  }
+
+  claim every link in links_of(catalog.editions, mapping, subject) { is_offices(source, link) }
+
+  lineage_is_the_offices(catalog.editions, source.editions, subject)
+}
+
+// A branch that's compared with the list has arrived in the list's edition.
+pub proof fn a_branch_arrives_in_the_postings_edition(
+  source: CatalogSource,
+  catalog: Catalog,
+  majors: Majors,
+  degree: Subject,
+) {
+  require catalog.is_loaded_from(source)
+
+  claim every branch in assess(catalog, majors, degree).branches {
+    if branch.finding is :arrived(_) { branch.end.edition == majors.edition }
+  }
+
+  journey = Journey { level: degree.level, from: degree.edition, to: majors.edition }
+  every_route_is_real(source, catalog, journey)
+}
