@@ -34,6 +34,13 @@ test "a mistake in a posting is refused" {
   )
 }
 
+test "a misspelled or repeated field is refused in every file" {
+  expect postings_with(`["080903"]`, `["080903"], "exclude": []`) fails json.Error { .. }
+  expect read_catalog(example_catalog.replace("mappings", "mapings")) fails json.Error { .. }
+  misspelled = example_students.replace(`"S1",`, `"S1", "degree": [],`)
+  expect read_students(misspelled) fails json.Error { .. }
+}
+
 test "an id is used only once" {
   expect postings_with("P2", "P1") fails InputError.repeated_id("P1")
   expect read_students(example_students.replace("S2", "S1")) fails InputError.repeated_id("S1")

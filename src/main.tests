@@ -73,6 +73,54 @@ test "a mistake is reported with its file, and nothing is decided" with scenario
   })
 }
 
+// Runs the command after replacing some text in one of the example's files.
+fn run_with_change(file: Str, before: Str, after: Str) -> CommandResult {
+  original = scenarios.read_file(file) else panic("it's one of the example's files")
+  write_file(file, original.replace(before, after))
+  result = run_command("c p s")
+  write_file(file, original)
+  result
+}
+
+test "a mistake in the catalog or a posting is explained" with scenarios {
+  with_example(() => {
+    for (before, after, message) in [
+      (`"edition": "2020"`, `"edition": "2012"`, "the bachelor edition 2012 is given twice"),
+      (`"code": "080910T"`, `"code": "070502"`, "bachelor 2020/070502 is given twice"),
+      (
+        `"to": "2022"`,
+        `"to": "2020"`,
+        "a mapping names the master edition 2020, which isn't in the catalog",
+      ),
+      (
+        `"doctor"], "rows"`,
+        `"doctor", "doctor"], "rows"`,
+        "the doctor mapping from 2011 to 2022 is given twice",
+      ),
+      (`"to": "2022"`, `"to": "2011"`, "the master mappings lead from 2011 back to 2011"),
+    ] {
+      expect run_with_change("c", before, after) == refusal("c: {message}")
+    }
+
+    for (before, after, message) in [
+      (`["0812"]`, "[]", "P3: it accepts no master major"),
+      (`["080903"]`, `["0809"]`, "P1: bachelor 2020/0809 is both accepted and excluded"),
+      (
+        `"master", "edition": "2022"`,
+        `"bachelor", "edition": "2020"`,
+        "P3: it has two lists of bachelor majors",
+      ),
+      (
+        `{"level": "bachelor", "edition": "2012", "accept": ["070503", "081201"]}`,
+        "",
+        "P2: it lists no majors",
+      ),
+    ] {
+      expect run_with_change("p", before, after) == refusal("p: posting {message}")
+    }
+  })
+}
+
 test "a reader that goes away ends the tool with 141" with scenarios {
   with_example(() => {
     process = start_command("c p s")

@@ -1,12 +1,13 @@
-// Compares the library with a slow model that works straight from the office's data, and so covers
-// what the proofs take as given: reading that data, and choosing routes. Every edition and level
-// uses the same few codes, in different categories, so reused numbers are everywhere.
+// Compares the library with a slow model that works straight from the office's data, and shares
+// nothing with the claims. Every edition and level uses the same few codes, in different
+// categories, so reused numbers are everywhere.
 import random
 import ./catalog { Catalog, CatalogSource }
+import ./chains { Link }
 import ./editions { EditionSource, SubjectSource }
 import ./eligibility { decide }
 import ./majors { MajorsSource }
-import ./mappings { MappingSource, Row }
+import ./mappings { MappingSource, Relation, Row }
 import ./postings { DegreeRule, Posting, PostingSource }
 import ./samples { edition }
 import ./subjects { Level, Subject }
@@ -177,6 +178,40 @@ fn model_verdict(source: CatalogSource, posting: PostingSource, degrees: [Subjec
   }
 }
 
+// Names a link's kind of change from the rows. In these catalogs, a subject's name is its code.
+fn model_relation(source: CatalogSource, link: Link) -> Relation {
+  (start, end) = (link.category else link.from, link.to)
+  is_forward = edition_names.find_where(name => name == start.edition or name == end.edition)
+    == edition_names.find(start.edition)
+  (earlier, later) = if is_forward { (start, end) } else { (end, start) }
+  mapping = source.mappings.first_where(each => {
+    each.from == earlier.edition and each.to == later.edition and each.levels.has(start.level)
+  }) else panic("a link comes from one of the mappings")
+
+  is_divided = mapping.rows.any(row => {
+    row.from.has(earlier.code) and row.to.any(code => code != later.code)
+  })
+
+  is_merged = mapping.rows.any(row => {
+    row.to.has(later.code) and row.from.any(code => code != earlier.code)
+  })
+
+  if is_divided and is_merged {
+    return if is_forward { :regrouped_into } else { :regrouped_from }
+  }
+
+  if is_divided {
+    return if is_forward { :divided_into } else { :divided_from }
+  }
+
+  if is_merged {
+    return if is_forward { :merged_into } else { :merged_from }
+  }
+
+  if earlier.code == later.code { return :unchanged }
+  if is_forward { :renamed_to } else { :renamed_from }
+}
+
 // Compares some pairings in one random catalog, and returns their verdicts.
 fn compare(seed: u64) -> List<Verdict> {
   var rng = random.new(seed), verdicts = List<Verdict>()
@@ -185,9 +220,21 @@ fn compare(seed: u64) -> List<Verdict> {
   for _ in 0..20 {
     posting = random_posting(edit rng)
     degrees = random_degrees(edit rng)
-    verdict = decide(catalog, Posting(catalog.editions, posting), degrees).verdict
-    expect verdict == model_verdict(source, posting, degrees)
-    verdicts.push(verdict)
+    decision = decide(catalog, Posting(catalog.editions, posting), degrees)
+    expect decision.verdict == model_verdict(source, posting, degrees)
+
+    // The pairing's verdict can hide a mistake about one of its degrees.
+    for at, level in decision.levels {
+      for shown in level.degrees {
+        score = model_score(source, posting.majors[at], shown.degree)
+        expect shown.verdict == [Verdict.ineligible, :needs_ruling, :eligible][score]
+        for link in shown.branches.flat_map(branch => branch.chain) {
+          expect link.relation == model_relation(source, link)
+        }
+      }
+    }
+
+    verdicts.push(decision.verdict)
   }
 
   verdicts

@@ -57,3 +57,35 @@ test "a name or a code can't forge a verdict's line" {
   student = Student { id: "S1", name: forged, degrees: [bachelor("2012/{forged}")] }
   expect text_for(student, 1).lines().count(line => not line.starts_with(" ")) == 1
 }
+
+test "each degree has its own verdict and its whole chain, which may go backward" {
+  doctor = Subject { edition: "2022", level: :doctor, code: "0812" }
+  master = Subject { ..doctor, level: :master }
+  degrees: List<Subject> = [doctor, bachelor("2020/080902"), master, bachelor("2020/081201")]
+  catalog = read_catalog(example_catalog)
+  older = example_postings
+    .replace(`"2012", "accept": ["0809"]`, `"1998", "accept": ["080611W"]`)
+    .replace(`"2022"`, `"2011"`)
+  posting = read_postings(catalog, older)[2]
+  student = Student { id: "S6", name: "赵磊", degrees }
+  expect as_text(catalog.editions, student, posting, decide(catalog, posting, student.degrees))
+    == """
+      S6 赵磊 for P3 信息技术教师: needs the employer's ruling
+        Rule: a degree must match at every listed level
+        bachelor 2020/080902 软件工程: needs the employer's ruling
+          - 2020/080902 软件工程 is unchanged in 2012/080902 软件工程
+            2012/080902 软件工程 was merged from 1998/080611W 软件工程
+            1998/080611W 软件工程 is accepted
+          - 2020/080902 软件工程 is unchanged in 2012/080902 软件工程
+            2012/080902 软件工程 was merged from 1998/080619W 计算机软件
+            1998/080619W 计算机软件 isn't listed
+        bachelor 2020/081201 测绘工程: ineligible
+          - 2020/081201 测绘工程 is unchanged in 2012/081201 测绘工程
+            2012/081201 测绘工程 was renamed or renumbered from 1998/080901 测绘工程
+            1998/080901 测绘工程 isn't listed
+        master 2022/0812 计算机科学与技术: eligible
+          - 2022/0812 计算机科学与技术 is unchanged in 2011/0812 计算机科学与技术
+            2011/0812 计算机科学与技术 is accepted
+        doctor 2022/0812 计算机科学与技术: doesn't count for this posting
+      """
+}

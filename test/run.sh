@@ -36,5 +36,14 @@ expect_text out 'doctor 2011/081201 计算机系统结构: eligible'
 expect_exit 2 "$PROGRAM" missing missing missing
 expect_text err 'no such file or folder'
 
+expect_exit 2 "$PROGRAM" --no-such-option
+
+# Decisions that couldn't be written mustn't pass for a finished run.
+if [ -c /dev/full ]; then
+  to_full_disk() { "$@" > /dev/full; }
+  expect_exit 3 to_full_disk "$PROGRAM" "$example/catalog.json" postings.json students.json
+  expect_text err 'the output is incomplete'
+fi
+
 expect_exit 0 "$PROGRAM" --help
 expect_text out usage
