@@ -59,13 +59,36 @@ To do without JSON, call `Catalog(source)` and `Posting(catalog.editions, source
 
 ## What's proved and what's tested
 
-These are proved of the library's decisions, for any catalog and posting once they've been loaded:
+The proofs start from the office's data as it's decoded from JSON, and end at the `Decision`. They cover each call that returns. src/guarantees.stet and src/office_guarantees.stet state the main consequences.
+
+**Loading.** Whenever a catalog or a posting is loaded:
+
+- It has just the office's editions and subjects, and each subject is in just the categories that the office nested it in, nearest first.
+- At each of its levels, a mapping has exactly the pairs in the office's rows, both forward and backward.
+- A route starts at the degree's edition, has no gap and ends at the posting's edition. It uses only the office's mappings for that level, all forward or all backward. The routes are exactly those with the fewest mappings, and there's one whenever the mappings lead there.
+- A posting has the office's rule, and just its lists, accepted codes and exclusions. `Posting` refuses one exactly when it has no list or two for one level, or a list accepts nothing, names a code that isn't in the catalog, or both accepts and excludes a code.
+
+**Verdicts.**
 
 - A degree is eligible exactly when its major can be followed to the posting's edition and all that it became there is accepted. It's ineligible exactly when it can be followed and all that it became is excluded or unlisted. No branch of a split is overlooked.
 - A major that split into accepted and unaccepted subjects needs a ruling. So does one that meets a gap in the mappings.
 - A degree is never eligible if something that its major became is excluded, by name or through a category. An exclusion makes a subject ineligible even though a broader category is accepted.
 - A subject is accepted only in the list's own edition and at its own degree level, and a degree reaches another edition only through a mapping's rows.
-- A pairing's verdict follows the posting's rule, and needs a ruling exactly when the employer's rulings could change it.
-- Each chain in a decision starts at one of the graduate's degrees, and runs without a gap along the rows of a route's mappings.
+- A pairing's verdict follows the posting's rule, and needs a ruling exactly when the employer's rulings could change it. The levels rise from associate through bachelor and master to doctor.
 
-Loading is only tested: reading the files, building the categories and rows from them, naming each kind of change, and choosing the routes between editions. So are the order of the degree levels, the printed text and JSON, and the command. Verdicts are also compared with an independent model on random catalogs, and the built program is run on 300,000 students and on 20,000 postings, which each take a few seconds at most.
+**What a decision shows.**
+
+- Each of the posting's lists is there with its right verdict, and under it each degree that counts, with its right verdict. The other degrees, and only those, are listed as ignored.
+- A degree has a branch for every subject that it became, and for every one that was lost at a missing row. If it isn't in the catalog or has no route, it has one branch that says so.
+- Each chain starts at the graduate's major, and runs without a gap to the posting's edition or to a missing row. Each link is in one of the office's rows: the subject's own, or else that of its nearest category that has one.
+- Each finding is true, and any accepted or excluded subject that it names is in the posting's list.
+
+**Only tested:**
+
+- Decoding the JSON, and refusing unknown fields and repeated ids.
+- That a valid catalog is accepted, and that one with a repeated edition, code or mapping is refused.
+- The subjects' names, and the kind of change that a link is called, such as "was merged into".
+- The printed text and JSON, the messages and the command.
+- That the program finishes, and doesn't panic. Overflows and indexes that the compiler hasn't proved safe are checked at run time.
+
+The verdicts and the kinds of change are also compared with an independent model, on random catalogs whose editions and mappings are shared among all four levels. The built program is run on 300,000 students and on 20,000 postings, which each take a few seconds at most.
