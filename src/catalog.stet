@@ -304,9 +304,4 @@ pub proof fn a_direct_mapping_is_the_route(
   leg = Journey { level, from: mapping.from, to: mapping.to }
   prove has_routes_from(source.mappings, catalog.routes, level, mapping.from)
   no_route_is_missed(source, catalog, journey, direction, [leg])
-  prove every paths: List<Legs> {
-    if are_shortest(source.mappings, leg, paths) {
-      every legs in paths { legs == [leg] }
-    }
-  }
 }

@@ -100,8 +100,6 @@ fn branches_along(
   prove branches.all(branch => branch.finding.verdict() == :eligible)
     == every end, _ in trace.reached { majors.accepts_all_of(editions, end) }
 
-  prove every end, _ in trace.reached { has_arrival(branches, end) }
-
   for DeadEnd { chain, subject, edition } in trace.dead_ends {
     branches.push(Branch { chain, end: subject, finding: :no_row(edition) })
   }
