@@ -78,3 +78,39 @@ test "equally short routes have to agree" {
   expect assessment(mappings, "1/a", accept: "a").verdict == :needs_ruling
   expect assessment(mappings, "1/a", accept: "K").verdict == :eligible
 }
+
+// The degree names the category K, which is in T, and has a and b inside it. The rows say that T
+// and U are unchanged, but nothing of K itself.
+fn category_verdict(degree: Str, rows: List<Text>, accept: Str, exclude: Str = "") -> Verdict {
+  editions = ["1", "2"].map(name => edition(name, "T T.K T.K.a T.K.b T.c U U.x U.y"))
+  all_rows = rows + ["T > T", "U > U"]
+  mappings: List<MappingSource> = [mapping("1", "2", all_rows.map(row => row[..]))]
+  catalog = Catalog(CatalogSource { editions, mappings })
+  source = MajorsSource {
+    level: :bachelor,
+    edition: if degree == "1/K" { "2" } else { "1" },
+    accept: codes(accept),
+    exclude: codes(exclude),
+  }
+
+  assess(catalog, Majors(catalog.editions, source), bachelor(degree)).verdict
+}
+
+test "a category with no row needs a ruling if its members split" {
+  expect category_verdict("1/K", ["a > a", "b > x"], accept: "T") == :needs_ruling
+  expect category_verdict("2/K", ["a > a", "x > b"], accept: "T") == :needs_ruling
+}
+
+test "a broader category doesn't let in a category whose members are all excluded" {
+  expect category_verdict("1/K", ["a > x", "b > y"], accept: "T", exclude: "x y") == :needs_ruling
+}
+
+test "a broader category doesn't turn away a category whose members are all accepted" {
+  expect category_verdict("1/K", ["a > x", "b > y"], accept: "x y") == :needs_ruling
+}
+
+test "a category with no row is settled if its members agree with the broader category" {
+  expect category_verdict("1/K", ["a > a", "b > c"], accept: "T") == :eligible
+  expect category_verdict("1/K", ["a > a", "b > x"], accept: "T U") == :eligible
+  expect category_verdict("1/K", ["a > a", "b > x"], accept: "y") == :ineligible
+}
