@@ -138,14 +138,22 @@ fn model_paths(
   code: Str,
 ) -> List<Verdict> {
   mapping = route.first() else return [model_standing(source, list, code)]
-  for holder in model_lineage(source, mapping.from, list.level, code) {
-    next = mapping.rows.filter(row => row.from.has(holder)).flat_map(row => row.to)
-    if not next.is_empty() {
-      return next.flat_map(each => model_paths(source, list, route[1..], each))
-    }
+  var next = successors(mapping, code)
+  if next.is_empty() {
+    // With no row of its own, it's whatever its category and the subjects inside it became.
+    category = model_lineage(source, mapping.from, list.level, code)
+        .first_where(each => not successors(mapping, each).is_empty())
+      else return [:needs_ruling]
+    inside =
+      all_codes.filter(each => model_lineage(source, mapping.from, list.level, each).has(code))
+    next = successors(mapping, category) + inside.flat_map(each => successors(mapping, each))
   }
 
-  [:needs_ruling]
+  next.flat_map(each => model_paths(source, list, route[1..], each))
+}
+
+fn successors(mapping: MappingSource, code: Str) -> List<Text> {
+  mapping.rows.filter(row => row.from.has(code)).flat_map(row => row.to)
 }
 
 // Scores are 0 for ineligible, 1 for a ruling and 2 for eligible.

@@ -78,6 +78,32 @@ proof fn one_mapping_leads_by_its_rows(
   }
 }
 
+// If the office gave a category no row, its verdict never goes against what the rows say became of
+// a subject inside it.
+pub proof fn a_categorys_members_are_not_overlooked(
+  source: CatalogSource,
+  catalog: Catalog,
+  majors: Majors,
+  mapping: MappingSource,
+  direction: Direction,
+  degree: Subject,
+  member: Subject,
+  end: Subject,
+) {
+  require catalog.is_loaded_from(source)
+  require source.mappings.has(mapping) and mapping.levels.has(degree.level)
+  require every other: Subject { not mapping.joins(degree.level, direction, degree, other) }
+  require member.edition == degree.edition and is_nested_in(source.editions, member, degree.code)
+  require mapping.joins(degree.level, direction, member, end) and end.edition == majors.edition
+
+  spec verdict = assess(catalog, majors, degree).verdict
+  claim if verdict == :eligible { majors.accepts_all_of(catalog.editions, end) }
+  claim if verdict == :ineligible { majors.rejects(catalog.editions, end) }
+
+  a_direct_mapping_is_the_route(source, catalog, mapping, degree.level, direction)
+  lineage_is_the_offices(catalog.editions, source.editions, member)
+}
+
 // In the list's own edition, a major is eligible if the posting accepts it or one of its
 // categories, and excludes nothing.
 pub proof fn a_listed_major_is_eligible(
