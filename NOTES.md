@@ -20,7 +20,7 @@ SPEC.md doesn't settle these. Each says what the program does today.
 ## Other rules
 - Between two editions, the route with the fewest mappings is used. It goes only forward in time, or only backward. If several are equally short, all are followed, and they must agree or it needs a ruling. With no route, it needs a ruling.
 - If several chains on one route end at the same subject, one of them is shown.
-- A category crosses a mapping by its own row, or a broader category's, and never by its members' rows. If it should count as divided because a member left, its row has to say so.
+- A category that has a row crosses a mapping by that row alone. One that has none follows a broader category's row and also the rows of the subjects inside it, so it needs a ruling unless they all agree. If no broader category has a row either, it needs a ruling.
 - A subject's categories come from how the catalog nests it, and not from the digits of its code.
 - Codes, edition names and ids are compared exactly as they're written, so 080904 isn't 080904K.
 - A degree that isn't in the catalog, such as a foreign one, needs a ruling.

@@ -72,6 +72,7 @@ The proofs start from the office's data as it's decoded from JSON, and end at th
 
 - A degree is eligible exactly when its major can be followed to the posting's edition and all that it became there is accepted. It's ineligible exactly when it can be followed and all that it became is excluded or unlisted. No branch of a split is overlooked.
 - A major that split into accepted and unaccepted subjects needs a ruling. So does one that meets a gap in the mappings.
+- If a category has no row in a mapping straight to the posting's edition, it's never eligible when a row leads from a subject inside it to one that isn't accepted, and never ineligible when a row leads to one that is.
 - A degree is never eligible if something that its major became is excluded, by name or through a category. An exclusion makes a subject ineligible even though a broader category is accepted.
 - A subject is accepted only in the list's own edition and at its own degree level, and a degree reaches another edition only through a mapping's rows.
 - A pairing's verdict follows the posting's rule, and needs a ruling exactly when the employer's rulings could change it. The levels rise from associate through bachelor and master to doctor.
@@ -80,7 +81,7 @@ The proofs start from the office's data as it's decoded from JSON, and end at th
 
 - Each of the posting's lists is there with its right verdict, and under it each degree that counts, with its right verdict. The other degrees, and only those, are listed as ignored.
 - A degree has a branch for every subject that it became, and for every one that was lost at a missing row. If it isn't in the catalog or has no route, it has one branch that says so.
-- Each chain starts at the graduate's major, and runs without a gap to the posting's edition or to a missing row. Each link is in one of the office's rows: the subject's own, or else that of its nearest category that has one.
+- Each chain starts at the graduate's major, and runs without a gap to the posting's edition or to a missing row. Each link is in one of the office's rows: the subject's own, or else that of its nearest category that has one, or of a subject inside it.
 - Each finding is true, and any accepted or excluded subject that it names is in the posting's list.
 
 **Only tested:**

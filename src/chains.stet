@@ -4,8 +4,15 @@ import ./editions { Editions }
 import ./mappings { Mapping, Relation, Step }
 import ./subjects { Subject }
 
-// One use of a mapping. If `from` has no row of its own, `category` is the one whose row was used.
-pub data Link { from: Subject, category: Subject?, relation: Relation, to: Subject }
+// One use of a mapping. If `from` has no row of its own, the row that was used is either that of
+// `category`, which it's in, or that of `member`, which is in it.
+pub data Link {
+  from: Subject,
+  category: Subject?,
+  member: Subject?,
+  relation: Relation,
+  to: Subject,
+}
 
 pub Link is Json
 
@@ -131,15 +138,23 @@ spec fn is_extended(
     and before == chain[..chain.size - 1]
 }
 
-// Applies the subject's own row, or else that of the nearest of its categories that has one.
+// Applies the subject's own row, or else that of the nearest of its categories that has one. That
+// category's row doesn't speak for what left it, so the rows of the subject's members apply too.
 pub fn links_from(editions: Editions, mapping: Mapping, subject: Subject) -> List<Link> {
   claim result == links_of(editions, mapping, subject)
 
   lineage = editions.lineage(subject)
   holder = lineage.first_where(each => not mapping.steps_from(each).is_empty()) else return []
   category: Subject? = if holder == subject { none } else { holder }
-  mapping.steps_from(holder).map(step => {
-    Link { from: subject, category, relation: step.relation, to: step.to }
+  links = mapping.steps_from(holder).map(step => {
+    Link { from: subject, category, member: none, relation: step.relation, to: step.to }
+  })
+
+  if holder == subject { return links }
+  links + editions.members_of(subject).flat_map(member => {
+    mapping.steps_from(member).map(step => {
+      Link { from: subject, category: none, member, relation: step.relation, to: step.to }
+    })
   })
 }
 
@@ -151,16 +166,20 @@ pub spec fn links_of(editions: Editions, mapping: Mapping, subject: Subject) -> 
     link.from == subject and link.to.edition == mapping.to and link.to.level == subject.level
   }
 
-  // The links are that row's steps, with none left out.
+  // The links are those rows' steps, with none left out.
   spec above = editions.lineage_of(subject)
   claim result.is_empty() == every each in above { mapping.steps_from(each).is_empty() }
   claim every at, each in above {
     steps = mapping.steps_from(each)
     if not steps.is_empty() and above[..at].all(nearer => mapping.steps_from(nearer).is_empty()) {
-      result.size == steps.size and every index, link in result {
-        link.to == steps[index].to
-          and link.relation == steps[index].relation
-          and (link.category else subject) == each
+      category: Subject? = if each == subject { none } else { each }
+      every link: Link {
+        result.has(link)
+          == if link.member is none {
+            link.from == subject and link.category == category and steps.has(link.step())
+          } else {
+            each != subject and is_member_link(editions, mapping, subject, link)
+          }
       }
     }
   }
@@ -168,10 +187,36 @@ pub spec fn links_of(editions: Editions, mapping: Mapping, subject: Subject) -> 
   lineage = editions.lineage_of(subject)
   holder = lineage.first_where(each => not mapping.steps_from(each).is_empty()) else return []
   category: Subject? = if holder == subject { none } else { holder }
-  mapping.steps_from(holder).map(step => {
-    Link { from: subject, category, relation: step.relation, to: step.to }
+  links = mapping.steps_from(holder).map(step => {
+    Link { from: subject, category, member: none, relation: step.relation, to: step.to }
+  })
+
+  if holder == subject { return links }
+  links + member_links_of(editions, mapping, subject)
+}
+
+spec fn member_links_of(editions: Editions, mapping: Mapping, subject: Subject) -> [Link] {
+  claim every link: Link {
+    result.has(link) == is_member_link(editions, mapping, subject, link)
+  }
+
+  editions.members_of(subject).flat_map(member => {
+    mapping.steps_from(member).map(step => {
+      Link { from: subject, category: none, member, relation: step.relation, to: step.to }
+    })
   })
 }
+
+// Whether the link is a step in the row of a subject that's inside `subject`.
+spec fn is_member_link(editions: Editions, mapping: Mapping, subject: Subject, link: Link) -> Bool {
+  member = link.member else return false
+  link.from == subject
+    and link.category is none
+    and editions.lineage_of(member)[1..].has(subject)
+    and mapping.steps_from(member).has(link.step())
+}
+
+spec fn Link.step(self) -> Step { Step { relation: @relation, to: @to } }
 
 // Whether some branch of `start` arrives at `end`, after all of the route's mappings.
 pub spec fn leads_to(

@@ -44,3 +44,12 @@ test "a subject follows its nearest category's row only if it has none of its ow
   expect trace.paths() == ["L K"]
   expect trace.reached[bachelor("3/K")].map(link => link.category) == [bachelor("1/K"), none]
 }
+
+test "a category follows its members' rows only along with a broader category's" {
+  same = ["T > T", "K > K", "c > c"]
+  trace = trace_of(["T > T", "a > c"], same, "1/K")
+  expect trace.paths() == ["T T", "c c"]
+  expect trace.reached[bachelor("3/c")].map(link => link.member) == [bachelor("1/a"), none]
+  expect trace_of(["T > T", "K > K", "a > c"], same, "1/K").paths() == ["K K"]
+  expect trace_of(["a > c"], same, "1/K").dead_ends is [DeadEnd { chain: [], edition: "2", .. }]
+}

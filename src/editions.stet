@@ -25,12 +25,22 @@ pub EditionError is Shown {
 // `categories` has the codes of the categories that the subject is in, nearest first.
 type Entry { name: Text, categories: List<Text> }
 
-pub type Editions { known: Set<(Text, Level)>, entries: Map<Subject, Entry> }
+// For each category, the subjects that are inside it at any depth.
+type Members = Map<Subject, List<Subject>>
+
+pub type Editions { known: Set<(Text, Level)>, entries: Map<Subject, Entry>, members: Members }
+  // A category's members are just the subjects that have it among their categories.
+  claim every category: Subject {
+    every subject: Subject {
+      has_member(@members, category, subject)
+        == (@entries.get(subject) is some(entry) and is_among(category, subject, entry.categories))
+    }
+  }
 
 pub fn Editions.new(sources: [EditionSource]) -> Editions {
   claim if succeeds { result.is_loaded_from(sources) }
 
-  var editions = Editions { known: Set(), entries: Map() }
+  var editions = Editions { known: Set(), entries: Map(), members: Map() }
   for at, source in sources {
     invariant editions.is_loaded_from(sources[..at])
 
@@ -89,8 +99,34 @@ fn Editions.add_subjects(
     subject = Subject { edition, level, code: source.code }
     if @entries.has(subject) { fail EditionError.repeated_subject(subject) }
     @entries[subject] = Entry { name: source.name, categories: copy categories }
+    add_member(edit @members, subject, categories)
     @add_subjects(edition, level, source.subjects, [source.code] + copy categories)
   }
+}
+
+fn add_member(edit members: Members, subject: Subject, categories: [Text]) {
+  claim every category: Subject {
+    every other: Subject {
+      has_member(members, category, other)
+        == (has_member(old members, category, other)
+          or (other == subject and is_among(category, subject, categories)))
+    }
+  }
+
+  for code in categories {
+    members.get_or_insert(Subject { ..subject, code }, []).push(subject)
+  }
+}
+
+spec fn has_member(members: Members, category: Subject, subject: Subject) -> Bool {
+  members.get(category) is some(inside) and inside.has(subject)
+}
+
+// Whether `category` has one of these codes, in the subject's own edition and at its level.
+spec fn is_among(category: Subject, subject: Subject, codes: [Text]) -> Bool {
+  category.edition == subject.edition
+    and category.level == subject.level
+    and codes.has(category.code)
 }
 
 // It has just the office's editions and subjects, and each subject is in just the categories that
@@ -145,6 +181,21 @@ pub proof fn lineage_is_the_offices(
   }
 }
 
+pub proof fn members_are_the_offices(
+  editions: Editions,
+  sources: [EditionSource],
+  member: Subject,
+) {
+  require editions.is_loaded_from(sources)
+
+  claim every category: Subject {
+    editions.lineage_of(member)[1..].has(category)
+      == (category.edition == member.edition
+        and category.level == member.level
+        and is_nested_in(sources, member, category.code))
+  }
+}
+
 spec fn is_nested(sources: [SubjectSource], above: [Text], code: Str, categories: [Text]) -> Bool {
   any source in sources { source.holds(above, code, categories) }
 }
@@ -179,6 +230,16 @@ pub fn Editions.lineage(self, subject: Subject) -> List<Subject> {
   claim result == @lineage_of(subject)
 
   [subject] + @category_codes(subject).map(code => Subject { ..subject, code })
+}
+
+// The subjects that are inside a category, at any depth.
+pub fn Editions.members_of(self, category: Subject) -> [Subject] {
+  from self
+  claim every subject: Subject {
+    result.has(subject) == @lineage_of(subject)[1..].has(category)
+  }
+
+  @members.get(category) else return []
 }
 
 // Whether `subject` is `other`, or is inside it at any depth.

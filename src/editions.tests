@@ -36,3 +36,10 @@ test "an edition or a code that's given twice is refused" {
     graduate_edition([subject_source("08", [subject_source("08")])]),
   ]) fails :repeated_subject(Subject { code: "08", .. })
 }
+
+test "a category's members are the subjects at any depth inside it, at its own level" {
+  computing = subject_source("0812", [subject_source("99")])
+  editions = Editions([graduate_edition([subject_source("08", [computing]), subject_source("09")])])
+  expect editions.members_of(master("08")) == [master("0812"), master("99")]
+  expect editions.members_of(master(each("99", "09", "unknown"))).is_empty()
+}

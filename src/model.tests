@@ -188,7 +188,7 @@ fn model_verdict(source: CatalogSource, posting: PostingSource, degrees: [Subjec
 
 // Names a link's kind of change from the rows. In these catalogs, a subject's name is its code.
 fn model_relation(source: CatalogSource, link: Link) -> Relation {
-  (start, end) = (link.category else link.from, link.to)
+  (start, end) = (link.member else link.category else link.from, link.to)
   is_forward = edition_names.find_where(name => name == start.edition or name == end.edition)
     == edition_names.find(start.edition)
   (earlier, later) = if is_forward { (start, end) } else { (end, start) }

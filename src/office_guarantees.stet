@@ -4,7 +4,7 @@ import ./catalog {
 }
 import ./chains { Link, gets_lost, is_chain, leads_to, links_of }
 import ./degrees { assess, routes_to }
-import ./editions { is_nested_in, is_placed, lineage_is_the_offices }
+import ./editions { is_nested_in, is_placed, lineage_is_the_offices, members_are_the_offices }
 import ./majors { Majors, MajorsSource }
 import ./mappings { Direction, Mapping, MappingSource }
 import ./paths { Journey }
@@ -101,7 +101,47 @@ pub proof fn a_categorys_members_are_not_overlooked(
   claim if verdict == :ineligible { majors.rejects(catalog.editions, end) }
 
   a_direct_mapping_is_the_route(source, catalog, mapping, degree.level, direction)
-  lineage_is_the_offices(catalog.editions, source.editions, member)
+  members_are_the_offices(catalog.editions, source.editions, member)
+  prove catalog.editions.lineage_of(member)[1..].has(degree)
+  prove every route in routes_to(catalog, majors, degree) {
+    gets_lost(catalog.editions, route, degree) or leads_to(catalog.editions, route, degree, end)
+  } by {
+    one_mapping_leads_by_a_members_row(catalog, route, mapping, direction, degree, member, end)
+  }
+}
+
+proof fn one_mapping_leads_by_a_members_row(
+  catalog: Catalog,
+  route: [Frozen<Mapping>],
+  mapping: MappingSource,
+  direction: Direction,
+  degree: Subject,
+  member: Subject,
+  end: Subject,
+) {
+  require route.size == 1 and route[0].is_loaded_from(mapping, degree.level, direction)
+  require every other: Subject { not mapping.joins(degree.level, direction, degree, other) }
+  require catalog.editions.lineage_of(member)[1..].has(degree)
+  require mapping.joins(degree.level, direction, member, end)
+
+  claim gets_lost(catalog.editions, route, degree) or leads_to(catalog.editions, route, degree, end)
+
+  prove every step in route[0].steps_from(degree) { route[0].leads(degree, step.to) }
+  prove route[0].steps_from(degree).is_empty()
+  prove route[0].leads(member, end)
+
+  links = links_of(catalog.editions, route[0], degree)
+  prove every step in route[0].steps_from(member) {
+    links.is_empty() or links.has(Link {
+      from: degree,
+      category: none,
+      member,
+      relation: step.relation,
+      to: step.to,
+    })
+  }
+
+  prove links.is_empty() or links.any(link => link.to == end)
 }
 
 // In the list's own edition, a major is eligible if the posting accepts it or one of its
@@ -152,13 +192,18 @@ pub proof fn an_excluded_code_is_never_accepted(
   prove not majors.accepts_all_of(catalog.editions, end)
 }
 
-// Whether the link is in a row of the subject's own, or of a category that it's nested in.
+// Whether the link is in a row of the subject's own, of a category that it's nested in, or of a
+// member that's nested in it.
 spec fn is_offices(source: CatalogSource, link: Link) -> Bool {
-  holder = link.category else link.from
+  holder = link.member else link.category else link.from
   (has_row(source, :forward, holder, link.to) or has_row(source, :backward, holder, link.to))
     and holder.edition == link.from.edition
     and holder.level == link.from.level
-    and (holder == link.from or is_nested_in(source.editions, link.from, holder.code))
+    and if link.member is some(member) {
+      is_nested_in(source.editions, member, link.from.code)
+    } else {
+      holder == link.from or is_nested_in(source.editions, link.from, holder.code)
+    }
 }
 
 // Each link that's shown is in one of the office's rows, for the link's own degree level.
@@ -211,6 +256,30 @@ proof fn links_are_the_offices(
   claim every link in links_of(catalog.editions, mapping, subject) { is_offices(source, link) }
 
   lineage_is_the_offices(catalog.editions, source.editions, subject)
+  links = links_of(catalog.editions, mapping, subject)
+  prove every link in links {
+    mapping.leads(link.member else link.category else subject, link.to)
+  }
+
+  prove every link in links {
+    if link.member is none {
+      catalog.editions.lineage_of(subject).has(link.category else subject)
+    }
+  }
+
+  prove every link in links {
+    if link.member is some(member) { catalog.editions.lineage_of(member)[1..].has(subject) }
+  }
+
+  prove every member: Subject {
+    if catalog.editions.lineage_of(member)[1..].has(subject) {
+      member.edition == subject.edition
+        and member.level == subject.level
+        and is_nested_in(source.editions, member, subject.code)
+    }
+  } by {
+    members_are_the_offices(catalog.editions, source.editions, member)
+  }
 }
 
 // A branch that's compared with the list has arrived in the list's edition.

@@ -57,6 +57,11 @@ fn branch_lines(editions: Editions, branch: Branch) -> List<Text> {
 fn link_lines(editions: Editions, link: Link) -> List<Text> {
   from = label(editions, link.from)
   change = "{link.relation.words} {label(editions, link.to)}"
+  if link.member is some(inside) {
+    member = label(editions, inside)
+    return ["{from} has no row of its own, and includes {member}", "{member} {change}"]
+  }
+
   category = label(editions, link.category else return ["{from} {change}"])
   ["{from} has no row of its own, so follows its category {category}", "{category} {change}"]
 }

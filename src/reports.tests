@@ -89,3 +89,17 @@ test "each degree has its own verdict and its whole chain, which may go backward
         doctor 2022/0812 计算机科学与技术: doesn't count for this posting
       """
 }
+
+test "a step through a member's row names the member, in text and in JSON" {
+  link = Link {
+    from: bachelor("1/K"),
+    category: none,
+    member: bachelor("1/a"),
+    relation: :renamed_to,
+    to: bachelor("2/x"),
+  }
+
+  expect link_lines(Editions([]), link)
+    == ["1/K has no row of its own, and includes 1/a", "1/a was renamed or renumbered to 2/x"]
+  expect json.encode(link).contains(`"member":{"edition":"1","level":"bachelor","code":"a"}`)
+}
