@@ -61,7 +61,7 @@ To do without JSON, call `Catalog(source)` and `Posting(catalog.editions, source
 
 The proofs start from the office's data as it's decoded from JSON, and end at the `Decision`. They cover each call that returns. src/guarantees.stet and src/office_guarantees.stet state the main consequences.
 
-**Loading.** Whenever a catalog or a posting is loaded:
+**Loading.** The students and their degrees are just as they were decoded. Whenever a catalog or a posting is loaded:
 
 - It has just the office's editions and subjects, and each subject is in just the categories that the office nested it in, nearest first.
 - At each of its levels, a mapping has exactly the pairs in the office's rows, both forward and backward.

@@ -46,6 +46,11 @@ pub fn read_postings(catalog: Catalog, file: [u8]) -> List<Posting> {
 }
 
 pub fn read_students(file: [u8]) -> List<Student> {
+  // No student or degree is left out or changed.
+  claim if succeeds {
+    json.decode_strict<List<Student>>(file) returns given and result == given
+  }
+
   students = json.decode_strict<List<Student>>(file)
   check_ids(students.map(student => student.id))
   students
