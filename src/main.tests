@@ -128,3 +128,68 @@ test "a reader that goes away ends the tool with 141" with scenarios {
     expect process.wait_for_exit(1m) == 141
   })
 }
+
+test "an id chooses only the student or the posting that has exactly that id" with scenarios {
+  with_example(() => {
+    write_file("s", example_students.replace("S2", "S10"))
+    write_file("p", example_postings.replace("P2", "P10"))
+    expect verdict_lines("c p s --student S1 --posting P1") == ["S1 王芳 for P1 软件开发: eligible"]
+  })
+}
+
+// Four editions for three levels, in the last of which the major a is divided in three.
+const long_catalog = """
+  \{"editions": [
+    \{"edition": "1", "levels": LEVELS, "subjects": [\{"code": "a", "name": "A"}]},
+    \{"edition": "2", "levels": LEVELS, "subjects": [\{"code": "a", "name": "A"}]},
+    \{"edition": "3", "levels": LEVELS, "subjects": [\{"code": "a", "name": "A"}]},
+    \{"edition": "4", "levels": LEVELS, "subjects": [
+      \{"code": "x", "name": "X"}, \{"code": "y", "name": "Y"}, \{"code": "z", "name": "Z"}]}],
+  "mappings": [
+    \{"from": "1", "to": "2", "levels": LEVELS, "rows": [\{"from": ["a"], "to": ["a"]}]},
+    \{"from": "2", "to": "3", "levels": LEVELS, "rows": [\{"from": ["a"], "to": ["a"]}]},
+    \{"from": "3", "to": "4", "levels": LEVELS, "rows": [\{"from": ["a"], "to": ["x", "y", "z"]}]}]}
+  """
+
+test "every degree, list, branch and link gets from the files to the report" with scenarios {
+  scenarios.run(main, autostart: false, () => {
+    write_file("c", long_catalog.replace("LEVELS", `["bachelor", "master", "doctor"]`))
+    write_file(
+      "p",
+      """
+        [\{"id": "P", "title": "研究员", "rule": "every_level", "majors": [
+          \{"level": "bachelor", "edition": "3", "accept": ["a"]},
+          \{"level": "master", "edition": "1", "accept": ["a"]},
+          \{"level": "doctor", "edition": "4", "accept": ["x", "y"]}]}]
+        """,
+    )
+    write_file(
+      "s",
+      """
+        [\{"id": "S", "name": "赵磊", "degrees": [
+          \{"level": "bachelor", "edition": "3", "code": "a"},
+          \{"level": "master", "edition": "4", "code": "z"},
+          \{"level": "doctor", "edition": "3", "code": "a"}]}]
+        """,
+    )
+    stdout = """
+      S 赵磊 for P 研究员: needs the employer's ruling
+        Rule: a degree must match at every listed level
+        bachelor 3/a A: eligible
+          - 3/a A is accepted
+        master 4/z Z: eligible
+          - 4/z Z was divided from 3/a A
+            3/a A is unchanged in 2/a A
+            2/a A is unchanged in 1/a A
+            1/a A is accepted
+        doctor 3/a A: needs the employer's ruling
+          - 3/a A was divided into 4/x X
+            4/x X is accepted
+          - 3/a A was divided into 4/y Y
+            4/y Y is accepted
+          - 3/a A was divided into 4/z Z
+            4/z Z isn't listed
+      """
+    expect run_command("c p s") == CommandResult { stdout: "{stdout}\n" }
+  })
+}
