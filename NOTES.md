@@ -3,11 +3,14 @@
 ## Open questions for the owner
 SPEC.md doesn't settle these. Each says what the program does today.
 
-1. **Is a major that was accepted by name, inside an excluded category, accepted?** The posting says both, so it needs a ruling.
+1. **Is a major that was accepted by name, inside an excluded category, accepted?** The posting says both, so it needs a ruling. But a degree that names that category, or can only be followed to it, is ineligible, though it could get a ruling too.
 2. **Does a merged major satisfy an older posting that accepts only some of what was merged?** Read backward, a merger is a split, so it needs a ruling.
-3. **What of a major that has no row in a mapping, such as a new or a discontinued one?** It follows the nearest of its categories that has a row, and the chain says so. If none has, it needs a ruling. So a mapping that has rows for categories must give a row to every major that left its category.
+3. **What of a major that has no row in a mapping, such as a new or a discontinued one?** It follows the nearest of its categories that has a row, and the chain says so. If none has, it needs a ruling. So a mapping that has rows for categories must give a row to every major that left its category. If that row is forgotten, the graduate can be eligible for a posting that excludes what the major really became, or ineligible for one that accepts it. The alternative is a ruling for every major without a row.
 4. **What of a degree that names a whole category, as graduate degrees often do?** It needs a ruling if the posting accepts or excludes only something inside that category.
 5. **Which rules are there about the degree that must match?** Three: any degree, the highest degree, or a degree at every level that the posting lists. An exclusion rules out one degree, and not its holder, who may still qualify by another.
+6. **Is a category divided if its own row says that it's unchanged, but a member's row leads out of it?** Its own row decides. So a degree that names the category can be eligible though the member that left is excluded. To get a ruling, the office has to list both in the category's row. The alternative is to follow the members' rows always, which would send every such degree to the employer once any member has left.
+7. **Should a direct mapping overrule a longer route?** It does, even where the longer route has a split that it lacks, or a row for a major that it leaves to a category. So a mapping that skips an edition has to be complete. The alternative is to follow every route, and ask for a ruling if they differ.
+8. **Could a catalog have dozens of editions, with parallel ones all the way along?** It's assumed to have several. Every equally short route is stored and shown, so each pair of parallel editions doubles the work. Ten pairs in a row (31 editions) load in 0.05 s, and sixteen (49 editions) take 9 s and 1.2 GB. Editions in a single line aren't affected. The alternative is to show one chain for each outcome across all routes.
 
 ## Rules that must always hold
 1. A major that split into accepted and unaccepted subjects goes to the employer for a ruling. No branch of a split is overlooked.

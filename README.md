@@ -17,7 +17,7 @@ prints
         - 1998/070702 资源环境与城乡规划管理 was divided into 2012/070503 人文地理与城乡规划
           2012/070503 人文地理与城乡规划 is accepted
 
-Without `--student` or `--posting`, it pairs every student with every posting. `--json` prints each decision as one line of JSON. It exits with 0 whatever the verdicts are, with 2 for a mistake in its input, and with 3 if its output couldn't be written.
+Without `--student` or `--posting`, it pairs every student with every posting. `--json` prints each decision as one line of JSON. It exits with 0 whatever the verdicts are, with 2 for a mistake in its input, and with 3 if its output couldn't be written, or 141 if that's because its reader went away, as with `| head`.
 
 ## The files
 
@@ -55,7 +55,7 @@ pub fn open_postings(catalog_json: [u8], postings_json: [u8]) -> List<Text> {
 }
 ```
 
-To do without JSON, call `Catalog(source)` and `Posting(catalog.editions, source)`. A `Decision` holds the verdict and each degree's chains, and src/reports.stet writes it out.
+To do without JSON, call `Catalog(source)` and `Posting(catalog.editions, source)`. A posting's codes are checked only against the catalog that it was loaded with, so load it again if the catalog changes. A `Decision` holds the verdict and each degree's chains, and src/reports.stet writes it out.
 
 ## What's proved and what's tested
 
@@ -68,7 +68,7 @@ The proofs start from the office's data as it's decoded from JSON, and end at th
 - A route starts at the degree's edition, has no gap and ends at the posting's edition. It uses only the office's mappings for that level, all forward or all backward. The routes are exactly those with the fewest mappings, and there's one whenever the mappings lead there.
 - A posting has the office's rule, and just its lists, accepted codes and exclusions. `Posting` refuses one exactly when it has no list or two for one level, or a list accepts nothing, names a code that isn't in the catalog, or both accepts and excludes a code.
 
-**Verdicts.**
+**Verdicts.** Here, what a major became is where the rows that apply to it lead, along the shortest routes. NOTES.md says which rows apply. No other row or route is consulted, even if it disagrees.
 
 - A degree is eligible exactly when its major can be followed to the posting's edition and all that it became there is accepted. It's ineligible exactly when it can be followed and all that it became is excluded or unlisted. No branch of a split is overlooked.
 - A major that split into accepted and unaccepted subjects needs a ruling. So does one that meets a gap in the mappings.
