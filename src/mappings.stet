@@ -164,13 +164,7 @@ fn find_links(editions: Editions, source: MappingSource, level: Level) -> Set<(T
   check_codes(editions, source.from, level, source.rows.flat_map(row => row.from))
   check_codes(editions, source.to, level, source.rows.flat_map(row => row.to))
   var links = Set<(Text, Text)>()
-  for at, row in source.rows {
-    invariant every pair: (Text, Text) {
-      links.has(pair) == any done in source.rows[..at] { done.has_pair(pair.0, pair.1) }
-    }
-
-    add_links(edit links, row)
-  }
+  for row in source.rows { add_links(edit links, row) }
 
   links
 }

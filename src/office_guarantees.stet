@@ -102,7 +102,6 @@ pub proof fn a_categorys_members_are_not_overlooked(
 
   a_direct_mapping_is_the_route(source, catalog, mapping, degree.level, direction)
   members_are_the_offices(catalog.editions, source.editions, member)
-  prove catalog.editions.lineage_of(member)[1..].has(degree)
   prove every route in routes_to(catalog, majors, degree) {
     gets_lost(catalog.editions, route, degree) or leads_to(catalog.editions, route, degree, end)
   } by {
@@ -126,7 +125,6 @@ proof fn one_mapping_leads_by_a_members_row(
 
   claim gets_lost(catalog.editions, route, degree) or leads_to(catalog.editions, route, degree, end)
 
-  prove every step in route[0].steps_from(degree) { route[0].leads(degree, step.to) }
   prove route[0].steps_from(degree).is_empty()
   prove route[0].leads(member, end)
 
@@ -140,8 +138,6 @@ proof fn one_mapping_leads_by_a_members_row(
       to: step.to,
     })
   }
-
-  prove links.is_empty() or links.any(link => link.to == end)
 }
 
 // In the list's own edition, a major is eligible if the posting accepts it or one of its
