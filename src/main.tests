@@ -137,6 +137,24 @@ test "an id chooses only the student or the posting that has exactly that id" wi
   })
 }
 
+test "a second --student or --posting is refused, even with the same id" with scenarios {
+  with_example(() => {
+    for (options, repeated) in [
+      ("--student S1 --student S2", "--student"),
+      ("--student S1 --student S2 --posting P1", "--student"),
+      ("--student=S1 --posting P1 --student S1", "--student"),
+      ("--posting P1 --posting P1", "--posting"),
+      ("--posting P1 --json --posting=P2 --posting P3", "--posting"),
+    ] {
+      expect run_command("c p s {options}") is CommandResult { exit_code: 2, stdout: "", stderr }
+        and stderr.starts_with("eligibility: {repeated}")
+    }
+
+    // Repeating a flag loses nothing.
+    expect run_command("c p s --json --json") == run_command("c p s --json")
+  })
+}
+
 // Four editions for three levels, in the last of which the major a is divided in three.
 const long_catalog = """
   \{"editions": [
