@@ -17,7 +17,7 @@ prints
         - 1998/070702 资源环境与城乡规划管理 was divided into 2012/070503 人文地理与城乡规划
           2012/070503 人文地理与城乡规划 is accepted
 
-Without `--student` or `--posting`, it pairs every student with every posting. `--json` prints each decision as one line of JSON. It exits with 0 whatever the verdicts are, with 2 for a mistake in its input, and with 3 if its output couldn't be written, or 141 if that's because its reader went away, as with `| head`.
+Without `--student` or `--posting`, it pairs every student with every posting. Each of those options may be given only once. `--json` prints each decision as one line of JSON. It exits with 0 whatever the verdicts are, with 2 for a mistake in its input, and with 3 if its output couldn't be written, or 141 if that's because its reader went away, as with `| head`.
 
 ## The files
 
