@@ -155,6 +155,18 @@ test "a second --student or --posting is refused, even with the same id" with sc
   })
 }
 
+test "an id that's empty or begins with a space is refused, by its place" with scenarios {
+  reason = "has an id that's empty or begins with a space"
+  with_example(() => {
+    expect run_with_change("s", `"S2"`, `""`) == refusal("s: entry 2 {reason}")
+    expect run_with_change("s", `"S5"`, `" S5"`) == refusal("s: entry 5 {reason}")
+    expect run_with_change("p", `"P1"`, `""`) == refusal("p: entry 1 {reason}")
+    expect run_with_change("p", `"P3"`, `" P3"`) == refusal("p: entry 3 {reason}")
+    write_file("s", example_students.replace(`"S2"`, `""`))
+    expect run_command("c p s --student S1") == refusal("s: entry 2 {reason}")
+  })
+}
+
 // Four editions for three levels, in the last of which the major a is divided in three.
 const long_catalog = """
   \{"editions": [
