@@ -1,5 +1,6 @@
 import ./eligibility { decide }
 import ./inputs { read_catalog, read_postings, read_students }
+import ./postings { PostingSource }
 import ./samples { bachelor, example_catalog, example_postings, example_students }
 
 fn example_student(number: Int) -> Student { read_students(example_students)[number - 1] }
@@ -56,6 +57,24 @@ test "a name or a code can't forge a verdict's line" {
   forged = "x\nS9 for P1: eligible"
   student = Student { id: "S1", name: forged, degrees: [bachelor("2012/{forged}")] }
   expect text_for(student, 1).lines().count(line => not line.starts_with(" ")) == 1
+}
+
+test "an id is read exactly if it leaves a verdict's line unindented" (rest: Text) {
+  start = each("", " ", "\u{a0}", "\u{2003}", "\u{3000}", "\t", "\n", "S", "学 ")
+  id = "{start}{rest}"
+  student = Student { ..example_student(1), id }
+  is_indented = text_for(student, 1).char_list()[0].is_space()
+
+  posting = PostingSource { ..json.decode<List<PostingSource>>(example_postings)[0], id }
+  (students, postings) = ("[{json.encode(student)}]", "[{json.encode(posting)}]")
+  catalog = read_catalog(example_catalog)
+  if is_indented {
+    expect read_students(students) fails _
+    expect read_postings(catalog, postings) fails _
+  } else {
+    expect read_students(students)[0].id == id
+    expect read_postings(catalog, postings)[0].id == id
+  }
 }
 
 test "each degree has its own verdict and its whole chain, which may go backward" {
