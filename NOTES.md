@@ -29,4 +29,4 @@ SPEC.md doesn't settle these. Each says what the program does today.
 - A degree that isn't in the catalog, such as a foreign one, needs a ruling.
 - A degree at a level that the posting doesn't list never counts, even if it's higher. So under `highest_degree`, a doctor is ineligible for a posting that lists only master's majors. A student with no degree that counts is ineligible.
 - Of two degrees at one level, either may match.
-- Any of these stops the run before anything is decided: an unknown field; a repeated id, edition, code or mapping; mappings that go in a circle; a row with an empty side; a mapping or a posting that names a code that isn't in the catalog; a posting with no list, or two for one level; and a list that accepts nothing, or both accepts and excludes one code.
+- Any of these stops the run before anything is decided: an unknown field; a repeated id, edition, code or mapping; an id that's empty or begins with a space of any width, such as the full-width U+3000; mappings that go in a circle; a row with an empty side; a mapping or a posting that names a code that isn't in the catalog; a posting with no list, or two for one level; and a list that accepts nothing, or both accepts and excludes one code.

@@ -27,6 +27,7 @@ They're JSON in UTF-8, and example/ has one of each. Its catalog is only an illu
 - **A mapping** leads `from` an earlier edition `to` a later one, for some `levels`. Each of its `rows` says that the codes in `from` became those in `to`. A subject that didn't change needs a row too, since a code is never assumed to keep its meaning.
 - **A posting** has an `id`, a `title`, a `rule` and `majors`, which has one list for each degree level. A list has a `level`, an `edition`, the codes to `accept` and, optionally, those to `exclude`. A code may be a category's.
 - **A student** has an `id`, a `name` and `degrees`, each with a `level`, an `edition` and a `code`.
+- **An id** is used only once in its file. One that's empty or begins with a space is refused, with its entry's place in the file, counting from 1.
 
 | `rule` | What must match |
 |-|-|

@@ -11,12 +11,16 @@ pub data Student { id: Text, name: Text, degrees: List<Subject> }
 
 pub Student is Json
 
-pub type InputError = repeated_id(Text) | invalid_posting(id: Text, reason: Text)
+pub type InputError =
+  | repeated_id(Text)
+  | blank_id(entry: Int)
+  | invalid_posting(id: Text, reason: Text)
 
 pub InputError is Shown {
   fn text(self) -> Text {
     match self {
       :repeated_id(id) => "the id {id} is given twice"
+      :blank_id(entry) => "entry {entry} has an id that's empty or begins with a space"
       :invalid_posting(id, reason) => "posting {id}: {reason}"
     }
   }
@@ -58,7 +62,15 @@ pub fn read_students(file: [u8]) -> List<Student> {
 
 fn check_ids(ids: [Text]) {
   var seen = Set<Text>()
-  for id in ids {
+  for at, id in ids {
+    if starts_blank(id) { fail InputError.blank_id(at + 1) }
     if not seen.add(id) { fail InputError.repeated_id(id) }
   }
+}
+
+// Whether a line that began with this id would look indented. A report shows a tab or a line break
+// as a visible mark, so those don't count.
+fn starts_blank(id: Str) -> Bool {
+  first = id.chars.first() else return true
+  first.is_space() and not first.is_unsafe_to_print()
 }
