@@ -1,0 +1,104 @@
+// A degree that lacks a row of its own on a shortest route is followed along every route.
+import json
+import ./catalog { Catalog, CatalogSource }
+import ./degrees { Branch, assess }
+import ./editions { SubjectSource }
+import ./majors { Majors, MajorsSource }
+import ./mappings { Row }
+import ./samples { bachelor, codes, example_catalog, mapping }
+import ./subjects { Subject }
+
+// The example's catalog, with the major 自动化 and a mapping straight from 1998 to 2020.
+fn catalog_with_shortcut() -> CatalogSource {
+  var source = json.decode<CatalogSource>(example_catalog)
+  edit electrical = source.editions[0].subjects[1].subjects[0]
+  electrical.subjects.push(SubjectSource { code: "080602", name: "自动化" })
+  for at in 1..=2 {
+    edit engineering = source.editions[at].subjects[1]
+    major = SubjectSource { code: "080801", name: "自动化" }
+    engineering.subjects.push(SubjectSource { code: "0808", name: "自动化类", subjects: [major] })
+  }
+
+  source.mappings[0].rows.push(Row { from: ["080602"], to: ["080801"] })
+  source.mappings[1].rows.push(Row { from: ["080801"], to: ["080801"] })
+  source.mappings.push(mapping("1998", "2020", ["0806 > 0809", "070702 > 070503"]))
+  source
+}
+
+// Returns the verdict, and then a line for each branch.
+fn outline(
+  source: CatalogSource,
+  degree: Str,
+  to: Str,
+  accept: Str,
+  exclude: Str = "",
+) -> List<Text> {
+  catalog = Catalog(source)
+  list = MajorsSource {
+    level: :bachelor,
+    edition: to,
+    accept: codes(accept),
+    exclude: codes(exclude),
+  }
+
+  found = assess(catalog, Majors(catalog.editions, list), bachelor(degree))
+  [copy found.verdict.name] + found.branches.map(branch => branch_outline(branch))
+}
+
+fn short(subject: Subject) -> Text { "{subject.edition}/{subject.code}" }
+
+// Lists where each link leads, after the code whose row it borrowed, and then the finding.
+fn branch_outline(branch: Branch) -> Text {
+  var words = List<Text>()
+  for link in branch.chain {
+    if (link.category else link.member) is some(holder) { words.push("({holder.code})") }
+    words.push(short(link.to))
+  }
+
+  words.push(match branch.finding {
+    :arrived(:accepted(_)) => "accepted"
+    :arrived(:excluded(_)) => "excluded"
+    :arrived(:not_listed) => "not listed"
+    :no_row(to) => "no row to {to}"
+    else => "{branch.finding}"
+  })
+
+  words.join(" ")
+}
+
+test "a category's row doesn't let in a major that a longer route excludes" {
+  expect outline(catalog_with_shortcut(), "1998/080602", "2020", accept: "08", exclude: "080801")
+    == ["needs_ruling", "(0806) 2020/0809 accepted", "2012/080801 2020/080801 excluded"]
+}
+
+test "a category's row doesn't turn away a major that a longer route accepts" {
+  expect outline(catalog_with_shortcut(), "1998/080602", "2020", accept: "080801")
+    == ["needs_ruling", "(0806) 2020/0809 not listed", "2012/080801 2020/080801 accepted"]
+}
+
+test "routes of different lengths settle a degree if they agree" {
+  expect outline(catalog_with_shortcut(), "1998/080602", "2020", accept: "08")
+    == ["eligible", "(0806) 2020/0809 accepted", "2012/080801 2020/080801 accepted"]
+  expect outline(catalog_with_shortcut(), "1998/080602", "2020", accept: "07")
+    == ["ineligible", "(0806) 2020/0809 not listed", "2012/080801 2020/080801 not listed"]
+}
+
+test "a longer route is followed backward too" {
+  expect outline(catalog_with_shortcut(), "2020/080903", "1998", accept: "0806")
+    == ["eligible", "(0809) 1998/0806 accepted", "2012/080903 1998/080613W accepted"]
+}
+
+test "a branch that's lost on a longer route needs a ruling" {
+  expect outline(catalog_with_shortcut(), "2020/080910T", "1998", accept: "0806")
+    == ["needs_ruling", "(0809) 1998/0806 accepted", "(0809) 2012/0809 no row to 1998"]
+}
+
+test "a major's own row on the shortest route overrules a longer route" {
+  expect outline(catalog_with_shortcut(), "1998/070702", "2020", accept: "070503")
+    == ["eligible", "2020/070503 accepted"]
+}
+
+test "a major that's lost on the shortest route is still followed along a longer one" {
+  expect outline(catalog_with_shortcut(), "1998/080901", "2020", accept: "081201")
+    == ["needs_ruling", "no row to 2020", "2012/081201 2020/081201 accepted"]
+}
