@@ -4,6 +4,7 @@
 import random
 import ./catalog { Catalog, CatalogSource }
 import ./chains { Link }
+import ./degrees { Branch }
 import ./editions { EditionSource, SubjectSource }
 import ./eligibility { decide }
 import ./majors { MajorsSource }
@@ -14,7 +15,7 @@ import ./subjects { Level, Subject }
 import ./verdicts { Verdict }
 
 // The editions are in order of time, which isn't the order of their names.
-const edition_names: List<Text> = ["9", "10", "2", "4"]
+const edition_names: List<Text> = ["9", "10", "2", "4", "3"]
 const all_codes: List<Text> = ["T", "K", "L", "a", "b", "c"]
 const rising_levels: List<Level> = [:associate, :bachelor, :master, :doctor]
 
@@ -130,43 +131,71 @@ fn model_standing(source: CatalogSource, list: MajorsSource, code: Str) -> Verdi
   if (above + inside).any(each => list.exclude.has(each)) { :needs_ruling } else { :eligible }
 }
 
-// Returns a verdict for every path that the code can take.
-fn model_paths(
-  source: CatalogSource,
-  list: MajorsSource,
-  route: [MappingSource],
-  code: Str,
-) -> List<Verdict> {
-  mapping = route.first() else return [model_standing(source, list, code)]
+// Where a path stops. `lost_to` is the edition of a mapping that has no row for it, and `is_exact`
+// says that each subject on the way had a row of its own.
+data Ending { end: Subject, lost_to: Text?, is_exact: Bool }
+
+// Returns the ending of every path that the subject can take.
+fn model_paths(source: CatalogSource, route: [MappingSource], subject: Subject) -> List<Ending> {
+  mapping = route.first() else return [Ending { end: subject, lost_to: none, is_exact: true }]
+  (level, code) = (subject.level, subject.code)
   var next = successors(mapping, code)
-  if next.is_empty() {
+  has_own_row = not next.is_empty()
+  if not has_own_row {
     // With no row of its own, it's whatever its category and the subjects inside it became.
-    category = model_lineage(source, mapping.from, list.level, code)
+    category = model_lineage(source, mapping.from, level, code)
         .first_where(each => not successors(mapping, each).is_empty())
-      else return [:needs_ruling]
-    inside =
-      all_codes.filter(each => model_lineage(source, mapping.from, list.level, each).has(code))
+      else return [Ending { end: subject, lost_to: mapping.to, is_exact: false }]
+    inside = all_codes.filter(each => model_lineage(source, mapping.from, level, each).has(code))
     next = successors(mapping, category) + inside.flat_map(each => successors(mapping, each))
   }
 
-  next.flat_map(each => model_paths(source, list, route[1..], each))
+  Set.of(next)
+    .keys()
+    .flat_map(each => model_paths(source, route[1..], Subject {
+      edition: mapping.to,
+      level,
+      code: each,
+    }))
+    .map(ending => Ending { ..ending, is_exact: has_own_row and ending.is_exact })
 }
 
 fn successors(mapping: MappingSource, code: Str) -> List<Text> {
   mapping.rows.filter(row => row.from.has(code)).flat_map(row => row.to)
 }
 
-// Scores are 0 for ineligible, 1 for a ruling and 2 for eligible.
-fn model_score(source: CatalogSource, list: MajorsSource, degree: Subject) -> Int {
-  if model_lineage(source, degree.edition, degree.level, degree.code).is_empty() { return 1 }
+// The endings on each of the shortest routes, and those on any longer ones that are followed.
+data Endings { shortest: List<List<Ending>> = [], longer: List<Ending> = [] }
+
+// Returns none if the degree can't be followed at all.
+fn model_endings(source: CatalogSource, list: MajorsSource, degree: Subject) -> Endings? {
+  if model_lineage(source, degree.edition, degree.level, degree.code).is_empty() { return none }
   forward = source.mappings.filter(mapping => mapping.levels.has(degree.level))
   backward = forward.map(each => reversed(each))
-  routes = all_routes(forward, degree.edition, list.edition)
-    + all_routes(backward, degree.edition, list.edition)
-  fewest = routes.map(route => route.size).min() else return 1
-  outcomes = routes
-    .filter(route => route.size == fewest)
-    .flat_map(route => model_paths(source, list, route, degree.code))
+  var routes = all_routes(forward, degree.edition, list.edition)
+  if routes.is_empty() { routes = all_routes(backward, degree.edition, list.edition) }
+  fewest = try routes.map(route => route.size).min()
+  var endings = Endings {}
+  for route in routes {
+    found = model_paths(source, route, degree)
+    if route.size == fewest { endings.shortest.push(found) } else { endings.longer.append(found) }
+  }
+
+  if endings.shortest.all(found => found.all(ending => ending.is_exact)) { endings.longer.clear() }
+  endings
+}
+
+// Scores are 0 for ineligible, 1 for a ruling and 2 for eligible.
+fn model_score(source: CatalogSource, list: MajorsSource, degree: Subject) -> Int {
+  endings = model_endings(source, list, degree) else return 1
+  outcomes = (endings.shortest.join([]) + endings.longer).map(ending => {
+    if ending.lost_to is none {
+      model_standing(source, list, ending.end.code)
+    } else {
+      :needs_ruling
+    }
+  })
+
   if outcomes.all(each => each == :eligible) { return 2 }
   if outcomes.all(each => each == :ineligible) { 0 } else { 1 }
 }
@@ -220,6 +249,32 @@ fn model_relation(source: CatalogSource, link: Link) -> Relation {
   if is_forward { :renamed_to } else { :renamed_from }
 }
 
+// A branch's last subject, and the edition that it has no row to, if it's lost.
+type Stop = (Subject, Text?)
+
+fn distinct_stops(endings: [Ending]) -> List<Stop> {
+  Set.of(endings.map(ending => (ending.end, ending.lost_to))).keys()
+}
+
+fn tally(stops: [Stop]) -> Map<Stop, Int> {
+  var counts = Map<Stop, Int>()
+  for stop in stops { counts.increment(stop) }
+  counts
+}
+
+// Each shortest route shows each of its stops once. The stops that only longer routes have come
+// after those, once each.
+fn compare_branches(endings: Endings, branches: [Branch]) {
+  first = endings.shortest.flat_map(found => distinct_stops(found))
+  rest = distinct_stops(endings.longer).filter(stop => not first.has(stop))
+  shown: List<Stop> = branches.map(branch => {
+    (branch.end, if branch.finding is :no_row(to) { some(to) } else { none })
+  })
+
+  expect tally(shown.first_items(first.size)) == tally(first)
+  expect tally(shown[first.size..]) == tally(rest)
+}
+
 // Compares some pairings in one random catalog, and returns their verdicts.
 fn compare(seed: u64) -> List<Verdict> {
   var rng = random.new(seed), verdicts = List<Verdict>()
@@ -236,6 +291,10 @@ fn compare(seed: u64) -> List<Verdict> {
       for shown in level.degrees {
         score = model_score(source, posting.majors[at], shown.degree)
         expect shown.verdict == [Verdict.ineligible, :needs_ruling, :eligible][score]
+        if model_endings(source, posting.majors[at], shown.degree) is some(endings) {
+          compare_branches(endings, shown.branches)
+        }
+
         for link in shown.branches.flat_map(branch => branch.chain) {
           expect link.relation == model_relation(source, link)
         }

@@ -140,6 +140,43 @@ proof fn one_mapping_leads_by_a_members_row(
   }
 }
 
+// Whether the office's rows lead from `start` to `end`, all read the same way. `earlier` has the
+// subjects that come before `end`, in order.
+spec fn rows_lead(
+  source: CatalogSource,
+  direction: Direction,
+  start: Subject,
+  earlier: [Subject],
+  end: Subject,
+) -> Bool {
+  last = earlier.last() else return end == start
+  has_row(source, direction, last, end)
+    and rows_lead(source, direction, start, earlier[..earlier.size - 1], last)
+}
+
+// If a mapping straight to the list's edition has no row for a major, its verdict never goes
+// against what its own rows say it became, across however many mappings.
+pub proof fn a_shortcut_never_overrules_a_majors_own_rows(
+  source: CatalogSource,
+  catalog: Catalog,
+  majors: Majors,
+  shortcut: MappingSource,
+  direction: Direction,
+  degree: Subject,
+  earlier: List<Subject>,
+  end: Subject,
+) {
+  require catalog.is_loaded_from(source)
+  require source.mappings.has(shortcut) and shortcut.levels.has(degree.level)
+  require shortcut.start(direction) == degree.edition and shortcut.end(direction) == majors.edition
+  require every other: Subject { not shortcut.joins(degree.level, direction, degree, other) }
+  require rows_lead(source, direction, degree, earlier, end) and end.edition == majors.edition
+
+  spec verdict = assess(catalog, majors, degree).verdict
+  claim if verdict == :eligible { majors.accepts_all_of(catalog.editions, end) }
+  claim if verdict == :ineligible { majors.rejects(catalog.editions, end) }
+}
+
 // In the list's own edition, a major is eligible if the posting accepts it or one of its
 // categories, and excludes nothing.
 pub proof fn a_listed_major_is_eligible(
