@@ -35,6 +35,8 @@ They're JSON in UTF-8, and example/ has one of each. Its catalog is only an illu
 | `highest_degree` | a degree at the student's highest level |
 | `every_level` | a degree at each level that the posting lists |
 
+A mapping may skip editions, so there can be several routes between two of them. The shortest ones decide alone if each subject on them has a row of its own, which is how to record something more exact than a longer route can say. Otherwise every route is followed, and the degree needs a ruling if a branch is lost or the branches disagree.
+
 To ask for the bachelor's major whatever else a student holds, list only that level, with `any_degree`. NOTES.md has the finer rules, and the questions that the specification leaves open.
 
 ## The library

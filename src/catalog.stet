@@ -27,8 +27,11 @@ pub CatalogError is Shown {
 // The mappings to apply, in order. They all go forward in time, or they all go backward.
 pub type Route = List<Frozen<Mapping>>
 
-pub type Catalog { pub readonly editions: Editions, routes: Routes }
+pub type Catalog { pub readonly editions: Editions, routes: Routes, networks: Networks }
 type Routes = Map<Journey, List<Route>>
+
+// All of the mappings for each degree level, read in each direction.
+type Networks = Map<(Level, Direction), List<Frozen<Mapping>>>
 
 // One of the office's mappings, for one degree level.
 type Bridge { forward: Frozen<Mapping>, backward: Frozen<Mapping> }
@@ -62,7 +65,7 @@ pub fn Catalog.new(source: CatalogSource) -> Catalog {
     }
   }
 
-  Catalog { editions, routes }
+  Catalog { editions, routes, networks: build_networks(source.mappings, bridges) }
 }
 
 // Adds the routes from an edition to itself and to each later one, and the routes back.
@@ -133,6 +136,25 @@ fn build_bridges(editions: Editions, sources: [MappingSource]) -> Map<Journey, B
   }
 
   bridges
+}
+
+fn build_networks(sources: [MappingSource], bridges: Map<Journey, Bridge>) -> Networks {
+  var networks = Networks()
+  for level in Level.all {
+    found = sources
+      .filter(source => source.levels.has(level))
+      .map(source => bridges[Journey { level, from: source.from, to: source.to }])
+    networks[(level, :forward)] = found.map(bridge => bridge.forward)
+    networks[(level, :backward)] = found.map(bridge => bridge.backward)
+  }
+
+  networks
+}
+
+pub fn Catalog.mappings_for(self, level: Level, direction: Direction) -> [Frozen<Mapping>] {
+  from self
+
+  @networks.get((level, direction)) else return []
 }
 
 // Returns each route with the fewest mappings. An edition has one empty route to itself.

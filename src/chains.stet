@@ -86,6 +86,24 @@ pub fn follow(editions: Editions, route: [Frozen<Mapping>], start: Subject) -> T
   trace
 }
 
+// Whether each subject that `start` is followed from has a row of its own. A trace can't tell,
+// since it drops all but one of the chains that merge.
+pub fn follows_own_rows(route: [Frozen<Mapping>], start: Subject) -> Bool {
+  var subjects = Set.of([start])
+  for mapping in route {
+    var next = Set<Subject>()
+    for subject in subjects {
+      steps = mapping.steps_from(subject)
+      if steps.is_empty() { return false }
+      for step in steps { next.add(step.to) }
+    }
+
+    subjects = next
+  }
+
+  true
+}
+
 // Extends each chain by one mapping.
 fn cross(editions: Editions, mapping: Mapping, chains: Map<Subject, List<Link>>) -> Trace {
   claim every subject, _ in chains {

@@ -1,10 +1,14 @@
 // Assesses one degree against the majors that a posting lists for its level.
 import json { Json }
 import ./catalog { Catalog }
-import ./chains { DeadEnd, Link, follow, gets_lost, is_chain, is_dead_end, is_lost_at, leads_to }
+import ./chains {
+  DeadEnd, Link, Trace, follow, follows_own_rows, gets_lost, is_chain, is_dead_end, is_lost_at,
+  leads_to,
+}
 import ./editions { Editions }
 import ./majors { Majors, Standing }
-import ./mappings { Mapping }
+import ./mappings { Direction, Mapping }
+import ./network { follow_every_route }
 import ./paths { Journey }
 import ./subjects { Subject }
 import ./verdicts { Verdict, unanimous }
@@ -41,7 +45,7 @@ pub fn assess(catalog: Catalog, majors: Majors, degree: Subject) -> Assessment {
   if not catalog.editions.has(degree) { return unfollowed(degree, :not_in_catalog) }
   routes = routes_to(catalog, majors, degree)
   if routes.is_empty() { return unfollowed(degree, :no_route(majors.edition)) }
-  branches = routes.flat_map(route => branches_along(catalog.editions, route, majors, degree))
+  var branches = routes.flat_map(route => branches_along(catalog.editions, route, majors, degree))
 
   // The branches agree exactly when the routes do.
   prove branches.all(branch => branch.finding.verdict() == :eligible)
@@ -56,10 +60,27 @@ pub fn assess(catalog: Catalog, majors: Majors, degree: Subject) -> Assessment {
     }
   }
 
+  // Only a subject's own row is exact enough to overrule a longer route.
+  if not routes.all(route => follows_own_rows(route, degree)) {
+    for direction in Direction.all {
+      mappings = catalog.mappings_for(degree.level, direction)
+      trace = follow_every_route(catalog.editions, mappings, degree, majors.edition)
+      add_unshown(edit branches, branches_of(catalog.editions, majors, trace))
+    }
+  }
+
   Assessment {
     degree,
     verdict: unanimous(branches.map(branch => branch.finding.verdict())),
     branches,
+  }
+}
+
+// Leaves out a branch that ends at the same subject, with the same finding, as one before it.
+fn add_unshown(edit branches: List<Branch>, take more: List<Branch>) {
+  var shown = Set.of(branches.map(branch => (branch.end, branch.finding)))
+  for branch in take more {
+    if shown.add((branch.end, branch.finding)) { branches.push(branch) }
   }
 }
 
@@ -89,7 +110,10 @@ fn branches_along(
   claim every branch in result { is_branch(editions, route, majors, degree, branch) }
   claim covers(editions, route, degree, result)
 
-  trace = follow(editions, route, degree)
+  branches_of(editions, majors, follow(editions, route, degree))
+}
+
+fn branches_of(editions: Editions, majors: Majors, trace: Trace) -> List<Branch> {
   var branches = List<Branch>()
   for end, chain in trace.reached {
     branches.push(Branch { chain, end, finding: :arrived(majors.standing(editions, end)) })

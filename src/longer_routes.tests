@@ -2,10 +2,10 @@
 import json
 import ./catalog { Catalog, CatalogSource }
 import ./degrees { Branch, assess }
-import ./editions { SubjectSource }
+import ./editions { EditionSource, SubjectSource }
 import ./majors { Majors, MajorsSource }
-import ./mappings { Row }
-import ./samples { bachelor, codes, example_catalog, mapping }
+import ./mappings { MappingSource, Row }
+import ./samples { bachelor, codes, edition, example_catalog, mapping }
 import ./subjects { Subject }
 
 // The example's catalog, with the major 自动化 and a mapping straight from 1998 to 2020.
@@ -101,4 +101,63 @@ test "a major's own row on the shortest route overrules a longer route" {
 test "a major that's lost on the shortest route is still followed along a longer one" {
   expect outline(catalog_with_shortcut(), "1998/080901", "2020", accept: "081201")
     == ["needs_ruling", "no row to 2020", "2012/081201 2020/081201 accepted"]
+}
+
+fn small_catalog(mappings: List<MappingSource>) -> CatalogSource {
+  editions = ["1", "2", "3", "4", "5"].map(name => {
+    EditionSource { ..edition(name, "K K.a K.b L L.c"), levels: [:bachelor, :master] }
+  })
+
+  CatalogSource { editions, mappings }
+}
+
+test "a category's row counts on a chain that merged into another, and isn't shown" {
+  source = small_catalog([
+    mapping("1", "2", ["a > a b"]),
+    mapping("2", "4", ["a > a", "K > a"]),
+    mapping("2", "3", ["a > a", "b > c"]),
+    mapping("3", "4", ["a > a", "c > c"]),
+  ])
+  expect outline(source, "1/a", "4", accept: "a")
+    == ["needs_ruling", "2/a 4/a accepted", "2/b 3/c 4/c not listed"]
+}
+
+test "one shortest route without a row is enough, and each keeps its own branches" {
+  source = small_catalog([
+    mapping("1", "2", ["a > a"]),
+    mapping("2", "4", ["a > a"]),
+    mapping("1", "3", ["K > a"]),
+    mapping("3", "4", ["a > a", "c > c"]),
+    mapping("2", "3", ["a > c"]),
+  ])
+  expect outline(source, "1/a", "4", accept: "a")
+    == ["needs_ruling", "2/a 4/a accepted", "(K) 3/a 4/a accepted", "2/a 3/c 4/c not listed"]
+}
+
+test "a longer route's branch is left out only if both its end and its finding were shown" {
+  source = small_catalog([
+    mapping("1", "5", []),
+    mapping("1", "2", []),
+    mapping("1", "3", ["a > b"]),
+    mapping("2", "3", []),
+    mapping("2", "5", []),
+    mapping("3", "4", ["b > b"]),
+    mapping("3", "5", ["b > c"]),
+    mapping("4", "5", ["b > c"]),
+  ])
+  expect outline(source, "1/a", "5", accept: "c")
+    == ["needs_ruling", "no row to 5", "3/b 5/c accepted", "no row to 2"]
+}
+
+test "a mapping that's on no route to the posting's edition is ignored" {
+  source = small_catalog([
+    mapping("2", "4", ["K > K"]),
+    mapping("1", "2", []),  // before the degree's edition
+    mapping("1", "4", []),
+    mapping("2", "5", []),  // past the posting's
+    mapping("4", "5", []),
+    mapping("2", "3", []),  // leads on only for masters
+    MappingSource { ..mapping("3", "4", []), levels: [:master] },
+  ])
+  expect outline(source, "2/a", "4", accept: "K") == ["eligible", "(K) 4/K accepted"]
 }

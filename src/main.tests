@@ -167,6 +167,31 @@ test "an id that's empty or begins with a space is refused, by its place" with s
   })
 }
 
+test "a longer route's branch comes after the shortest's, in text and in JSON" with scenarios {
+  shortcut = `{"from": "1998", "to": "2020", "levels": ["bachelor"], `
+    + `"rows": [{"from": ["0806"], "to": ["080901"]}]},`
+  with_example(() => {
+    write_file("c", example_catalog.replace(`"mappings": [`, `"mappings": [` + shortcut))
+    write_file("s", example_students.replace("080619W", "080613W"))
+    stdout = """
+      S1 王芳 for P1 软件开发: needs the employer's ruling
+        Rule: any one degree may match
+        bachelor 1998/080613W 网络工程: needs the employer's ruling
+          - 1998/080613W 网络工程 has no row of its own, so follows its category 1998/0806 电气信息类
+            1998/0806 电气信息类 was renamed or renumbered to 2020/080901 计算机科学与技术
+            2020/080901 计算机科学与技术 is accepted through the category 2020/0809 计算机类
+          - 1998/080613W 网络工程 was renamed or renumbered to 2012/080903 网络工程
+            2012/080903 网络工程 is unchanged in 2020/080903 网络工程
+            2020/080903 网络工程 is excluded
+      """
+    expect run_command("c p s --student S1 --posting P1") == CommandResult { stdout: "{stdout}\n" }
+    line = run_command("c p s --student S1 --posting P1 --json").stdout
+    expect line.split_text(`"finding":{"arrived":`).list() is [_, first, second]
+      and first.starts_with(`{"accepted":`)
+      and second.starts_with(`{"excluded":`)
+  })
+}
+
 // Four editions for three levels, in the last of which the major a is divided in three.
 const long_catalog = """
   \{"editions": [

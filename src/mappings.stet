@@ -43,8 +43,8 @@ pub data Step { relation: Relation, to: Subject }
 
 pub type Direction = forward | backward
 
-// A mapping for one degree level, read in one direction, which leads to the edition `to`.
-pub type Mapping { pub readonly to: Text, rows: Map<Subject, List<Step>> }
+// A mapping for one degree level, read in one direction, which leads from one edition to another.
+pub type Mapping { pub readonly from: Text, pub readonly to: Text, rows: Map<Subject, List<Step>> }
   // A row never leads to another degree level, or to an edition other than the mapping's.
   claim every subject, steps in @rows {
     every step in steps { step.to.edition == @to and step.to.level == subject.level }
@@ -71,7 +71,7 @@ pub fn Mapping.new(
     :backward => (source.to, source.from)
   }
 
-  var mapping = Mapping { to, rows: Map() }
+  var mapping = Mapping { from, to, rows: Map() }
   for (earlier, later) in links {
     invariant mapping.to == source.end(direction)
     invariant every one: Subject {
