@@ -71,3 +71,26 @@ check("20,000 postings",
 check("40 editions that divide every major",
       [catalog(40, lambda number: [number, number + 1]), [posting(0, 39, ["C0"])], [student(0)]],
       {"needs the employer's ruling": 1})
+
+
+def with_every_mapping(editions):
+    """Each mapping divides every major, but the one from first to last has only C0 > C0."""
+    source = catalog(editions, lambda number: [number, 2 * number, 2 * number + 1])
+    rows = source["mappings"][0]["rows"]
+    shortcut = [{"from": ["C0"], "to": ["C0"]}]
+    source["mappings"] = [
+        {"from": str(earlier), "to": str(later), "levels": ["bachelor"],
+         "rows": shortcut if later - earlier == editions - 1 else rows}
+        for later in range(editions) for earlier in range(later)]
+    return source
+
+
+# The longer routes reach every major. Twelve editions have 2^10 routes, and thirty have 2^28, so a
+# program that took them one at a time wouldn't finish.
+for editions in [12, 30]:
+    every_category = [f"C{number}" for number in range(MAJORS // 10)]
+    check(f"{editions} editions with a mapping between every two",
+          [with_every_mapping(editions),
+           [posting(0, editions - 1, ["C0"]), posting(1, editions - 1, every_category)],
+           [student(0)]],
+          {"needs the employer's ruling": 1, "eligible": 1})
