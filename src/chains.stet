@@ -89,19 +89,60 @@ pub fn follow(editions: Editions, route: [Frozen<Mapping>], start: Subject) -> T
 // Whether each subject that `start` is followed from has a row of its own. A trace can't tell,
 // since it drops all but one of the chains that merge.
 pub fn follows_own_rows(route: [Frozen<Mapping>], start: Subject) -> Bool {
+  claim every editions: Editions { result == has_own_rows(editions, route, start) }
+
   var subjects = Set.of([start])
-  for mapping in route {
-    var next = Set<Subject>()
-    for subject in subjects {
-      steps = mapping.steps_from(subject)
-      if steps.is_empty() { return false }
-      for step in steps { next.add(step.to) }
+  for at, mapping in route {
+    invariant every editions: Editions {
+      has_own_rows(editions, route[..at], start) and every end: Subject {
+        subjects.has(end) == leads_to(editions, route[..at], start, end)
+      }
     }
 
-    subjects = next
+    // A subject that has a row of its own follows that row alone.
+    prove every editions: Editions {
+      every subject in subjects {
+        mapping.steps_from(subject).is_empty() or every end: Subject {
+          links_of(editions, mapping, subject).any(link => link.to == end)
+            == mapping.leads(subject, end)
+        }
+      }
+    }
+
+    subjects = cross_by_own_rows(mapping, subjects) else return false
   }
 
   true
+}
+
+// Returns none if one of the subjects has no row.
+fn cross_by_own_rows(mapping: Mapping, subjects: Set<Subject>) -> Set<Subject>? {
+  claim (result is none) == any subject in subjects { mapping.steps_from(subject).is_empty() }
+  claim if result is some(ends) {
+    every end: Subject {
+      ends.has(end) == any subject in subjects { mapping.leads(subject, end) }
+    }
+  }
+
+  var next = Set<Subject>()
+  for subject in subjects {
+    invariant every end: Subject {
+      next.has(end) == any done in subjects { not _rest.has(done) and mapping.leads(done, end) }
+    }
+
+    steps = mapping.steps_from(subject)
+    if steps.is_empty() { return none }
+    spec before = next
+    for at, step in steps {
+      invariant every end: Subject {
+        next.has(end) == (before.has(end) or steps[..at].any(done => done.to == end))
+      }
+
+      next.add(step.to)
+    }
+  }
+
+  next
 }
 
 // Extends each chain by one mapping.
@@ -258,6 +299,17 @@ pub spec fn gets_lost(editions: Editions, route: [Frozen<Mapping>], start: Subje
   before = route[..route.size - 1]
   gets_lost(editions, before, start) or any middle: Subject {
     leads_to(editions, before, start, middle) and links_of(editions, last, middle).is_empty()
+  }
+}
+
+// Whether each mapping has a row for each subject that a branch of `start` brings to it.
+pub spec fn has_own_rows(editions: Editions, route: [Frozen<Mapping>], start: Subject) -> Bool {
+  every at, mapping in route {
+    every subject: Subject {
+      if leads_to(editions, route[..at], start, subject) {
+        not mapping.steps_from(subject).is_empty()
+      }
+    }
   }
 }
 

@@ -1,14 +1,16 @@
 // Assesses one degree against the majors that a posting lists for its level.
+part proofs/degrees
+
 import json { Json }
 import ./catalog { Catalog }
 import ./chains {
-  DeadEnd, Link, Trace, follow, follows_own_rows, gets_lost, is_chain, is_dead_end, is_lost_at,
-  leads_to,
+  DeadEnd, Link, Trace, follow, follows_own_rows, gets_lost, has_own_rows, is_chain, is_dead_end,
+  is_lost_at, leads_to,
 }
 import ./editions { Editions }
 import ./majors { Majors, Standing }
 import ./mappings { Direction, Mapping }
-import ./network { follow_every_route }
+import ./network { Way, connects, follow_every_route }
 import ./paths { Journey }
 import ./subjects { Subject }
 import ./verdicts { Verdict, unanimous }
@@ -45,27 +47,21 @@ pub fn assess(catalog: Catalog, majors: Majors, degree: Subject) -> Assessment {
   if not catalog.editions.has(degree) { return unfollowed(degree, :not_in_catalog) }
   routes = routes_to(catalog, majors, degree)
   if routes.is_empty() { return unfollowed(degree, :no_route(majors.edition)) }
-  var branches = routes.flat_map(route => branches_along(catalog.editions, route, majors, degree))
-
-  // The branches agree exactly when the routes do.
-  prove branches.all(branch => branch.finding.verdict() == :eligible)
-    == every route in routes { is_accepted_along(catalog.editions, route, majors, degree) }
-  prove branches.all(branch => branch.finding.verdict() == :ineligible)
-    == every route in routes { is_rejected_along(catalog.editions, route, majors, degree) }
-
-  // Joining the routes' branches loses none of them.
-  prove every route in routes { covers(catalog.editions, route, degree, branches) } by {
-    prove every branch in branches_along(catalog.editions, route, majors, degree) {
-      branches.has(branch)
-    }
-  }
+  var branches = branches_along_each(catalog.editions, routes, majors, degree)
 
   // Only a subject's own row is exact enough to overrule a longer route.
   if not routes.all(route => follows_own_rows(route, degree)) {
-    for direction in Direction.all {
-      mappings = catalog.mappings_for(degree.level, direction)
-      trace = follow_every_route(catalog.editions, mappings, degree, majors.edition)
-      add_unshown(edit branches, branches_of(catalog.editions, majors, trace))
+    add_unshown(edit branches, branches_across(catalog, :forward, majors, degree))
+    add_unshown(edit branches, branches_across(catalog, :backward, majors, degree))
+  }
+
+  // The branches agree exactly when the routes do.
+  prove all_are(branches, :eligible) == is_accepted(catalog, majors, degree)
+  prove all_are(branches, :ineligible) == is_rejected(catalog, majors, degree)
+  prove every route in routes { covers(catalog.editions, route, degree, branches) }
+  prove every way: Way {
+    if is_also_followed(catalog, majors, degree, way) {
+      covers(catalog.editions, way.route, degree, branches)
     }
   }
 
@@ -78,8 +74,33 @@ pub fn assess(catalog: Catalog, majors: Majors, degree: Subject) -> Assessment {
 
 // Leaves out a branch that ends at the same subject, with the same finding, as one before it.
 fn add_unshown(edit branches: List<Branch>, take more: List<Branch>) {
+  claim (old branches).is_prefix_of(branches)
+  claim every branch in branches { (old branches).has(branch) or (old more).has(branch) }
+  claim every branch in old more { is_shown(branches, branch) }
+
+  // So what's left out makes no difference to the verdict, or to which ends are shown.
+  claim every verdict: Verdict {
+    all_are(branches, verdict) == (all_are(old branches, verdict) and all_are(old more, verdict))
+  }
+
+  claim every end: Subject {
+    if has_arrival(old branches, end) or has_arrival(old more, end) { has_arrival(branches, end) }
+  }
+
+  claim every end: Subject {
+    every to: Text {
+      if has_loss(old branches, end, to) or has_loss(old more, end, to) {
+        has_loss(branches, end, to)
+      }
+    }
+  }
+
   var shown = Set.of(branches.map(branch => (branch.end, branch.finding)))
   for branch in take more {
+    invariant every key in shown {
+      any each in branches { each.end == key.0 and each.finding == key.1 }
+    }
+
     if shown.add((branch.end, branch.finding)) { branches.push(branch) }
   }
 }
@@ -96,6 +117,85 @@ pub fn routes_to(catalog: Catalog, majors: Majors, degree: Subject) -> [List<Fro
   catalog.routes_for(Journey { level: degree.level, from: degree.edition, to: majors.edition })
 }
 
+// Returns the branches of every route that goes in this direction, whatever its length.
+fn branches_across(
+  catalog: Catalog,
+  direction: Direction,
+  majors: Majors,
+  degree: Subject,
+) -> List<Branch> {
+  claim all_are(result, :eligible) == every way: Way {
+    if is_way_to(catalog, direction, majors, degree, way) {
+      is_accepted_along(catalog.editions, way.route, majors, degree)
+    }
+  }
+
+  claim all_are(result, :ineligible) == every way: Way {
+    if is_way_to(catalog, direction, majors, degree, way) {
+      is_rejected_along(catalog.editions, way.route, majors, degree)
+    }
+  }
+
+  claim every branch in result {
+    any way: Way {
+      is_way_to(catalog, direction, majors, degree, way)
+        and is_branch(catalog.editions, way.route, majors, degree, branch)
+    }
+  }
+
+  claim every way: Way {
+    if is_way_to(catalog, direction, majors, degree, way) {
+      covers(catalog.editions, way.route, degree, result)
+    }
+  }
+
+  editions = catalog.editions
+  mappings = catalog.mappings_for(degree.level, direction)
+  trace = follow_every_route(editions, mappings, degree, majors.edition)
+  branches = branches_of(editions, majors, trace)
+
+  prove every branch in branches {
+    any way: Way {
+      is_way_to(catalog, direction, majors, degree, way)
+        and is_branch(editions, way.route, majors, degree, branch)
+    }
+  }
+
+  prove every way: Way {
+    if is_way_to(catalog, direction, majors, degree, way) {
+      covers(editions, way.route, degree, branches)
+    }
+  }
+
+  proof the_routes_agree_with_the_branches(catalog, direction, majors, degree, branches)
+  branches
+}
+
+fn branches_along_each(
+  editions: Editions,
+  routes: [List<Frozen<Mapping>>],
+  majors: Majors,
+  degree: Subject,
+) -> List<Branch> {
+  claim result.is_empty() == routes.is_empty()
+
+  // The branches agree exactly when the routes do.
+  claim all_are(result, :eligible)
+    == every route in routes { is_accepted_along(editions, route, majors, degree) }
+  claim all_are(result, :ineligible)
+    == every route in routes { is_rejected_along(editions, route, majors, degree) }
+  claim every branch in result {
+    any route in routes { is_branch(editions, route, majors, degree, branch) }
+  }
+
+  // Joining the routes' branches loses none of them.
+  claim every route in routes { covers(editions, route, degree, result) } by {
+    prove every branch in branches_along(editions, route, majors, degree) { result.has(branch) }
+  }
+
+  routes.flat_map(route => branches_along(editions, route, majors, degree))
+}
+
 fn branches_along(
   editions: Editions,
   route: [Frozen<Mapping>],
@@ -103,10 +203,8 @@ fn branches_along(
   degree: Subject,
 ) -> List<Branch> {
   claim not result.is_empty()
-  claim result.all(branch => branch.finding.verdict() == :eligible)
-    == is_accepted_along(editions, route, majors, degree)
-  claim result.all(branch => branch.finding.verdict() == :ineligible)
-    == is_rejected_along(editions, route, majors, degree)
+  claim all_are(result, :eligible) == is_accepted_along(editions, route, majors, degree)
+  claim all_are(result, :ineligible) == is_rejected_along(editions, route, majors, degree)
   claim every branch in result { is_branch(editions, route, majors, degree, branch) }
   claim covers(editions, route, degree, result)
 
@@ -114,14 +212,24 @@ fn branches_along(
 }
 
 fn branches_of(editions: Editions, majors: Majors, trace: Trace) -> List<Branch> {
+  claim all_are(result, :eligible)
+    == (trace.dead_ends.is_empty()
+      and every end, _ in trace.reached { majors.accepts_all_of(editions, end) })
+  claim all_are(result, :ineligible)
+    == (trace.dead_ends.is_empty()
+      and every end, _ in trace.reached { majors.rejects(editions, end) })
+  claim every end, _ in trace.reached { has_arrival(result, end) }
+  claim every lost in trace.dead_ends { has_loss(result, lost.subject, lost.edition) }
+  claim every branch in result { is_from(editions, majors, trace, branch) }
+
   var branches = List<Branch>()
   for end, chain in trace.reached {
     branches.push(Branch { chain, end, finding: :arrived(majors.standing(editions, end)) })
   }
 
-  prove branches.all(branch => branch.finding.verdict() == :ineligible)
+  prove all_are(branches, :ineligible)
     == every end, _ in trace.reached { majors.rejects(editions, end) }
-  prove branches.all(branch => branch.finding.verdict() == :eligible)
+  prove all_are(branches, :eligible)
     == every end, _ in trace.reached { majors.accepts_all_of(editions, end) }
 
   for DeadEnd { chain, subject, edition } in trace.dead_ends {
@@ -141,16 +249,48 @@ pub spec fn Assessment.is_right(self, catalog: Catalog, majors: Majors) -> Bool 
 
 // The major can be followed to the posting's edition, and all that it became there is accepted.
 pub spec fn is_accepted(catalog: Catalog, majors: Majors, degree: Subject) -> Bool {
-  can_follow(catalog, majors, degree) and every route in routes_to(catalog, majors, degree) {
-    is_accepted_along(catalog.editions, route, majors, degree)
-  }
+  can_follow(catalog, majors, degree)
+    and (every route in routes_to(catalog, majors, degree) {
+      is_accepted_along(catalog.editions, route, majors, degree)
+    })
+    and every way: Way {
+      if is_also_followed(catalog, majors, degree, way) {
+        is_accepted_along(catalog.editions, way.route, majors, degree)
+      }
+    }
 }
 
 // The major can be followed to the posting's edition, and all that it became there is rejected.
 pub spec fn is_rejected(catalog: Catalog, majors: Majors, degree: Subject) -> Bool {
-  can_follow(catalog, majors, degree) and every route in routes_to(catalog, majors, degree) {
-    is_rejected_along(catalog.editions, route, majors, degree)
-  }
+  can_follow(catalog, majors, degree)
+    and (every route in routes_to(catalog, majors, degree) {
+      is_rejected_along(catalog.editions, route, majors, degree)
+    })
+    and every way: Way {
+      if is_also_followed(catalog, majors, degree, way) {
+        is_rejected_along(catalog.editions, way.route, majors, degree)
+      }
+    }
+}
+
+// Besides the shortest routes, every route counts if one of those lacks a subject's own row.
+pub spec fn is_also_followed(catalog: Catalog, majors: Majors, degree: Subject, way: Way) -> Bool {
+  (is_way_to(catalog, :forward, majors, degree, way)
+      or is_way_to(catalog, :backward, majors, degree, way))
+    and any route in routes_to(catalog, majors, degree) {
+      not has_own_rows(catalog.editions, route, degree)
+    }
+}
+
+// Whether it leads from the degree's edition to the list's, at the degree's level.
+pub spec fn is_way_to(
+  catalog: Catalog,
+  direction: Direction,
+  majors: Majors,
+  degree: Subject,
+  way: Way,
+) -> Bool {
+  connects(catalog.mappings_for(degree.level, direction), degree.edition, way.route, majors.edition)
 }
 
 // Each chain starts at the degree's major and follows a route to the posting's edition, as far as
@@ -160,9 +300,13 @@ pub spec fn has_real_chains(catalog: Catalog, majors: Majors, assessment: Assess
   degree = assessment.degree
   if can_follow(catalog, majors, degree) {
     not assessment.branches.is_empty() and every branch in assessment.branches {
-      any route in routes_to(catalog, majors, degree) {
+      (any route in routes_to(catalog, majors, degree) {
         is_branch(catalog.editions, route, majors, degree, branch)
-      }
+      })
+        or any way: Way {
+          is_also_followed(catalog, majors, degree, way)
+            and is_branch(catalog.editions, way.route, majors, degree, branch)
+        }
     }
   } else {
     why: Finding = if catalog.editions.has(degree) {
@@ -195,9 +339,15 @@ spec fn is_branch(
 pub spec fn has_every_branch(catalog: Catalog, majors: Majors, assessment: Assessment) -> Bool {
   opaque
   degree = assessment.degree
-  not catalog.editions.has(degree) or every route in routes_to(catalog, majors, degree) {
+  if not catalog.editions.has(degree) { return true }
+  (every route in routes_to(catalog, majors, degree) {
     covers(catalog.editions, route, degree, assessment.branches)
-  }
+  })
+    and every way: Way {
+      if is_also_followed(catalog, majors, degree, way) {
+        covers(catalog.editions, way.route, degree, assessment.branches)
+      }
+    }
 }
 
 spec fn covers(
@@ -209,15 +359,21 @@ spec fn covers(
   every end: Subject {
     (not leads_to(editions, route, degree, end) or has_arrival(branches, end))
       and every at, mapping in route {
-        if is_lost_at(editions, route, degree, at, end) {
-          any branch in branches { branch.end == end and branch.finding == :no_row(mapping.to) }
-        }
+        if is_lost_at(editions, route, degree, at, end) { has_loss(branches, end, mapping.to) }
       }
   }
 }
 
 pub spec fn has_arrival(branches: [Branch], end: Subject) -> Bool {
   any branch in branches { branch.end == end and branch.finding is :arrived(_) }
+}
+
+spec fn has_loss(branches: [Branch], end: Subject, edition: Text) -> Bool {
+  any branch in branches { branch.end == end and branch.finding == :no_row(edition) }
+}
+
+spec fn all_are(branches: [Branch], verdict: Verdict) -> Bool {
+  every branch in branches { branch.finding.verdict() == verdict }
 }
 
 spec fn can_follow(catalog: Catalog, majors: Majors, degree: Subject) -> Bool {
