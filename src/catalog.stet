@@ -139,11 +139,23 @@ fn build_bridges(editions: Editions, sources: [MappingSource]) -> Map<Journey, B
 }
 
 fn build_networks(sources: [MappingSource], bridges: Map<Journey, Bridge>) -> Networks {
+  proved require are_bridges(sources, bridges)
+
+  claim are_networks(sources, result)
+
   var networks = Networks()
-  for level in Level.all {
+  for at, level in Level.all {
+    invariant every done in Level.all[..at] {
+      networks.has((done, :forward)) and networks.has((done, :backward))
+    }
+
+    invariant every key, mappings in networks { are_mappings(sources, key.0, key.1, mappings) }
+
     found = sources
       .filter(source => source.levels.has(level))
       .map(source => bridges[Journey { level, from: source.from, to: source.to }])
+    prove are_mappings(sources, level, :forward, found.map(bridge => bridge.forward))
+    prove are_mappings(sources, level, :backward, found.map(bridge => bridge.backward))
     networks[(level, :forward)] = found.map(bridge => bridge.forward)
     networks[(level, :backward)] = found.map(bridge => bridge.backward)
   }
@@ -164,16 +176,46 @@ pub fn Catalog.routes_for(self, journey: Journey) -> [Route] {
   @routes.get(journey) else return []
 }
 
-// The catalog has the office's editions, and just the shortest routes along the office's mappings.
+// The catalog has the office's editions and mappings, and just the shortest routes along those.
 pub spec fn Catalog.is_loaded_from(self, source: CatalogSource) -> Bool {
   @editions.is_loaded_from(source.editions)
     and (every mapping in source.mappings {
       every level in mapping.levels { mapping.is_valid(@editions, level) }
     })
+    and are_networks(source.mappings, @networks)
     and (every journey, routes in @routes { are_routes(source.mappings, journey, routes) })
     and every edition in source.editions {
       every level in edition.levels {
         has_routes_from(source.mappings, @routes, level, edition.edition)
+      }
+    }
+}
+
+spec fn are_networks(sources: [MappingSource], networks: Networks) -> Bool {
+  opaque
+  every level: Level {
+    every direction: Direction {
+      networks.get((level, direction)) is some(mappings)
+        and are_mappings(sources, level, direction, mappings)
+    }
+  }
+}
+
+// Whether these are all of the office's mappings for this level, read this way, and no others.
+pub spec fn are_mappings(
+  sources: [MappingSource],
+  level: Level,
+  direction: Direction,
+  mappings: [Frozen<Mapping>],
+) -> Bool {
+  (every mapping in mappings {
+    any source in sources {
+      source.levels.has(level) and mapping.is_loaded_from(source, level, direction)
+    }
+  })
+    and every source in sources {
+      if source.levels.has(level) {
+        any mapping in mappings { mapping.is_loaded_from(source, level, direction) }
       }
     }
 }
@@ -260,6 +302,14 @@ pub spec fn is_route(
 
 spec fn edition_after(journey: Journey, route: [Frozen<Mapping>], count: Int) -> Text {
   if 0 < count <= route.size { route[count - 1].to } else { journey.from }
+}
+
+pub proof fn the_mappings_are_the_offices(source: CatalogSource, catalog: Catalog, level: Level) {
+  require catalog.is_loaded_from(source)
+
+  claim every direction: Direction {
+    are_mappings(source.mappings, level, direction, catalog.mappings_for(level, direction))
+  }
 }
 
 pub proof fn every_route_is_real(source: CatalogSource, catalog: Catalog, journey: Journey) {

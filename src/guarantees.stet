@@ -1,15 +1,23 @@
 // What must never happen to a graduate or an employer, stated apart from the code that decides.
 import ./catalog { Catalog }
 import ./chains { gets_lost, leads_to }
-import ./degrees { assess, routes_to }
+import ./degrees { assess, is_also_followed, is_way_to, routes_to }
 import ./eligibility { decide }
 import ./majors { Majors }
+import ./mappings { Direction }
+import ./network { Way }
 import ./postings { Posting }
 import ./subjects { Subject }
 
-// Whether the mappings lead from `degree` to `end`, on a route to the list's edition.
-spec fn became(catalog: Catalog, majors: Majors, degree: Subject, end: Subject) -> Bool {
-  any route in routes_to(catalog, majors, degree) { leads_to(catalog.editions, route, degree, end) }
+// Whether the mappings lead from `degree` to `end`, on a route that's followed.
+pub spec fn became(catalog: Catalog, majors: Majors, degree: Subject, end: Subject) -> Bool {
+  (any route in routes_to(catalog, majors, degree) {
+    leads_to(catalog.editions, route, degree, end)
+  })
+    or any way: Way {
+      is_also_followed(catalog, majors, degree, way)
+        and leads_to(catalog.editions, way.route, degree, end)
+    }
 }
 
 pub proof fn a_mixed_split_needs_a_ruling(
@@ -48,11 +56,43 @@ pub proof fn a_gap_in_the_mappings_decides_nothing(
   degree: Subject,
 ) {
   require routes_to(catalog, majors, degree).is_empty()
-    or any route in routes_to(catalog, majors, degree) {
+    or (any route in routes_to(catalog, majors, degree) {
       gets_lost(catalog.editions, route, degree)
+    })
+    or any way: Way {
+      is_also_followed(catalog, majors, degree, way)
+        and gets_lost(catalog.editions, way.route, degree)
     }
 
   claim assess(catalog, majors, degree).verdict == :needs_ruling
+}
+
+// If a subject has no row of its own on a shortest route, the verdict goes against no route at all.
+pub proof fn a_missing_row_overrules_no_route(
+  catalog: Catalog,
+  majors: Majors,
+  degree: Subject,
+  subject: Subject,
+  direction: Direction,
+  way: Way,
+  end: Subject,
+) {
+  require any route in routes_to(catalog, majors, degree) {
+    any at, mapping in route {
+      leads_to(catalog.editions, route[..at], degree, subject)
+        and mapping.steps_from(subject).is_empty()
+    }
+  }
+
+  require is_way_to(catalog, direction, majors, degree, way)
+  require leads_to(catalog.editions, way.route, degree, end)
+
+  spec verdict = assess(catalog, majors, degree).verdict
+  claim if verdict == :eligible { majors.accepts_all_of(catalog.editions, end) }
+  claim if verdict == :ineligible { not majors.accepts_all_of(catalog.editions, end) }
+
+  prove is_also_followed(catalog, majors, degree, way)
+  prove not (majors.accepts_all_of(catalog.editions, end) and majors.rejects(catalog.editions, end))
 }
 
 // An accepted major is at the list's own level, and mappings carry it into the list's own edition.
@@ -66,6 +106,15 @@ pub proof fn a_reused_number_never_matches(
 
   claim if assess(catalog, majors, degree).verdict == :eligible {
     degree.level == majors.level and end.level == majors.level and end.edition == majors.edition
+  }
+
+  prove end.level == degree.level
+  prove if assess(catalog, majors, degree).verdict == :eligible {
+    majors.accepts_all_of(catalog.editions, end)
+  }
+
+  prove if majors.accepts_all_of(catalog.editions, end) {
+    end.level == majors.level and end.edition == majors.edition
   }
 }
 

@@ -73,7 +73,7 @@ pub fn Mapping.new(
 
   var mapping = Mapping { from, to, rows: Map() }
   for (earlier, later) in links {
-    invariant mapping.to == source.end(direction)
+    invariant mapping.from == source.start(direction) and mapping.to == source.end(direction)
     invariant every one: Subject {
       every other: Subject {
         pair = if direction is :forward { (one.code, other.code) } else { (other.code, one.code) }
@@ -101,7 +101,7 @@ pub spec fn Mapping.is_loaded_from(
   direction: Direction,
 ) -> Bool {
   opaque
-  @to == source.end(direction) and every from: Subject {
+  @from == source.start(direction) and @to == source.end(direction) and every from: Subject {
     every to: Subject { @leads(from, to) == source.joins(level, direction, from, to) }
   }
 }

@@ -185,6 +185,10 @@ pub spec fn connects(
   route: [Frozen<Mapping>],
   to: Text,
 ) -> Bool {
+  claim if result {
+    every mapping in route { is_among(mappings, mapping) }
+  }
+
   last = route.last() else return from == to
   last.to == to
     and is_among(mappings, last)

@@ -1,12 +1,15 @@
 // What the office can rely on, stated about its own editions, rows and lists.
 import ./catalog {
-  Catalog, CatalogSource, a_direct_mapping_is_the_route, every_route_is_real, no_route_is_missed,
+  Catalog, CatalogSource, a_direct_mapping_is_the_route, are_mappings, every_route_is_real,
+  no_route_is_missed, the_mappings_are_the_offices,
 }
-import ./chains { Link, gets_lost, is_chain, leads_to, links_of }
-import ./degrees { assess, routes_to }
+import ./chains { Link, gets_lost, has_own_rows, is_chain, leads_to, links_of }
+import ./degrees { assess, is_also_followed, is_way_to, routes_to }
 import ./editions { is_nested_in, is_placed, lineage_is_the_offices, members_are_the_offices }
+import ./guarantees { became }
 import ./majors { Majors, MajorsSource }
 import ./mappings { Direction, Mapping, MappingSource }
+import ./network { Way, connects }
 import ./paths { Journey }
 import ./subjects { Subject }
 
@@ -52,6 +55,13 @@ pub proof fn a_majors_own_rows_decide(
   } by {
     one_mapping_leads_by_its_rows(catalog, route, mapping, direction, degree, one)
   }
+
+  // So no longer route is followed.
+  prove every route in routes_to(catalog, majors, degree) {
+    has_own_rows(catalog.editions, route, degree)
+  } by {
+    one_mapping_leads_by_its_rows(catalog, route, mapping, direction, degree, one)
+  }
 }
 
 proof fn one_mapping_leads_by_its_rows(
@@ -65,6 +75,7 @@ proof fn one_mapping_leads_by_its_rows(
   require route.size == 1 and route[0].is_loaded_from(mapping, degree.level, direction)
   require mapping.joins(degree.level, direction, degree, one)
 
+  claim has_own_rows(catalog.editions, route, degree)
   claim not gets_lost(catalog.editions, route, degree)
   claim every end: Subject {
     leads_to(catalog.editions, route, degree, end)
@@ -175,6 +186,69 @@ pub proof fn a_shortcut_never_overrules_a_majors_own_rows(
   spec verdict = assess(catalog, majors, degree).verdict
   claim if verdict == :eligible { majors.accepts_all_of(catalog.editions, end) }
   claim if verdict == :ineligible { majors.rejects(catalog.editions, end) }
+
+  a_direct_mapping_is_the_route(source, catalog, shortcut, degree.level, direction)
+  route = routes_to(catalog, majors, degree)[0]
+  prove route[0].steps_from(degree).is_empty()
+  prove leads_to(catalog.editions, route[..0], degree, degree)
+  prove not has_own_rows(catalog.editions, route, degree)
+  the_mappings_are_the_offices(source, catalog, degree.level)
+  rows_make_a_route(source, catalog, direction, degree, earlier, end)
+  prove any way: Way {
+    is_also_followed(catalog, majors, degree, way)
+      and leads_to(catalog.editions, way.route, degree, end)
+  }
+}
+
+spec fn can_reach(catalog: Catalog, direction: Direction, start: Subject, end: Subject) -> Bool {
+  any way: Way { reaches(catalog, direction, start, way, end) }
+}
+
+spec fn reaches(
+  catalog: Catalog,
+  direction: Direction,
+  start: Subject,
+  way: Way,
+  end: Subject,
+) -> Bool {
+  connects(catalog.mappings_for(start.level, direction), start.edition, way.route, end.edition)
+    and leads_to(catalog.editions, way.route, start, end)
+}
+
+proof fn rows_make_a_route(
+  source: CatalogSource,
+  catalog: Catalog,
+  direction: Direction,
+  start: Subject,
+  earlier: [Subject],
+  end: Subject,
+) {
+  spec mappings = catalog.mappings_for(start.level, direction)
+
+  require are_mappings(source.mappings, start.level, direction, mappings)
+  require rows_lead(source, direction, start, earlier, end)
+
+  claim can_reach(catalog, direction, start, end)
+
+  if earlier.last() is some(last) {
+    rows_make_a_route(source, catalog, direction, start, earlier[..earlier.size - 1], last)
+    prove last.level == start.level
+    prove any mapping in mappings { mapping.from == last.edition and mapping.leads(last, end) }
+    prove every way: Way {
+      every mapping in mappings {
+        if reaches(catalog, direction, start, way, last)
+            and mapping.from == last.edition
+            and mapping.leads(last, end) {
+          can_reach(catalog, direction, start, end)
+        }
+      }
+    } by {
+      prove links_of(catalog.editions, mapping, last).any(link => link.to == end)
+      prove reaches(catalog, direction, start, Way { route: way.route + [mapping] }, end)
+    }
+  } else {
+    prove reaches(catalog, direction, start, Way { route: [] }, end)
+  }
 }
 
 // In the list's own edition, a major is eligible if the posting accepts it or one of its
@@ -214,10 +288,7 @@ pub proof fn an_excluded_code_is_never_accepted(
   code: Text,
 ) {
   require catalog.is_loaded_from(source) and majors.is_loaded_from(list)
-  require any route in routes_to(catalog, majors, degree) {
-    leads_to(catalog.editions, route, degree, end)
-  }
-
+  require became(catalog, majors, degree, end)
   require list.exclude.has(code) and (end.code == code or is_nested_in(source.editions, end, code))
 
   claim assess(catalog, majors, degree).verdict != :eligible
@@ -268,6 +339,28 @@ pub proof fn every_link_is_in_the_offices_rows(
     every route in routes_to(catalog, majors, degree) {
       if is_chain(catalog.editions, route, degree, branch.chain, branch.end) {
         every link in branch.chain { is_offices(source, link) }
+      }
+    }
+  }
+
+  the_mappings_are_the_offices(source, catalog, degree.level)
+  prove every direction: Direction {
+    every mapping in catalog.mappings_for(degree.level, direction) {
+      every subject: Subject {
+        every link in links_of(catalog.editions, mapping, subject) { is_offices(source, link) }
+      }
+    }
+  } by {
+    links_are_the_offices(source, catalog, mapping, subject)
+  }
+
+  prove every branch in assess(catalog, majors, degree).branches {
+    every direction: Direction {
+      every way: Way {
+        if is_way_to(catalog, direction, majors, degree, way)
+            and is_chain(catalog.editions, way.route, degree, branch.chain, branch.end) {
+          every link in branch.chain { is_offices(source, link) }
+        }
       }
     }
   }
