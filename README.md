@@ -35,9 +35,14 @@ They're JSON in UTF-8, and example/ has one of each. Its catalog is only an illu
 | `highest_degree` | a degree at the student's highest level |
 | `every_level` | a degree at each level that the posting lists |
 
-A mapping may skip editions, so there can be several routes between two of them. The shortest ones decide alone if each subject on them has a row of its own, which is how to record something more exact than a longer route can say. Otherwise every route is followed, and the degree needs a ruling if a branch is lost or the branches disagree.
+To ask for the bachelor's major whatever else a student holds, list only that level, with `any_degree`. NOTES.md has the finer rules.
 
-To ask for the bachelor's major whatever else a student holds, list only that level, with `any_degree`. NOTES.md has the finer rules, and the questions that the specification leaves open.
+## Preparing a catalog
+
+- **Every major that left its category needs a row.** A major with no row follows its category's, so a forgotten row can't be told from a major that stayed. Its graduates could be accepted or turned away wrongly, with no ruling.
+- **A category's row must list all that the category became.** Its own row decides for it, whatever its members' rows say.
+- **A mapping may skip editions,** so there can be several routes between two of them. The shortest ones decide alone if each subject on them has a row of its own, which is how to record something more exact than a longer route can say. Otherwise every route is followed, and the degree needs a ruling if a branch is lost or the branches disagree. So in such a mapping too, each major needs its own row or a category's.
+- **A catalog is expected to have about a dozen editions at most for each level.** More aren't refused, but dozens of parallel ones can take a great deal of time and memory.
 
 ## The library
 
@@ -68,13 +73,14 @@ The proofs start from the office's data as it's decoded from JSON, and end at th
 
 - It has just the office's editions and subjects, and each subject is in just the categories that the office nested it in, nearest first.
 - At each of its levels, a mapping has exactly the pairs in the office's rows, both forward and backward.
-- A route starts at the degree's edition, has no gap and ends at the posting's edition. It uses only the office's mappings for that level, all forward or all backward. The routes are exactly those with the fewest mappings, and there's one whenever the mappings lead there.
+- A route starts at the degree's edition, has no gap and ends at the posting's edition. It uses only the office's mappings for that level, all forward or all backward. The shortest routes are exactly those with the fewest mappings, and there's one whenever the mappings lead there. The longer ones are all the others that those mappings make.
 - A posting has the office's rule, and just its lists, accepted codes and exclusions. `Posting` refuses one exactly when it has no list or two for one level, or a list accepts nothing, names a code that isn't in the catalog, or both accepts and excludes a code.
 
-**Verdicts.** Here, what a major became is where the rows that apply to it lead, along the shortest routes. NOTES.md says which rows apply. No other row or route is consulted, even if it disagrees.
+**Verdicts.** Here, what a major became is where the rows that apply to it lead, along the routes that are followed. Those are the shortest routes alone if each subject on them has a row of its own, and otherwise every route. NOTES.md says which rows apply. No other row or route is consulted, even if it disagrees.
 
 - A degree is eligible exactly when its major can be followed to the posting's edition and all that it became there is accepted. It's ineligible exactly when it can be followed and all that it became is excluded or unlisted. No branch of a split is overlooked.
 - A major that split into accepted and unaccepted subjects needs a ruling. So does one that meets a gap in the mappings.
+- If a major has no row of its own on a shortest route, its degree is never eligible when any route leads to a subject that isn't accepted, and never ineligible when any leads to one that is.
 - If a category has no row in a mapping straight to the posting's edition, it's never eligible when a row leads from a subject inside it to one that isn't accepted, and never ineligible when a row leads to one that is.
 - A degree is never eligible if something that its major became is excluded, by name or through a category. An exclusion makes a subject ineligible even though a broader category is accepted.
 - A subject is accepted only in the list's own edition and at its own degree level, and a degree reaches another edition only through a mapping's rows.
@@ -84,15 +90,16 @@ The proofs start from the office's data as it's decoded from JSON, and end at th
 
 - Each of the posting's lists is there with its right verdict, and under it each degree that counts, with its right verdict. The other degrees, and only those, are listed as ignored.
 - A degree has a branch for every subject that it became, and for every one that was lost at a missing row. If it isn't in the catalog or has no route, it has one branch that says so.
-- Each chain starts at the graduate's major, and runs without a gap to the posting's edition or to a missing row. Each link is in one of the office's rows: the subject's own, or else that of its nearest category that has one, or of a subject inside it.
+- Each chain starts at the graduate's major, and runs without a gap, along a route that's followed, to the posting's edition or to a missing row. Each link is in one of the office's rows: the subject's own, or else that of its nearest category that has one, or of a subject inside it.
 - Each finding is true, and any accepted or excluded subject that it names is in the posting's list.
 
 **Only tested:**
 
-- Decoding the JSON, and refusing unknown fields and repeated ids.
+- Decoding the JSON, and refusing unknown fields, and ids that are repeated, are empty or begin with a space.
 - That a valid catalog is accepted, and that one with a repeated edition, code or mapping is refused.
 - The subjects' names, and the kind of change that a link is called, such as "was merged into".
+- The order of the branches, and that a longer route's branch is left out if its end and its finding were already shown.
 - The printed text and JSON, the messages and the command.
 - That the program finishes, and doesn't panic. Overflows and indexes that the compiler hasn't proved safe are checked at run time.
 
-The verdicts and the kinds of change are also compared with an independent model, on random catalogs whose editions and mappings are shared among all four levels. The built program is run on 300,000 students and on 20,000 postings, which each take a few seconds at most.
+The verdicts, the branches' ends and the kinds of change are also compared with an independent model, on random catalogs whose editions and mappings are shared among all four levels. The built program is run on 300,000 students, on 20,000 postings, and on 12 and 30 editions of 1,000 majors with a mapping between every two, which each take a few seconds at most.
