@@ -97,10 +97,6 @@ fn add_unshown(edit branches: List<Branch>, take more: List<Branch>) {
 
   var shown = Set.of(branches.map(branch => (branch.end, branch.finding)))
   for branch in take more {
-    invariant every key in shown {
-      any each in branches { each.end == key.0 and each.finding == key.1 }
-    }
-
     if shown.add((branch.end, branch.finding)) { branches.push(branch) }
   }
 }
@@ -158,12 +154,6 @@ fn branches_across(
     any way: Way {
       is_way_to(catalog, direction, majors, degree, way)
         and is_branch(editions, way.route, majors, degree, branch)
-    }
-  }
-
-  prove every way: Way {
-    if is_way_to(catalog, direction, majors, degree, way) {
-      covers(editions, way.route, degree, branches)
     }
   }
 

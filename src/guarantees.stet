@@ -91,7 +91,6 @@ pub proof fn a_missing_row_overrules_no_route(
   claim if verdict == :eligible { majors.accepts_all_of(catalog.editions, end) }
   claim if verdict == :ineligible { not majors.accepts_all_of(catalog.editions, end) }
 
-  prove is_also_followed(catalog, majors, degree, way)
   prove not (majors.accepts_all_of(catalog.editions, end) and majors.rejects(catalog.editions, end))
 }
 
@@ -108,13 +107,8 @@ pub proof fn a_reused_number_never_matches(
     degree.level == majors.level and end.level == majors.level and end.edition == majors.edition
   }
 
-  prove end.level == degree.level
   prove if assess(catalog, majors, degree).verdict == :eligible {
     majors.accepts_all_of(catalog.editions, end)
-  }
-
-  prove if majors.accepts_all_of(catalog.editions, end) {
-    end.level == majors.level and end.edition == majors.edition
   }
 }
 

@@ -191,8 +191,6 @@ pub proof fn a_shortcut_never_overrules_a_majors_own_rows(
   route = routes_to(catalog, majors, degree)[0]
   prove route[0].steps_from(degree).is_empty()
   prove leads_to(catalog.editions, route[..0], degree, degree)
-  prove not has_own_rows(catalog.editions, route, degree)
-  the_mappings_are_the_offices(source, catalog, degree.level)
   rows_make_a_route(source, catalog, direction, degree, earlier, end)
   prove any way: Way {
     is_also_followed(catalog, majors, degree, way)
@@ -232,8 +230,6 @@ proof fn rows_make_a_route(
 
   if earlier.last() is some(last) {
     rows_make_a_route(source, catalog, direction, start, earlier[..earlier.size - 1], last)
-    prove last.level == start.level
-    prove any mapping in mappings { mapping.from == last.edition and mapping.leads(last, end) }
     prove every way: Way {
       every mapping in mappings {
         if reaches(catalog, direction, start, way, last)

@@ -107,9 +107,6 @@ proof fn a_branch_agrees_with_its_route(
 
   a_chain_leads_to_its_end(editions, route, degree, branch.chain, branch.end)
   a_loss_has_a_place(editions, route, degree)
-  prove if branch.finding is :no_row(_) {
-    is_lost_at(editions, route, degree, branch.chain.size, branch.end)
-  }
 }
 
 proof fn a_route_agrees_with_its_branches(

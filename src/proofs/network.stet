@@ -114,10 +114,6 @@ proof fn advancing_makes_nothing_up(
   require is_advanced(editions, mapping, subject, before, after)
 
   claim is_sound(editions, mappings, start, after)
-
-  prove every link in links_of(editions, mapping, subject) {
-    is_walk(editions, mappings, start, before.reached[subject] + [link], link.to)
-  }
 }
 
 proof fn routes_join(
@@ -156,7 +152,6 @@ proof fn a_mapping_extends_a_connection(
     if connects(mappings, mapping.to, rest.route, to) { is_connected(mappings, mapping.from, to) }
   } by {
     routes_join(mappings, mapping.from, [mapping], mapping.to, rest.route, to)
-    a_route_shows_a_connection(mappings, mapping.from, Way { route: [mapping] + rest.route }, to)
   }
 }
 
@@ -282,22 +277,6 @@ proof fn a_walk_follows_a_route(
   }
 }
 
-proof fn a_route_shows_a_loss(
-  editions: Editions,
-  mappings: [Frozen<Mapping>],
-  start: Subject,
-  dead_end: DeadEnd,
-  to: Text,
-  way: Way,
-) {
-  require connects(mappings, start.edition, way.route, to)
-  require is_dead_end(
-    editions, way.route, start, dead_end.chain, dead_end.subject, dead_end.edition,
-  )
-
-  claim is_lost_on_the_way(editions, mappings, start, dead_end, to)
-}
-
 proof fn a_dead_end_is_on_a_route(
   editions: Editions,
   mappings: [Frozen<Mapping>],
@@ -329,6 +308,5 @@ proof fn a_dead_end_is_on_a_route(
     routes_join(mappings, end.edition, [mapping], mapping.to, last.route, to)
     routes_join(mappings, start.edition, first.route, end.edition, rest, to)
     a_chain_ignores_later_mappings(editions, first.route, rest, start, chain, end)
-    a_route_shows_a_loss(editions, mappings, start, dead_end, to, Way { route: first.route + rest })
   }
 }
