@@ -4,6 +4,8 @@
 None.
 
 ## Rules that must always hold
+Rules 1, 2, 4, 7 and 8 are about a degree's verdict before any ruling.
+
 1. A major that split into accepted and unaccepted subjects goes to the employer for a ruling. No branch of a split is overlooked.
 2. A major that the posting excludes is never accepted, whatever broader category it lists.
 3. A reused number never creates a match: a code counts only in its own edition and at its own degree level.
@@ -12,6 +14,9 @@ None.
 6. The chain that's shown is real: it starts at the graduate's major, and each step comes from the office's own catalog and mappings.
 7. When a major has no row of its own on a shortest route, its degree is never eligible if any route leads to a subject that isn't accepted, and never ineligible if any leads to one that is.
 8. A degree that follows only its subjects' own rows, on all of the shortest routes, gets its verdict and its chains from those routes alone.
+9. A ruling changes only a degree that needed one, and only for the posting, degree and any student that it names.
+10. Once every listed question is answered, either way, none of the pairings that were considered needs a ruling.
+11. Nobody is listed as waiting on an answer that couldn't affect their verdict, however the other questions are answered.
 
 ## Other rules
 - A route between two editions goes only forward in time, or only backward, at the degree's level. All of those with the fewest mappings are followed. If any subject on one of them has no row of its own, every longer route is followed too. The degree needs a ruling if a branch is lost, if the branches disagree, or if there's no route.
@@ -30,3 +35,10 @@ None.
 - Of two degrees at one level, either may match.
 - A catalog is expected to have about a dozen editions at most for each level. More aren't refused, but every equally short route is stored and shown, so each pair of parallel editions doubles the work.
 - Any of these stops the run before anything is decided: an unknown field; a repeated id, edition, code or mapping; an id that's empty or begins with a space of any width, such as the full-width U+3000; mappings that go in a circle; a row with an empty side; a mapping or a posting that names a code that isn't in the catalog; a posting with no list, or two for one level; and a list that accepts nothing, or both accepts and excludes one code.
+- A degree that needs a ruling is eligible if it's granted and ineligible if it's refused, whatever the reason, even if one branch is excluded. The posting's rule then combines the degrees.
+- A ruling is for one posting and exactly one degree, which needn't be in the catalog. It doesn't pass to a category's members, or to what a major became. A student's own ruling beats the one for everyone who holds the degree, and is the only one shown.
+- A degree that's already eligible or ineligible keeps its verdict, and its ruling is shown as not applied. A degree that doesn't count for the posting shows no ruling.
+- Any of these in the rulings stops the run too, even if `--student` or `--posting` leaves that entry out: an unknown field, answer, posting or student; a level that the posting doesn't list; a degree that the named student doesn't hold; and a second entry for the same posting, degree and student (or no student), even if it agrees.
+- In a ruling, a `student` or a `note` that's `null` is the same as none. An empty `student` is an unknown one.
+- A student waits on a degree that counts when, after the rulings, that degree, its level and the pairing all still need a ruling. One who lists a degree twice waits on it once.
+- Questions come by posting, in file order, and then with the most students first. Ties go by the first waiting student's place in the file, and then by the order of that student's degrees.
