@@ -1,8 +1,9 @@
-// Reads the office's three kinds of file. An unknown field is refused, since a misspelled "exclude"
+// Reads the office's four kinds of file. An unknown field is refused, since a misspelled "exclude"
 // would otherwise let in those whom it should keep out.
 import json { Json }
 import ./catalog { Catalog, CatalogSource }
 import ./postings { Posting, PostingSource }
+import ./rulings { Ruling, Rulings }
 import ./subjects { Subject }
 
 // The degrees aren't checked against the catalog. One that isn't in it, such as a foreign degree,
@@ -58,6 +59,11 @@ pub fn read_students(file: [u8]) -> List<Student> {
   students = json.decode_strict<List<Student>>(file)
   check_ids(students.map(student => student.id))
   students
+}
+
+// The entries are checked against `postings` and `students`, so pass all of those.
+pub fn read_rulings(postings: [Posting], students: [Student], file: [u8]) -> Rulings {
+  Rulings(postings, students, json.decode_strict<List<Ruling>>(file))
 }
 
 fn check_ids(ids: [Text]) {
