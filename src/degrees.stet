@@ -12,10 +12,19 @@ import ./majors { Majors, Standing }
 import ./mappings { Direction, Mapping }
 import ./network { Way, connects, follow_every_route }
 import ./paths { Journey }
+import ./rulings { Answer, Ruling }
 import ./subjects { Subject }
 import ./verdicts { Verdict, unanimous }
 
-pub data Assessment { degree: Subject, verdict: Verdict, branches: List<Branch> }
+pub data Assessment {
+  degree: Subject,
+  verdict: Verdict,
+  branches: List<Branch>,
+  ruling: ShownRuling? = none,
+}
+
+// The employer's ruling on a degree. It isn't applied if the catalog settles the degree without it.
+pub data ShownRuling { answer: Answer, applied: Bool, student: Text?, note: Text? }
 
 // One thing that the degree's major became. `chain` leads from the major to `end`.
 pub data Branch { chain: List<Link>, end: Subject, finding: Finding }
@@ -38,11 +47,11 @@ pub fn Finding.verdict(self) -> Verdict {
 }
 
 pub fn assess(catalog: Catalog, majors: Majors, degree: Subject) -> Assessment {
-  claim result.degree == degree
+  claim result.degree == degree and result.ruling is none
   claim (result.verdict == :eligible) == is_accepted(catalog, majors, degree)
   claim (result.verdict == :ineligible) == is_rejected(catalog, majors, degree)
-  claim has_real_chains(catalog, majors, result)
-  claim has_every_branch(catalog, majors, result)
+  claim has_real_chains(catalog, majors, degree, result.branches)
+  claim has_every_branch(catalog, majors, degree, result.branches)
 
   if not catalog.editions.has(degree) { return unfollowed(degree, :not_in_catalog) }
   routes = routes_to(catalog, majors, degree)
@@ -69,6 +78,18 @@ pub fn assess(catalog: Catalog, majors: Majors, degree: Subject) -> Assessment {
     degree,
     verdict: unanimous(branches.map(branch => branch.finding.verdict())),
     branches,
+  }
+}
+
+// The branches stay as they are, to show what the employer was asked.
+pub fn Assessment.apply(edit self, ruling: Ruling) {
+  applied = @verdict == :needs_ruling
+  if applied { @verdict = ruling.answer.verdict }
+  @ruling = ShownRuling {
+    answer: ruling.answer,
+    applied,
+    student: ruling.student,
+    note: ruling.note,
   }
 }
 
@@ -229,12 +250,29 @@ fn branches_of(editions: Editions, majors: Majors, trace: Trace) -> List<Branch>
   branches
 }
 
-// It has the degree's true verdict, and shows all of the reasons for that and nothing else.
-pub spec fn Assessment.is_right(self, catalog: Catalog, majors: Majors) -> Bool {
-  (@verdict == :eligible) == is_accepted(catalog, majors, @degree)
-    and (@verdict == :ineligible) == is_rejected(catalog, majors, @degree)
-    and has_real_chains(catalog, majors, self)
-    and has_every_branch(catalog, majors, self)
+// It has the degree's true verdict after any ruling, and shows all of the reasons for that and
+// nothing else.
+pub spec fn Assessment.is_right(self, catalog: Catalog, majors: Majors, ruling: Ruling?) -> Bool {
+  is_settled = is_accepted(catalog, majors, @degree) or is_rejected(catalog, majors, @degree)
+  (@verdict == :eligible) == passes(catalog, majors, @degree, ruling?.answer else :refused)
+    and (@verdict == :ineligible)
+      == not passes(catalog, majors, @degree, ruling?.answer else :granted)
+    and has_real_chains(catalog, majors, @degree, @branches)
+    and has_every_branch(catalog, majors, @degree, @branches)
+    and @ruling == ruling.map(given => ShownRuling {
+      answer: given.answer,
+      applied: not is_settled,
+      student: given.student,
+      note: given.note,
+    })
+}
+
+// Whether the degree is good enough for the list, if this is the employer's answer about it.
+pub spec fn passes(catalog: Catalog, majors: Majors, degree: Subject, answer: Answer) -> Bool {
+  match answer {
+    :refused => is_accepted(catalog, majors, degree)
+    :granted => not is_rejected(catalog, majors, degree)
+  }
 }
 
 // The major can be followed to the posting's edition, and all that it became there is accepted.
@@ -285,11 +323,15 @@ pub spec fn is_way_to(
 
 // Each chain starts at the degree's major and follows a route to the posting's edition, as far as
 // it can, and its finding is true. A major that can't be followed has one branch, which says why.
-pub spec fn has_real_chains(catalog: Catalog, majors: Majors, assessment: Assessment) -> Bool {
+pub spec fn has_real_chains(
+  catalog: Catalog,
+  majors: Majors,
+  degree: Subject,
+  branches: [Branch],
+) -> Bool {
   opaque
-  degree = assessment.degree
   if can_follow(catalog, majors, degree) {
-    not assessment.branches.is_empty() and every branch in assessment.branches {
+    not branches.is_empty() and every branch in branches {
       (any route in routes_to(catalog, majors, degree) {
         is_branch(catalog.editions, route, majors, degree, branch)
       })
@@ -305,7 +347,7 @@ pub spec fn has_real_chains(catalog: Catalog, majors: Majors, assessment: Assess
       :not_in_catalog
     }
 
-    assessment.branches == [Branch { chain: [], end: degree, finding: why }]
+    branches == [Branch { chain: [], end: degree, finding: why }]
   }
 }
 
@@ -326,16 +368,20 @@ spec fn is_branch(
 }
 
 // There's a branch for each subject that the major became, and for each that was lost on the way.
-pub spec fn has_every_branch(catalog: Catalog, majors: Majors, assessment: Assessment) -> Bool {
+pub spec fn has_every_branch(
+  catalog: Catalog,
+  majors: Majors,
+  degree: Subject,
+  branches: [Branch],
+) -> Bool {
   opaque
-  degree = assessment.degree
   if not catalog.editions.has(degree) { return true }
   (every route in routes_to(catalog, majors, degree) {
-    covers(catalog.editions, route, degree, assessment.branches)
+    covers(catalog.editions, route, degree, branches)
   })
     and every way: Way {
       if is_also_followed(catalog, majors, degree, way) {
-        covers(catalog.editions, way.route, degree, assessment.branches)
+        covers(catalog.editions, way.route, degree, branches)
       }
     }
 }

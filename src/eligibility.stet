@@ -1,9 +1,10 @@
 // Decides whether a graduate's degrees satisfy a posting.
 import json { Json }
 import ./catalog { Catalog }
-import ./degrees { Assessment, assess, is_accepted, is_rejected }
+import ./degrees { Assessment, assess, passes }
 import ./majors { Majors }
 import ./postings { DegreeRule, Posting }
+import ./rulings { Answer, Ruling, Rulings }
 import ./subjects { Level, Subject }
 import ./verdicts { Verdict, best, worst }
 
@@ -15,20 +16,30 @@ pub data LevelDecision { level: Level, verdict: Verdict, degrees: List<Assessmen
 
 pub Decision is Json
 
-pub fn decide(catalog: Catalog, posting: Posting, degrees: [Subject]) -> Decision {
-  claim (result.verdict == :eligible) == qualifies(catalog, posting, degrees, :refused)
-  claim (result.verdict == :ineligible) == not qualifies(catalog, posting, degrees, :granted)
+// `student` is the id of the degrees' holder. Without it, only the rulings for whole majors apply.
+pub fn decide(
+  catalog: Catalog,
+  posting: Posting,
+  degrees: [Subject],
+  rulings: Rulings = Rulings.empty(),
+  student: Str? = none,
+) -> Decision {
+  claim (result.verdict == :eligible)
+    == qualifies(catalog, posting, degrees, rulings, student, :refused)
+  claim (result.verdict == :ineligible)
+    == not qualifies(catalog, posting, degrees, rulings, student, :granted)
 
   // Each list is shown, and each degree is shown under the list that it counts for, or as ignored.
   claim result.levels.size == posting.lists.size and every at, level in result.levels {
-    level.is_right(catalog, posting.rule, posting.lists[at], degrees)
+    level.is_right(catalog, posting, posting.lists[at], degrees, rulings, student)
   }
 
   claim result.ignored == degrees.filter(degree => {
     not posting.lists.any(list => is_asked_about(posting.rule, list, degrees, degree))
   })
 
-  levels = posting.lists.map(list => decide_level(catalog, posting.rule, list, degrees))
+  levels =
+    posting.lists.map(list => decide_level(catalog, posting, list, degrees, rulings, student))
   verdicts = levels.map(level => level.verdict)
   verdict = match posting.rule {
     :any_degree | :highest_degree => best(verdicts)
@@ -44,20 +55,30 @@ pub fn decide(catalog: Catalog, posting: Posting, degrees: [Subject]) -> Decisio
 
 fn decide_level(
   catalog: Catalog,
-  rule: DegreeRule,
+  posting: Posting,
   list: Majors,
   degrees: [Subject],
+  rulings: Rulings,
+  student: Str?,
 ) -> LevelDecision {
-  claim result.is_right(catalog, rule, list, degrees)
+  claim result.is_right(catalog, posting, list, degrees, rulings, student)
 
   assessments = degrees
-    .filter(degree => counts(rule, list, degrees, degree))
-    .map(degree => assess(catalog, list, degree))
+    .filter(degree => counts(posting.rule, list, degrees, degree))
+    .map(degree => decide_degree(catalog, list, degree, rulings.find(posting.id, degree, student)))
   LevelDecision {
     level: list.level,
     verdict: best(assessments.map(assessment => assessment.verdict)),
     degrees: assessments,
   }
+}
+
+fn decide_degree(catalog: Catalog, list: Majors, degree: Subject, ruling: Ruling?) -> Assessment {
+  claim result.degree == degree and result.is_right(catalog, list, ruling)
+
+  var assessment = assess(catalog, list, degree)
+  if ruling is some(given) { assessment.apply(given) }
+  assessment
 }
 
 // Whether `degree`, which is one of `degrees`, is compared with this list.
@@ -70,35 +91,44 @@ fn counts(rule: DegreeRule, list: Majors, degrees: [Subject], degree: Subject) -
   }
 }
 
-// A graduate is eligible if they'd qualify with every ruling refused, and ineligible if they
-// wouldn't with every ruling granted.
-pub type Rulings = refused | granted
-
+// `assumed` is the answer for each degree that has no ruling yet. A graduate is eligible if they'd
+// qualify with all of those refused, and ineligible if they wouldn't with all of them granted.
 pub spec fn qualifies(
   catalog: Catalog,
   posting: Posting,
   degrees: [Subject],
   rulings: Rulings,
+  student: Str?,
+  assumed: Answer,
 ) -> Bool {
   if posting.rule == :every_level {
-    every list in posting.lists { meets(catalog, posting.rule, list, degrees, rulings) }
+    every list in posting.lists {
+      meets(catalog, posting, list, degrees, rulings, student, assumed)
+    }
   } else {
-    any list in posting.lists { meets(catalog, posting.rule, list, degrees, rulings) }
+    any list in posting.lists {
+      meets(catalog, posting, list, degrees, rulings, student, assumed)
+    }
   }
 }
 
 spec fn meets(
   catalog: Catalog,
-  rule: DegreeRule,
+  posting: Posting,
   list: Majors,
   degrees: [Subject],
   rulings: Rulings,
+  student: Str?,
+  assumed: Answer,
 ) -> Bool {
   any degree in degrees {
-    is_asked_about(rule, list, degrees, degree) and match rulings {
-      :refused => is_accepted(catalog, list, degree)
-      :granted => not is_rejected(catalog, list, degree)
-    }
+    is_asked_about(posting.rule, list, degrees, degree)
+      and passes(
+        catalog,
+        list,
+        degree,
+        rulings.find(posting.id, degree, student)?.answer else assumed,
+      )
   }
 }
 
@@ -117,14 +147,20 @@ spec fn is_asked_about(
 spec fn LevelDecision.is_right(
   self,
   catalog: Catalog,
-  rule: DegreeRule,
+  posting: Posting,
   list: Majors,
   degrees: [Subject],
+  rulings: Rulings,
+  student: Str?,
 ) -> Bool {
   @level == list.level
-    and (@verdict == :eligible) == meets(catalog, rule, list, degrees, :refused)
-    and (@verdict == :ineligible) == not meets(catalog, rule, list, degrees, :granted)
+    and (@verdict == :eligible)
+      == meets(catalog, posting, list, degrees, rulings, student, :refused)
+    and (@verdict == :ineligible)
+      == not meets(catalog, posting, list, degrees, rulings, student, :granted)
     and @degrees.map(shown => shown.degree)
-      == degrees.filter(degree => is_asked_about(rule, list, degrees, degree))
-    and every shown in @degrees { shown.is_right(catalog, list) }
+      == degrees.filter(degree => is_asked_about(posting.rule, list, degrees, degree))
+    and every shown in @degrees {
+      shown.is_right(catalog, list, rulings.find(posting.id, shown.degree, student))
+    }
 }

@@ -17,13 +17,22 @@ fn posting(rule: DegreeRule, levels: [Level]) -> Posting {
 }
 
 // Degrees are written as in "bachelor/yes master/no". The code "odd" needs a ruling.
-fn decision(rule: DegreeRule, degrees: Str) -> Decision {
-  held = degrees.words().map(word => {
+fn subjects(degrees: Str) -> List<Subject> {
+  degrees.words().map(word => {
     (level, some(code)) = word.cut('/') else panic("a sample degree has a slash")
     Subject { edition: "1", level: Level.from_name(level) else panic("it's a level"), code }
   })
+}
 
-  decide(sample_catalog(), posting(rule, [:bachelor, :master]), held)
+fn decision(rule: DegreeRule, degrees: Str) -> Decision {
+  decide(sample_catalog(), posting(rule, [:bachelor, :master]), subjects(degrees))
+}
+
+fn ruled(rule: DegreeRule, degrees: Str, granted: Str = "", refused: Str = "") -> Decision {
+  clerk = posting(rule, [:bachelor, :master])
+  entries = subjects(granted).map(degree => Ruling { posting: "P", degree, answer: :granted })
+    + subjects(refused).map(degree => Ruling { posting: "P", degree, answer: :refused })
+  decide(sample_catalog(), clerk, subjects(degrees), Rulings([clerk], [], entries))
 }
 
 test "any one degree at a listed level is enough" {
@@ -64,4 +73,27 @@ test "the degrees that didn't count are reported" {
 test "a posting needs majors, and one list for each level" {
   expect posting(:every_level, []) fails PostingError.no_majors
   expect posting(:any_degree, [:master, :master]) fails PostingError.repeated_level(:master)
+}
+
+test "a ruling settles a degree, and the posting's rule then combines the degrees" {
+  both = "bachelor/odd master/odd"
+  expect ruled(:any_degree, both, granted: "bachelor/odd").verdict == :eligible
+  expect ruled(:any_degree, both, refused: "bachelor/odd").verdict == :needs_ruling
+  expect ruled(:any_degree, both, refused: both).verdict == :ineligible
+  expect ruled(:every_level, both, granted: "bachelor/odd").verdict == :needs_ruling
+  expect ruled(:every_level, both, refused: "bachelor/odd").verdict == :ineligible
+  expect ruled(:every_level, both, granted: both).verdict == :eligible
+}
+
+test "a degree that's already settled keeps its verdict, and its ruling isn't applied" {
+  found =
+    ruled(:any_degree, "bachelor/yes bachelor/no", granted: "bachelor/no", refused: "bachelor/yes")
+  expect found.levels[0].degrees.map(shown => shown.verdict) == [:eligible, :ineligible]
+  expect found.levels[0].degrees.all(shown => shown.ruling?.applied == false)
+}
+
+test "a ruling on a degree that doesn't count changes nothing" {
+  degrees = "bachelor/odd master/no"
+  expect ruled(:highest_degree, degrees, granted: "bachelor/odd")
+    == decision(:highest_degree, degrees)
 }

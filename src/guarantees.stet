@@ -7,6 +7,7 @@ import ./majors { Majors }
 import ./mappings { Direction }
 import ./network { Way }
 import ./postings { Posting }
+import ./rulings { Rulings }
 import ./subjects { Subject }
 
 // Whether the mappings lead from `degree` to `end`, on a route that's followed.
@@ -116,10 +117,12 @@ pub proof fn nobody_qualifies_without_a_degree_at_a_listed_level(
   catalog: Catalog,
   posting: Posting,
   degrees: [Subject],
+  rulings: Rulings,
+  student: Str?,
 ) {
   require every degree in degrees {
     every list in posting.lists { degree.level != list.level }
   }
 
-  claim decide(catalog, posting, degrees).verdict == :ineligible
+  claim decide(catalog, posting, degrees, rulings, student).verdict == :ineligible
 }

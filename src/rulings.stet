@@ -3,8 +3,13 @@ import json { Json }
 import ./inputs { Student }
 import ./postings { Posting }
 import ./subjects { Level, Subject }
+import ./verdicts { Verdict }
 
-pub type Answer = granted | refused
+// `verdict` is what the answer makes of a degree that needs a ruling.
+pub table Answer | verdict: Verdict {
+  granted        | :eligible
+  refused        | :ineligible
+}
 
 // Without `student`, it covers everyone who holds the degree.
 pub data Ruling {
