@@ -1,18 +1,20 @@
-// eligibility CATALOG POSTINGS STUDENTS [--student ID] [--posting ID] [--json]
+// eligibility CATALOG POSTINGS STUDENTS [--rulings FILE] [--student ID] [--posting ID] [--json]
 //
 // The command that drives the library. It prints a decision for each student and posting.
 import cli
 import io
 import system
 import ./eligibility { decide }
-import ./inputs { read_catalog, read_postings, read_students }
+import ./inputs { read_catalog, read_postings, read_rulings, read_students }
 import ./reports
+import ./rulings { Rulings }
 
 // Decides whether each student's major satisfies each job posting.
 data Options {
   catalog: cli.File,   // the catalog's editions and mappings
   postings: cli.File,  // the job postings
   students: cli.File,  // the students and their degrees
+  rulings: cli.File?,  // the employers' rulings
   student: Text?,      // decide only for this student
   posting: Text?,      // decide only for this posting
   json: Bool,          // print one line of JSON for each decision
@@ -22,6 +24,7 @@ Options is cli.Cli {
   catalog as "CATALOG",
   postings as "POSTINGS",
   students as "STUDENTS",
+  rulings as "--rulings FILE",
   student as "--student ID",
   posting as "--posting ID"
 }
@@ -47,6 +50,13 @@ fn run(options: Options) {
 
   var students = read_students(students_file) catch e { fail invalid(options.students, "{e}") }
 
+  // The rulings are checked against the whole files, so this comes before any are left out.
+  var rulings = Rulings.empty()
+  if options.rulings is some(file) {
+    rulings_file = read_file(file)
+    rulings = read_rulings(postings, students, rulings_file) catch e { fail invalid(file, "{e}") }
+  }
+
   if options.posting is some(id) {
     postings.retain(posting => posting.id == id)
     if postings.is_empty() { fail invalid(options.postings, "no posting has the id {id}") }
@@ -60,7 +70,7 @@ fn run(options: Options) {
   io.with_stdout(print => {
     for student in students {
       for posting in postings {
-        decision = decide(catalog, posting, student.degrees)
+        decision = decide(catalog, posting, student.degrees, rulings, student.id)
         print(
           if options.json {
             reports.as_json(student, posting, decision)

@@ -2,7 +2,7 @@
 import json { Json }
 import printf
 import ./chains { Link }
-import ./degrees { Branch, Finding }
+import ./degrees { Branch, Finding, ShownRuling }
 import ./editions { Editions }
 import ./eligibility { Decision, LevelDecision }
 import ./inputs { Student }
@@ -44,9 +44,18 @@ fn level_lines(editions: Editions, decision: LevelDecision) -> List<Text> {
         lines.push(if at == 0 { "    - {line}" } else { "      {line}" })
       }
     }
+
+    if assessment.ruling is some(ruling) { lines.push("    {ruling_words(ruling)}") }
   }
 
   lines
+}
+
+fn ruling_words(ruling: ShownRuling) -> Text {
+  heading = if ruling.applied { "Ruling" } else { "Ruling not applied" }
+  scope = if ruling.student is none { "major" } else { "student" }
+  words = "{heading}: {ruling.answer.name} for this {scope}"
+  if ruling.note is some(note) { "{words} ({note})" } else { words }
 }
 
 fn branch_lines(editions: Editions, branch: Branch) -> List<Text> {
