@@ -1,11 +1,16 @@
-// eligibility CATALOG POSTINGS STUDENTS [--rulings FILE] [--student ID] [--posting ID] [--json]
+// eligibility CATALOG POSTINGS STUDENTS [--rulings FILE] [--student ID] [--posting ID]
+//   [--questions] [--json]
 //
-// The command that drives the library. It prints a decision for each student and posting.
+// The command that drives the library. It prints a decision for each student and posting, or the
+// questions that employers still have to answer.
 import cli
 import io
 import system
+import ./catalog { Catalog }
 import ./eligibility { decide }
-import ./inputs { read_catalog, read_postings, read_rulings, read_students }
+import ./inputs { Student, read_catalog, read_postings, read_rulings, read_students }
+import ./postings { Posting }
+import ./questions { open_questions }
 import ./reports
 import ./rulings { Rulings }
 
@@ -17,7 +22,8 @@ data Options {
   rulings: cli.File?,  // the employers' rulings
   student: Text?,      // decide only for this student
   posting: Text?,      // decide only for this posting
-  json: Bool,          // print one line of JSON for each decision
+  questions: Bool,     // print the open questions in place of the decisions
+  json: Bool,          // print one line of JSON for each decision or question
 }
 
 Options is cli.Cli {
@@ -68,21 +74,58 @@ fn run(options: Options) {
   }
 
   io.with_stdout(print => {
-    for student in students {
-      for posting in postings {
-        decision = decide(catalog, posting, student.degrees, rulings, student.id)
-        print(
-          if options.json {
-            reports.as_json(student, posting, decision)
-          } else {
-            reports.as_text(catalog.editions, student, posting, decision)
-          }
-        )
-        print("\n")
-      }
+    if options.questions {
+      print_questions(catalog, postings, students, rulings, options.json, print)
+    } else {
+      print_decisions(catalog, postings, students, rulings, options.json, print)
     }
   }) catch e {
     fail Failure.write_failed("the output is incomplete: {e.text()}")
+  }
+}
+
+fn print_decisions(
+  catalog: Catalog,
+  postings: [Posting],
+  students: [Student],
+  rulings: Rulings,
+  is_json: Bool,
+  print: fn([u8]) fails io.Error,
+) {
+  for student in students {
+    for posting in postings {
+      decision = decide(catalog, posting, student.degrees, rulings, student.id)
+      print(
+        if is_json {
+          reports.as_json(student, posting, decision)
+        } else {
+          reports.as_text(catalog.editions, student, posting, decision)
+        }
+      )
+      print("\n")
+    }
+  }
+}
+
+fn print_questions(
+  catalog: Catalog,
+  postings: [Posting],
+  students: [Student],
+  rulings: Rulings,
+  is_json: Bool,
+  print: fn([u8]) fails io.Error,
+) {
+  for posting in postings {
+    for question in open_questions(catalog, posting, students, rulings) {
+      print(
+        if is_json {
+          reports.question_as_json(students, posting, question)
+        } else {
+          reports.question_as_text(catalog.editions, students, posting, question)
+        }
+      )
+      print("\n")
+    }
   }
 }
 

@@ -1,4 +1,4 @@
-// Writes a decision out, for an adviser or for another program.
+// Writes a decision or a question out, for an adviser or for another program.
 import json { Json }
 import printf
 import ./chains { Link }
@@ -8,6 +8,7 @@ import ./eligibility { Decision, LevelDecision }
 import ./inputs { Student }
 import ./majors { Standing }
 import ./postings { DegreeRule, Posting }
+import ./questions { Question }
 import ./subjects { Subject }
 
 data Pairing { student: Text, posting: Text, rule: DegreeRule, decision: Decision }
@@ -29,7 +30,39 @@ pub fn as_text(editions: Editions, student: Student, posting: Posting, decision:
     lines.push("  {degree.level.name} {label(editions, degree)}: doesn't count for this posting")
   }
 
-  // A line break in a name could otherwise pass for another verdict.
+  joined(lines)
+}
+
+data JsonQuestion { posting: Text, degree: Subject, students: List<Text>, branches: List<Branch> }
+
+JsonQuestion is Json
+
+// `students` is the list that the question was gathered from.
+pub fn question_as_json(students: [Student], posting: Posting, take question: Question) -> Text {
+  Question { degree, waiting, branches } = take question
+  ids = waiting.map(place => students[place].id)
+  json.encode(JsonQuestion { posting: posting.id, degree, students: ids, branches })
+}
+
+// `students` is the list that the question was gathered from. Only the first line isn't indented.
+pub fn question_as_text(
+  editions: Editions,
+  students: [Student],
+  posting: Posting,
+  question: Question,
+) -> Text {
+  degree = question.degree
+  names = question.waiting.map(place => "{students[place].id} {students[place].name}").join(", ")
+  var lines: List<Text> = [
+    "{posting.id} {posting.title}: {degree.level.name} {label(editions, degree)}",
+    "  Waiting: {names}",
+  ]
+  add_branches(edit lines, editions, question.branches)
+  joined(lines)
+}
+
+// A line break in a name could otherwise pass for another verdict or question.
+fn joined(lines: [Text]) -> Text {
   lines.map(line => printf.replace_control_chars(line)).join("\n")
 }
 
@@ -39,12 +72,7 @@ fn level_lines(editions: Editions, decision: LevelDecision) -> List<Text> {
   var lines = List<Text>()
   for assessment in decision.degrees {
     lines.push("  {level} {label(editions, assessment.degree)}: {assessment.verdict.words}")
-    for branch in assessment.branches {
-      for at, line in branch_lines(editions, branch) {
-        lines.push(if at == 0 { "    - {line}" } else { "      {line}" })
-      }
-    }
-
+    add_branches(edit lines, editions, assessment.branches)
     if assessment.ruling is some(ruling) { lines.push("    {ruling_words(ruling)}") }
   }
 
@@ -56,6 +84,14 @@ fn ruling_words(ruling: ShownRuling) -> Text {
   scope = if ruling.student is none { "major" } else { "student" }
   words = "{heading}: {ruling.answer.name} for this {scope}"
   if ruling.note is some(note) { "{words} ({note})" } else { words }
+}
+
+fn add_branches(edit lines: List<Text>, editions: Editions, branches: [Branch]) {
+  for branch in branches {
+    for at, line in branch_lines(editions, branch) {
+      lines.push(if at == 0 { "    - {line}" } else { "      {line}" })
+    }
+  }
 }
 
 fn branch_lines(editions: Editions, branch: Branch) -> List<Text> {
