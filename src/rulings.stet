@@ -47,32 +47,31 @@ pub RulingError is Shown {
   }
 }
 
-pub type Rulings { by_scope: Map<Scope, Ruling> }
+// The maps are nested so that a lookup, which every pairing makes, has no key to build.
+pub type Rulings { by_posting: Map<Text, Map<Subject, ByStudent>> }
 
-// What one ruling is for. No two rulings have the same scope.
-data Scope { posting: Text, degree: Subject, student: Text? }
+// The key is none for the ruling that covers everyone who holds the degree.
+type ByStudent = Map<Text?, Ruling>
 
-fn Ruling.scope(self) -> Scope {
-  Scope { posting: @posting, degree: @degree, student: @student }
-}
-
-pub fn Rulings.empty() -> Rulings { Rulings { by_scope: Map() } }
+pub fn Rulings.empty() -> Rulings { Rulings { by_posting: Map() } }
 
 // An entry that could never apply is refused, since its answer would otherwise be lost unnoticed.
 pub fn Rulings.new(postings: [Posting], students: [Student], entries: [Ruling]) -> Rulings {
   levels = Map.of(postings, posting => (posting.id, posting.lists.map(list => list.level)))
   degrees = Map.of(students, student => (student.id, student.degrees))
-  var by_scope = Map<Scope, Ruling>()
+  var by_posting = Map<Text, Map<Subject, ByStudent>>()
   for at, ruling in entries {
     if ruling.mistake(levels, degrees) is some(mistake) {
       fail RulingError { entry: at + 1, mistake }
     }
 
-    if by_scope.has(ruling.scope()) { fail RulingError { entry: at + 1, mistake: :repeated } }
-    by_scope[ruling.scope()] = ruling
+    edit by_degree = by_posting.get_or_insert(ruling.posting, Map())
+    edit by_student = by_degree.get_or_insert(ruling.degree, Map())
+    if by_student.has(ruling.student) { fail RulingError { entry: at + 1, mistake: :repeated } }
+    by_student[ruling.student] = ruling
   }
 
-  Rulings { by_scope }
+  Rulings { by_posting }
 }
 
 // `levels` has those that each posting lists, and `degrees` has those that each student holds.
@@ -92,6 +91,7 @@ fn Ruling.mistake(
 pub fn Rulings.find(self, posting: Str, degree: Subject, student: Str?) -> read Ruling? {
   from self
 
-  @by_scope.get(Scope { posting, degree, student })
-    else @by_scope.get(Scope { posting, degree, student: none })
+  by_degree = try @by_posting.get(posting)
+  by_student = try by_degree.get(degree)
+  by_student.get(student) else by_student.get(none)
 }
