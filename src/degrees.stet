@@ -84,7 +84,7 @@ pub fn assess(catalog: Catalog, majors: Majors, degree: Subject) -> Assessment {
 // The branches stay as they are, to show what the employer was asked.
 pub fn Assessment.apply(edit self, ruling: Ruling) {
   applied = @verdict == :needs_ruling
-  if applied { @verdict = ruling.answer.verdict }
+  @verdict = ruling.settle(@verdict)
   @ruling = ShownRuling {
     answer: ruling.answer,
     applied,

@@ -40,17 +40,20 @@ pub fn decide(
 
   levels =
     posting.lists.map(list => decide_level(catalog, posting, list, degrees, rulings, student))
-  verdicts = levels.map(level => level.verdict)
-  verdict = match posting.rule {
-    :any_degree | :highest_degree => best(verdicts)
-    :every_level => worst(verdicts)
-  }
-
+  verdict = combine(posting.rule, levels.map(level => level.verdict))
   ignored = degrees.filter(degree => {
     not posting.lists.any(list => counts(posting.rule, list, degrees, degree))
   })
 
   Decision { verdict, levels, ignored }
+}
+
+// Returns the pairing's verdict, given one for each of the posting's lists.
+pub fn combine(rule: DegreeRule, levels: [Verdict]) -> Verdict {
+  match rule {
+    :any_degree | :highest_degree => best(levels)
+    :every_level => worst(levels)
+  }
 }
 
 fn decide_level(
@@ -82,7 +85,7 @@ fn decide_degree(catalog: Catalog, list: Majors, degree: Subject, ruling: Ruling
 }
 
 // Whether `degree`, which is one of `degrees`, is compared with this list.
-fn counts(rule: DegreeRule, list: Majors, degrees: [Subject], degree: Subject) -> Bool {
+pub fn counts(rule: DegreeRule, list: Majors, degrees: [Subject], degree: Subject) -> Bool {
   claim result == is_asked_about(rule, list, degrees, degree)
 
   degree.level == list.level and match rule {

@@ -1,11 +1,13 @@
 // Gathers what an employer still has to be asked, so that each question is put only once.
 import ./catalog { Catalog }
-import ./degrees { Assessment, Branch }
-import ./eligibility { Decision, decide }
+import ./degrees { Assessment, Branch, assess }
+import ./eligibility { combine, counts }
 import ./inputs { Student }
+import ./majors { Majors }
 import ./postings { Posting }
 import ./rulings { Rulings }
 import ./subjects { Subject }
+import ./verdicts { Verdict, best }
 
 // Whether a posting accepts this degree. `waiting` has the indexes of the students who wait on the
 // answer, in the list that `open_questions` was given.
@@ -19,32 +21,69 @@ pub fn open_questions(
   students: [Student],
   rulings: Rulings,
 ) -> List<Question> {
-  var by_degree = Map<Subject, Question>()
+  var assessed = assess_each(catalog, posting, students), waiting = Map<Subject, List<Size>>()
   for place, student in students {
-    decision = decide(catalog, posting, student.degrees, rulings, student.id)
-    for at, degree in student.degrees {
-      awaited = find_awaited(decision, degree) else continue
-      if student.degrees[..at].has(degree) { continue }
-      edit question = by_degree.get_or_insert_by(degree, () => {
-        Question { degree, waiting: [], branches: awaited.branches }
-      })
-
-      question.waiting.push(place)
+    levels = posting.lists.map(list => level_verdict(assessed, posting, list, student, rulings))
+    if combine(posting.rule, levels) != :needs_ruling { continue }
+    for degree in student.degrees {
+      at = posting.lists.find_where(list => counts(posting.rule, list, student.degrees, degree))
+        else continue
+      if levels[at] != :needs_ruling { continue }
+      if degree_verdict(assessed, posting, degree, student, rulings) != :needs_ruling { continue }
+      edit places = waiting.get_or_insert(degree, [])
+      if places.last() != place { places.push(place) }
     }
   }
 
+  var questions = List<Question>()
+  for degree, places in take waiting {
+    branches = replace(edit assessed[degree].branches, [])
+    questions.push(Question { degree, waiting: places, branches })
+  }
+
   // The sort is stable, so ties stay in the order in which they were found.
-  var questions = by_degree.values()
   questions.sort_by(question => -question.waiting.size)
   questions
 }
 
-// Returns the degree's assessment if it, its level and the pairing all still need a ruling.
-fn find_awaited(decision: Decision, degree: Subject) -> read Assessment? {
-  from decision
+type Assessed = Map<Subject, Assessment>
 
-  if decision.verdict != :needs_ruling { return none }
-  level = try decision.levels.first_where(each => each.level == degree.level)
-  if level.verdict != :needs_ruling { return none }
-  level.degrees.first_where(each => each.degree == degree and each.verdict == :needs_ruling)
+// Following a degree through the mappings is most of the work, so it's done once for all who hold
+// it.
+fn assess_each(catalog: Catalog, posting: Posting, students: [Student]) -> Assessed {
+  var assessed = Assessed()
+  for student in students {
+    for degree in student.degrees {
+      list = posting.lists.first_where(each => counts(posting.rule, each, student.degrees, degree))
+        else continue
+      _ = assessed.get_or_insert_by(degree, () => assess(catalog, list, degree))
+    }
+  }
+
+  assessed
+}
+
+fn level_verdict(
+  assessed: Assessed,
+  posting: Posting,
+  list: Majors,
+  student: Student,
+  rulings: Rulings,
+) -> Verdict {
+  best(student.degrees.filter_map(degree => {
+    if not counts(posting.rule, list, student.degrees, degree) { return none }
+    degree_verdict(assessed, posting, degree, student, rulings)
+  }))
+}
+
+fn degree_verdict(
+  assessed: Assessed,
+  posting: Posting,
+  degree: Subject,
+  student: Student,
+  rulings: Rulings,
+) -> Verdict {
+  before = assessed[degree].verdict
+  ruling = rulings.find(posting.id, degree, student.id) else return before
+  ruling.settle(before)
 }
