@@ -7,9 +7,12 @@ import ./chains { Link }
 import ./degrees { Branch }
 import ./editions { EditionSource, SubjectSource }
 import ./eligibility { decide }
+import ./inputs { Student }
 import ./majors { MajorsSource }
 import ./mappings { MappingSource, Relation, Row }
 import ./postings { DegreeRule, Posting, PostingSource }
+import ./questions { open_questions }
+import ./rulings { Answer, Ruling, Rulings }
 import ./samples { edition }
 import ./subjects { Level, Subject }
 import ./verdicts { Verdict }
@@ -200,14 +203,44 @@ fn model_score(source: CatalogSource, list: MajorsSource, degree: Subject) -> In
   if outcomes.all(each => each == :ineligible) { 0 } else { 1 }
 }
 
-fn model_verdict(source: CatalogSource, posting: PostingSource, degrees: [Subject]) -> Verdict {
-  highest = rising_levels.last_where(level => degrees.any(degree => degree.level == level))
-  scores = posting.majors.map(list => {
-    if posting.rule == :highest_degree and highest != list.level { return 0 }
-    held = degrees.filter(degree => degree.level == list.level)
-    held.map(degree => model_score(source, list, degree)).max() else 0
-  })
+// Returns the entry that covers a student's degree, if there is one.
+fn model_ruling(entries: [Ruling], posting: Str, student: Str, degree: Subject) -> Ruling? {
+  found = entries.filter(entry => entry.posting == posting and entry.degree == degree)
+  found.first_where(entry => entry.student == student)
+    else found.first_where(entry => entry.student is none)
+}
 
+// A degree that counts, with its score before the rulings and after them.
+data Scored { degree: Subject, before: Int, after: Int }
+
+// Returns the degrees that count, in the student's order.
+fn model_degrees(
+  source: CatalogSource,
+  posting: PostingSource,
+  student: Student,
+  entries: [Ruling],
+) -> List<Scored> {
+  highest = rising_levels.last_where(level => student.degrees.any(degree => degree.level == level))
+  student.degrees.filter_map(degree => {
+    list = try posting.majors.first_where(each => each.level == degree.level)
+    if posting.rule == :highest_degree and highest != list.level { return none }
+    before = model_score(source, list, degree)
+    after = match model_ruling(entries, posting.id, student.id, degree)?.answer {
+      some(:granted) if before == 1 => 2
+      some(:refused) if before == 1 => 0
+      else => before
+    }
+
+    Scored { degree, before, after }
+  })
+}
+
+fn model_level_score(scored: [Scored], level: Level) -> Int {
+  scored.filter(each => each.degree.level == level).map(each => each.after).max() else 0
+}
+
+fn model_verdict(posting: PostingSource, scored: [Scored]) -> Verdict {
+  scores = posting.majors.map(list => model_level_score(scored, list.level))
   match if posting.rule == :every_level { scores.min() } else { scores.max() } {
     some(2) => :eligible
     some(1) => :needs_ruling
@@ -283,8 +316,9 @@ fn compare(seed: u64) -> List<Verdict> {
   for _ in 0..20 {
     posting = random_posting(edit rng)
     degrees = random_degrees(edit rng)
+    scored = model_degrees(source, posting, Student { id: "S", name: "", degrees }, [])
     decision = decide(catalog, Posting(catalog.editions, posting), degrees)
-    expect decision.verdict == model_verdict(source, posting, degrees)
+    expect decision.verdict == model_verdict(posting, scored)
 
     // The pairing's verdict can hide a mistake about one of its degrees.
     for at, level in decision.levels {
@@ -313,4 +347,144 @@ test "the random pairings often reach each verdict" {
   var verdicts = List<Verdict>()
   for seed in 0..50 { verdicts.append(compare(u64(seed))) }
   for verdict in Verdict.all { expect verdicts.count(each => each == verdict) > 100 }
+}
+
+// Two postings, some students who share their degrees, and rulings on some of those.
+data Office {
+  source: CatalogSource,
+  postings: List<PostingSource>,
+  students: List<Student>,
+  entries: List<Ruling>,
+}
+
+fn random_office(edit rng: random.Rng) -> Office {
+  source = random_catalog(edit rng)
+  postings = ["P", "Q"].map(id => PostingSource { ..random_posting(edit rng), id })
+  pool = random_degrees(edit rng) + random_degrees(edit rng)
+  students = List.filled_by(8, at => {
+    count = if pool.is_empty() { 0 } else { rng.below(7) }
+    Student { id: "S{at}", name: "", degrees: List.filled_by(count, _ => pick(edit rng, pool)) }
+  })
+
+  var entries = List<Ruling>()
+  for posting in postings {
+    for degree in Set.of(pool) {
+      if not posting.majors.any(list => list.level == degree.level) { continue }
+      holders: List<Text?> =
+        students.filter(each => each.degrees.has(degree)).map(each => some(each.id))
+      for student in holders + [none] {
+        if rng.below(5) > 0 { continue }
+        answer = pick(edit rng, Answer.all)
+        entries.push(Ruling {
+          posting: posting.id,
+          degree,
+          answer,
+          student,
+          note: "{entries.size}",
+        })
+      }
+    }
+  }
+
+  rng.shuffle(edit entries)
+  Office { source, postings, students, entries }
+}
+
+// Returns the catalog, the first posting and the rulings, with `more` after the office's own.
+fn Office.load(self, more: List<Ruling> = []) -> (Catalog, Posting, Rulings) {
+  catalog = Catalog(@source)
+  postings = @postings.map(posting => Posting(catalog.editions, posting))
+  (catalog, postings[0], Rulings(postings, @students, @entries + more))
+}
+
+test "decisions after the rulings agree with the model" (seed: u64) {
+  var rng = random.new(seed)
+  office = random_office(edit rng)
+  (catalog, posting, rulings) = office.load()
+  for student in office.students {
+    scored = model_degrees(office.source, office.postings[0], student, office.entries)
+    decision = decide(catalog, posting, student.degrees, rulings, student.id)
+    expect decision.verdict == model_verdict(office.postings[0], scored)
+
+    unruled = decide(catalog, posting, student.degrees).levels.flat_map(level => level.degrees)
+    for at, shown in decision.levels.flat_map(level => level.degrees) {
+      expected = scored.first_where(each => each.degree == shown.degree) else panic("it counts")
+      ruling = model_ruling(office.entries, posting.id, student.id, shown.degree)
+      expect shown.verdict == [Verdict.ineligible, :needs_ruling, :eligible][expected.after]
+      expect shown.branches == unruled[at].branches
+      expect shown.ruling?.note == ruling?.note
+      expect shown.ruling?.applied == ruling.map(_ => expected.before == 1)
+    }
+  }
+}
+
+// Returns each of the first posting's questions, as its degree and its students' places.
+fn model_questions(office: Office) -> List<(Subject, List<Size>)> {
+  posting = office.postings[0]
+  awaited = office.students.map(student => {
+    scored = model_degrees(office.source, posting, student, office.entries)
+    scored
+      .filter(
+        each => each.after == 1
+          and model_level_score(scored, each.degree.level) == 1
+          and model_verdict(posting, scored) == :needs_ruling
+      )
+      .map(each => each.degree)
+  })
+
+  var questions = List<(Subject, List<Size>)>()
+  for degree in Set.of(awaited.join([])) {
+    var places = List<Size>()
+    for place, degrees in awaited {
+      if degrees.has(degree) { places.push(place) }
+    }
+
+    questions.push((degree, places))
+  }
+
+  questions.sorted_by(((degree, places)) => {
+    (
+      -places.size,
+      places[0],
+      office.students[places[0]].degrees.find(degree) else panic("it's held"),
+    )
+  })
+}
+
+test "the open questions agree with the model" (seed: u64) {
+  var rng = random.new(seed)
+  office = random_office(edit rng)
+  (catalog, posting, rulings) = office.load()
+  questions = open_questions(catalog, posting, office.students, rulings)
+  expect questions.map(question => (question.degree, question.waiting)) == model_questions(office)
+  for question in questions {
+    alone = decide(catalog, posting, [question.degree]).levels.flat_map(level => level.degrees)
+    expect question.branches == alone[0].branches
+  }
+}
+
+test "answers to the listed questions are accepted, and settle every pairing" (seed: u64) {
+  var rng = random.new(seed)
+  office = random_office(edit rng)
+  (catalog, posting, rulings) = office.load()
+  answers = open_questions(catalog, posting, office.students, rulings).map(question => {
+    Ruling { posting: posting.id, degree: question.degree, answer: pick(edit rng, Answer.all) }
+  })
+
+  (_, _, answered) = office.load(answers)
+  for student in office.students {
+    expect decide(catalog, posting, student.degrees, answered, student.id).verdict != :needs_ruling
+  }
+}
+
+test "the random offices often have tied questions, and ones that several students wait on" {
+  var tied = 0, shared_by_several = 0
+  for seed in 0..100 {
+    var rng = random.new(u64(seed))
+    sizes = model_questions(random_office(edit rng)).map(((_, places)) => places.size)
+    if Set.of(sizes).size < sizes.size { tied += 1 }
+    if sizes.any(size => size > 1) { shared_by_several += 1 }
+  }
+
+  expect tied > 20 and shared_by_several > 20
 }
