@@ -1,5 +1,5 @@
 #!/usr/bin/env python3
-"""Runs the built program, $PROGRAM, on a province's worth of data, and counts its verdicts."""
+"""Runs the built program, $PROGRAM, on a province's worth of data, and checks its answers."""
 import collections
 import json
 import os
@@ -39,11 +39,16 @@ def posting(number, edition, accept, exclude=()):
     return {"id": f"P{number}", "title": "岗位", "rule": "any_degree", "majors": [majors]}
 
 
-def check(title, files, expected):
-    names = ["catalog.json", "postings.json", "students.json"]
+def save(files):
+    names = ["catalog.json", "postings.json", "students.json", "rulings.json"][:len(files)]
     for name, contents in zip(names, files):
         with open(name, "w", encoding="utf-8") as file:
             file.write(json.dumps(contents, ensure_ascii=False))
+    return names
+
+
+def check(title, files, expected):
+    names = save(files)
     started = time.monotonic()
     with subprocess.Popen([os.environ["PROGRAM"], *names], stdout=subprocess.PIPE) as process:
         found = collections.Counter(
@@ -94,3 +99,35 @@ for editions in [12, 30]:
            [posting(0, editions - 1, ["C0"]), posting(1, editions - 1, every_category)],
            [student(0)]],
           {"needs the employer's ruling": 1, "eligible": 1})
+
+
+def check_questions():
+    """Major n is divided into n and n + 1, and posting n accepts every second one of 40 majors. So
+    it's asked about the 40 majors from n - 1 on, each of which two students hold."""
+    postings, rulings, expected = [], [], []
+    for n in range(3000):
+        postings.append(posting(n, 1, [code(n + k) for k in range(0, 40, 2)]))
+        majors = [(n - 1 + k) % MAJORS for k in range(40)]
+        answered, half_answered, unanswered = majors[:10], majors[10:17], majors[17:]
+        for major in answered + half_answered:
+            ruling = {"posting": f"P{n}", "degree": student(major)["degrees"][0],
+                      "answer": ["granted", "refused"][major % 2]}
+            rulings.append(ruling if major in answered else {**ruling, "student": f"S{major}"})
+        expected += [(f"P{n}", code(major), [f"S{major}", f"S{major + MAJORS}"])
+                     for major in sorted(unanswered)]
+        expected += [(f"P{n}", code(major), [f"S{major + MAJORS}"]) for major in sorted(half_answered)]
+
+    *names, rulings_name = save(
+        [catalog(2, lambda number: [number, number + 1]), postings,
+         [student(n) for n in range(2000)], rulings])
+    started = time.monotonic()
+    printed = subprocess.run(
+        [os.environ["PROGRAM"], *names, "--rulings", rulings_name, "--questions", "--json"],
+        stdout=subprocess.PIPE, check=True).stdout
+    print(f"2,000 students, 3,000 postings and {len(rulings):,} rulings: {time.monotonic() - started:.1f} s")
+    found = [(each["posting"], each["degree"]["code"], each["students"])
+             for each in map(json.loads, printed.splitlines())]
+    assert found == expected, f"the {len(found)} questions aren't the {len(expected)} expected"
+
+
+check_questions()
