@@ -63,6 +63,10 @@ pub fn read_students(file: [u8]) -> List<Student> {
 
 // The entries are checked against `postings` and `students`, so pass all of those.
 pub fn read_rulings(postings: [Posting], students: [Student], file: [u8]) -> Rulings {
+  claim if succeeds {
+    json.decode_strict<List<Ruling>>(file) returns given and result.is_loaded_from(given)
+  }
+
   Rulings(postings, students, json.decode_strict<List<Ruling>>(file))
 }
 
