@@ -5,7 +5,7 @@ import json { Json }
 import ./catalog { Catalog }
 import ./chains {
   DeadEnd, Link, Trace, follow, follows_own_rows, gets_lost, has_own_rows, is_chain, is_dead_end,
-  is_lost_at, leads_to,
+  is_lost_at, leads_to, links_of,
 }
 import ./editions { Editions }
 import ./majors { Majors, Standing }

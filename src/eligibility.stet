@@ -115,7 +115,7 @@ pub spec fn qualifies(
   }
 }
 
-spec fn meets(
+pub spec fn meets(
   catalog: Catalog,
   posting: Posting,
   list: Majors,
@@ -135,7 +135,7 @@ spec fn meets(
   }
 }
 
-spec fn is_asked_about(
+pub spec fn is_asked_about(
   rule: DegreeRule,
   list: Majors,
   degrees: [Subject],

@@ -488,3 +488,29 @@ test "the random offices often have tied questions, and ones that several studen
 
   expect tied > 20 and shared_by_several > 20
 }
+
+test "each student who waits has a verdict that some answers leave to that question" (seed: u64) {
+  var rng = random.new(seed)
+  office = random_office(edit rng)
+  (catalog, posting, rulings) = office.load()
+  questions = open_questions(catalog, posting, office.students, rulings)
+  asked = questions.get(rng.below(questions.size + 1)) else return
+  for answer in Answer.all {
+    (_, _, answered) = office.load(questions.map(question => {
+      degree = question.degree
+      is_needed_too = posting.rule == :every_level and degree.level != asked.degree.level
+      other: Answer = if is_needed_too { :granted } else { :refused }
+      Ruling {
+        posting: posting.id,
+        degree,
+        answer: if degree == asked.degree { answer } else { other },
+      }
+    }))
+
+    for place in asked.waiting {
+      student = office.students[place]
+      expect decide(catalog, posting, student.degrees, answered, student.id).verdict
+        == answer.verdict
+    }
+  }
+}

@@ -33,6 +33,9 @@ pub type Posting {
   pub readonly lists: List<Majors>,
 }
   claim not @lists.is_empty()
+  claim every at, list in @lists {
+    every earlier in 0..at { @lists[earlier].level != list.level }
+  }
 
 pub fn Posting.new(editions: Editions, source: PostingSource) -> Posting {
   claim if succeeds { result.is_loaded_from(source) }

@@ -149,3 +149,33 @@ proof fn a_loss_has_a_place(editions: Editions, route: [Frozen<Mapping>], start:
 
   if not route.is_empty() { a_loss_has_a_place(editions, route[..route.size - 1], start) }
 }
+
+pub proof fn never_both_accepted_and_rejected(catalog: Catalog, majors: Majors, degree: Subject) {
+  claim not (is_accepted(catalog, majors, degree) and is_rejected(catalog, majors, degree))
+
+  prove every end: Subject {
+    not (majors.accepts_all_of(catalog.editions, end) and majors.rejects(catalog.editions, end))
+  }
+
+  if routes_to(catalog, majors, degree).first() is some(route) {
+    a_route_ends_somewhere(catalog.editions, route, degree)
+  }
+}
+
+proof fn a_route_ends_somewhere(editions: Editions, route: [Frozen<Mapping>], start: Subject) {
+  claim gets_lost(editions, route, start)
+    or any end: Subject { leads_to(editions, route, start, end) }
+
+  if route.last() is some(last) {
+    before = route[..route.size - 1]
+    a_route_ends_somewhere(editions, before, start)
+    prove every middle: Subject {
+      if leads_to(editions, before, start, middle)
+          and links_of(editions, last, middle).first() is some(link) {
+        leads_to(editions, route, start, link.to)
+      }
+    }
+  } else {
+    prove leads_to(editions, route, start, start)
+  }
+}
