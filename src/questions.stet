@@ -99,13 +99,8 @@ fn assess_each(catalog: Catalog, posting: Posting, students: [Student]) -> Asses
   claim every student in students { has_degrees(result, posting, student) }
 
   var assessed = Assessed()
-  for place, student in students {
-    invariant are_right(catalog, posting, assessed)
-    invariant every earlier in students[..place] { has_degrees(assessed, posting, earlier) }
-
+  for student in students {
     for degree in student.degrees {
-      invariant are_right(catalog, posting, assessed)
-
       list = posting.lists.first_where(each => counts(posting.rule, each, student.degrees, degree))
         else continue
       _ = assessed.get_or_insert_by(degree, () => assess(catalog, list, degree))

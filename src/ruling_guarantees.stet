@@ -95,22 +95,11 @@ pub proof fn answering_every_question_settles_every_pairing(
 
   claim decide(catalog, posting, student.degrees, after, student.id).verdict != :needs_ruling
 
-  prove every degree: Subject { keeps(posting, student, before, after, degree) } by {
-    earlier_rulings_stand(posting, student, entries, answers, before, after, degree)
-  }
-
   prove every listed in students {
     every degree in listed.degrees {
       if waits(catalog, posting, listed, before, degree) {
         any answer in answers { covers(answer, posting, listed, degree) }
       }
-    }
-  }
-
-  prove every answer in answers { (entries + answers).has(answer) }
-  prove every degree in student.degrees {
-    if waits(catalog, posting, student, before, degree) {
-      after.find(posting.id, degree, student.id) is not none
     }
   }
 
@@ -162,7 +151,6 @@ pub proof fn everyone_waits_on_an_answer_that_can_decide(
   claim decide(catalog, posting, student.degrees, after, student.id).verdict
     == if answer == :granted { :eligible } else { :ineligible }
 
-  prove waits(catalog, posting, student, before, question.degree)
   if answer == :granted {
     a_grant_can_decide(catalog, posting, student, before, after, question.degree)
   } else {

@@ -153,10 +153,6 @@ proof fn a_loss_has_a_place(editions: Editions, route: [Frozen<Mapping>], start:
 pub proof fn never_both_accepted_and_rejected(catalog: Catalog, majors: Majors, degree: Subject) {
   claim not (is_accepted(catalog, majors, degree) and is_rejected(catalog, majors, degree))
 
-  prove every end: Subject {
-    not (majors.accepts_all_of(catalog.editions, end) and majors.rejects(catalog.editions, end))
-  }
-
   if routes_to(catalog, majors, degree).first() is some(route) {
     a_route_ends_somewhere(catalog.editions, route, degree)
   }
@@ -175,7 +171,5 @@ proof fn a_route_ends_somewhere(editions: Editions, route: [Frozen<Mapping>], st
         leads_to(editions, route, start, link.to)
       }
     }
-  } else {
-    prove leads_to(editions, route, start, start)
   }
 }

@@ -13,23 +13,6 @@ spec fn keeps(
   }
 }
 
-proof fn earlier_rulings_stand(
-  posting: Posting,
-  student: Student,
-  entries: List<Ruling>,
-  answers: List<Ruling>,
-  before: Rulings,
-  after: Rulings,
-  degree: Subject,
-) {
-  require before.is_loaded_from(entries) and after.is_loaded_from(entries + answers)
-  require every answer in answers {
-    every entry in entries { not entry.is_for(answer.posting, answer.degree, none) }
-  }
-
-  claim keeps(posting, student, before, after, degree)
-}
-
 proof fn answers_settle_a_pairing(
   catalog: Catalog,
   posting: Posting,
@@ -148,12 +131,6 @@ proof fn a_refusal_can_decide(
   require hinges_on(catalog, posting, student, before, after, asked, :refused)
 
   claim not qualifies(catalog, posting, student.degrees, after, student.id, :granted)
-
-  prove every list in posting.lists {
-    if posting.rule != :every_level or list.level == asked.level {
-      not meets(catalog, posting, list, student.degrees, before, student.id, :refused)
-    }
-  }
 
   prove every list in posting.lists {
     if posting.rule != :every_level or list.level == asked.level {
