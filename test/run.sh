@@ -23,6 +23,12 @@ expect_exit 0 "$PROGRAM" "$example/catalog.json" "$example/postings.json" "$exam
 expect_text out "S2 李强 for P2 国土空间规划: needs the employer's ruling"
 expect_text out '1998/080619W 计算机软件 was merged into 2012/080902 软件工程'
 
+set -- "$example/catalog.json" "$example/postings.json" "$example/students.json"
+expect_exit 0 "$PROGRAM" "$@" --questions
+expect_text out 'Waiting: S2 李强'
+expect_exit 0 "$PROGRAM" "$@" --rulings "$example/rulings.json"
+expect_text out 'Ruling: granted for this major (电话确认)'
+
 # The example's graduate editions and their mapping list master first, and then doctor.
 echo '[{"id": "P", "title": "研究员", "rule": "highest_degree", "majors": [
   {"level": "doctor", "edition": "2022", "accept": ["0812"]}]}]' > postings.json
