@@ -1,7 +1,7 @@
 # Notes
 
 ## Open questions for the owner
-None.
+- **What should `any_major` do beside an `exclude`?** The ticket says that the rest of the list is written as today, which allows `exclude`, and also that every degree that counts is eligible. That clashes with rule 2 and with SPEC.md, so the exclusion wins for just the degrees that it touches, as given under Other rules. A degree that can't be followed to the exclusion, such as a foreign one, is eligible as the ticket says, though it might really be in the excluded subject. Should that one go to the employer instead?
 
 ## Rules that must always hold
 Rules 1, 2, 4, 7 and 8 are about a degree's verdict before any ruling.
@@ -9,16 +9,22 @@ Rules 1, 2, 4, 7 and 8 are about a degree's verdict before any ruling.
 1. A major that split into accepted and unaccepted subjects goes to the employer for a ruling. No branch of a split is overlooked.
 2. A major that the posting excludes is never accepted, whatever broader category it lists.
 3. A reused number never creates a match: a code counts only in its own edition and at its own degree level.
-4. A graduate whose major became only accepted subjects is eligible, and one whose major can't be followed to the posting's edition gets a ruling, and isn't turned away.
+4. A graduate whose major became only accepted subjects is eligible, and one whose major can't be followed to the posting's edition isn't turned away. It gets a ruling, unless rule 12 makes it eligible.
 5. Only the degree that the posting asks about can make a graduate eligible.
 6. The chain that's shown is real: it starts at the graduate's major, and each step comes from the office's own catalog and mappings.
 7. When a major has no row of its own on a shortest route, its degree is never eligible if any route leads to a subject that isn't accepted, and never ineligible if any leads to one that is.
-8. A degree that follows only its subjects' own rows, on all of the shortest routes, gets its verdict and its chains from those routes alone.
+8. A degree that follows only its subjects' own rows, on all of the shortest routes, gets its verdict and any chains from those routes alone.
 9. A ruling changes only a degree that needed one, and only for the posting, degree and any student that it names.
 10. Once every listed question is answered, either way, none of the pairings that were considered needs a ruling.
 11. Nobody is listed as waiting on an answer that couldn't affect their verdict, however the other questions are answered.
+12. A gap in the catalog or its mappings never holds a graduate back from a post that's open to every major. A degree that counts for an `any_major` list is eligible, unless one of the list's exclusions touches it.
+13. `any_major` changes no answer for a posting that doesn't use it.
 
 ## Other rules
+- A list with `"any_major": true` has no code to accept, and its edition needn't be in the catalog. Any codes that it excludes must be. `false` is the same as leaving it out, and anything else, even `null`, stops the run.
+- An exclusion touches a degree if, on a route that's followed, its major became an excluded subject, one inside an excluded category, or a category with something excluded inside it.
+- For an `any_major` list, a degree that no exclusion touches is eligible, even where a rule below would ask for a ruling. It shows one branch, with no chain.
+- A degree that an exclusion touches is decided by the rules below, as if the `any_major` list accepted a category above its whole edition, and shows all of its branches. So it's ineligible if all that it became is excluded, and otherwise needs a ruling.
 - A route between two editions goes only forward in time, or only backward, at the degree's level. All of those with the fewest mappings are followed. If any subject on one of them has no row of its own, every longer route is followed too. The degree needs a ruling if a branch is lost, if the branches disagree, or if there's no route.
 - The longer routes' branches are shown after the shortest routes': first those that arrive and then those that are lost, each by a chain with the fewest links, and the shorter chains first. One that ends at the same subject, with the same finding, as a branch already shown is left out.
 - If several chains on one route end at the same subject, one of them is shown.
@@ -34,7 +40,7 @@ Rules 1, 2, 4, 7 and 8 are about a degree's verdict before any ruling.
 - A degree at a level that the posting doesn't list never counts, even if it's higher. So under `highest_degree`, a doctor is ineligible for a posting that lists only master's majors. A student with no degree that counts is ineligible.
 - Of two degrees at one level, either may match.
 - A catalog is expected to have about a dozen editions at most for each level. More aren't refused, but every equally short route is stored and shown, so each pair of parallel editions doubles the work.
-- Any of these stops the run before anything is decided: an unknown field; a repeated id, edition, code or mapping; an id that's empty or begins with a space of any width, such as the full-width U+3000; mappings that go in a circle; a row with an empty side; a mapping or a posting that names a code that isn't in the catalog; a posting with no list, or two for one level; and a list that accepts nothing, or both accepts and excludes one code.
+- Any of these stops the run before anything is decided: an unknown field; a repeated id, edition, code or mapping; an id that's empty or begins with a space of any width, such as the full-width U+3000; mappings that go in a circle; a row with an empty side; a mapping or a posting that names a code that isn't in the catalog; a posting with no list, or two for one level; and a list that has neither `any_major` nor a code to accept, or has both, or both accepts and excludes one code.
 - A degree that needs a ruling is eligible if it's granted and ineligible if it's refused, whatever the reason, even if one branch is excluded. The posting's rule then combines the degrees.
 - A ruling is for one posting and exactly one degree, which needn't be in the catalog. It doesn't pass to a category's members, or to what a major became. A student's own ruling beats the one for everyone who holds the degree, and is the only one shown.
 - A degree that's already eligible or ineligible keeps its verdict, and its ruling is shown as not applied. A degree that doesn't count for the posting shows no ruling.
