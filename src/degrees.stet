@@ -39,7 +39,7 @@ pub Assessment is Json
 
 pub fn Finding.verdict(self) -> Verdict {
   match self {
-    :arrived(:accepted(_)) => :eligible
+    :arrived(:accepted(_) | :not_excluded) => :eligible
     :arrived(:excluded(_) | :not_listed) => :ineligible
     :arrived(:contradictory(_, _) | :partly_accepted(_) | :partly_excluded(_)) => :needs_ruling
     :no_row(_) | :no_route(_) | :not_in_catalog => :needs_ruling

@@ -4,12 +4,19 @@ import ./editions { Editions }
 import ./subjects { Level, Subject }
 
 // The list as the posting gives it. Each code may be a major's or a category's.
-pub data MajorsSource { level: Level, edition: Text, accept: List<Text>, exclude: List<Text> = [] }
+pub data MajorsSource {
+  level: Level,
+  edition: Text,
+  accept: List<Text> = [],
+  exclude: List<Text> = [],
+  any_major: Bool = false,  // in place of `accept`
+}
 
 pub MajorsSource is Json
 
 pub type MajorsError =
   | nothing_accepted(Level)
+  | codes_with_any_major(Level)
   | unknown_subject(Subject)
   | listed_both_ways(Subject)
 
@@ -17,6 +24,7 @@ pub MajorsError is Shown {
   fn text(self) -> Text {
     match self {
       :nothing_accepted(level) => "it accepts no {level.name} major"
+      :codes_with_any_major(level) => "its {level.name} list has both any_major and codes to accept"
       :unknown_subject(subject) => "{subject} isn't in the catalog"
       :listed_both_ways(subject) => "{subject} is both accepted and excluded"
     }
@@ -28,8 +36,10 @@ pub type Majors {
   pub readonly edition: Text,
   pub readonly accepted: List<Subject>,
   pub readonly excluded: List<Subject>,
+  pub readonly any_major: Bool,
 }
   claim every subject in @accepted { subject.level == @level and subject.edition == @edition }
+  claim if @any_major { @accepted.is_empty() }
 
 // An unknown code is refused, since a mistyped exclusion would let in those it should keep out.
 pub fn Majors.new(editions: Editions, source: MajorsSource) -> Majors {
@@ -38,7 +48,12 @@ pub fn Majors.new(editions: Editions, source: MajorsSource) -> Majors {
 
   accepted = source.accept.map(code => source.subject(code))
   excluded = source.exclude.map(code => source.subject(code))
-  if accepted.is_empty() { fail MajorsError.nothing_accepted(source.level) }
+  if source.any_major {
+    if not accepted.is_empty() { fail MajorsError.codes_with_any_major(source.level) }
+  } else if accepted.is_empty() {
+    fail MajorsError.nothing_accepted(source.level)
+  }
+
   for subject in accepted + excluded {
     if not editions.has(subject) { fail MajorsError.unknown_subject(subject) }
   }
@@ -47,7 +62,13 @@ pub fn Majors.new(editions: Editions, source: MajorsSource) -> Majors {
     fail MajorsError.listed_both_ways(subject)
   }
 
-  Majors { level: source.level, edition: source.edition, accepted, excluded }
+  Majors {
+    level: source.level,
+    edition: source.edition,
+    accepted,
+    excluded,
+    any_major: source.any_major,
+  }
 }
 
 fn MajorsSource.subject(self, code: Str) -> Subject {
@@ -58,13 +79,15 @@ fn MajorsSource.subject(self, code: Str) -> Subject {
 pub spec fn Majors.is_loaded_from(self, source: MajorsSource) -> Bool {
   @level == source.level
     and @edition == source.edition
+    and @any_major == source.any_major
     and @accepted == source.accept.map(code => Subject { edition: @edition, level: @level, code })
     and @excluded == source.exclude.map(code => Subject { edition: @edition, level: @level, code })
 }
 
-// It accepts something, has only codes that are in the catalog, and has none both ways.
+// It accepts either any major or some codes, has only codes that are in the catalog, and has none
+// both ways.
 pub spec fn MajorsSource.is_valid(self, editions: Editions) -> Bool {
-  not @accept.is_empty()
+  @any_major == @accept.is_empty()
     and (every code in @accept { editions.has(@subject(code)) })
     and every code in @exclude { editions.has(@subject(code)) and not @accept.has(code) }
 }
@@ -74,6 +97,7 @@ pub type Standing =
   | accepted(Subject)
   | excluded(Subject)
   | not_listed
+  | not_excluded  // from a list that takes any major
   | contradictory(accepted: Subject, excluded: Subject)  // accepted inside an excluded category
   | partly_accepted(Subject)  // a category, of which the posting accepts only something inside
   | partly_excluded(Subject)  // an accepted category, with something excluded inside
@@ -81,12 +105,14 @@ pub type Standing =
 pub Standing is Json
 
 pub fn Majors.standing(self, editions: Editions, subject: Subject) -> Standing {
-  claim (result is :accepted(_)) == @accepts_all_of(editions, subject)
+  claim (result is :accepted(_) | :not_excluded) == @accepts_all_of(editions, subject)
   claim (result is :excluded(_) | :not_listed) == @rejects(editions, subject)
   claim @is_reason(editions, subject, result)
 
   // A reused number never creates a match.
-  claim if result is :accepted(_) { subject.edition == @edition and subject.level == @level }
+  claim if result is :accepted(_) | :not_excluded {
+    subject.edition == @edition and subject.level == @level
+  }
 
   lineage = editions.lineage(subject)
   accepted_at = lineage.find_where(each => @accepted.has(each))
@@ -98,14 +124,21 @@ pub fn Majors.standing(self, editions: Editions, subject: Subject) -> Standing {
     return :excluded(lineage[excluded_at])
   }
 
-  if accepted_at is some(at) {
-    part = @excluded.first_where(each => editions.is_within(each, subject))
-      else return :accepted(lineage[at])
-    return :partly_excluded(part)
+  if accepted_at is not none or @is_open_to(subject) {
+    if @excluded.first_where(each => editions.is_within(each, subject)) is some(part) {
+      return :partly_excluded(part)
+    }
+
+    return if accepted_at is some(at) { :accepted(lineage[at]) } else { :not_excluded }
   }
 
   part = @accepted.first_where(each => editions.is_within(each, subject)) else return :not_listed
   :partly_accepted(part)
+}
+
+// `any_major` is like accepting a category that has the whole edition inside it.
+fn Majors.is_open_to(self, subject: Subject) -> Bool {
+  @any_major and subject.edition == @edition and subject.level == @level
 }
 
 // Whether `standing` is the subject's, and the list really has the subjects that it names.
@@ -117,7 +150,7 @@ pub spec fn Majors.is_reason(
 ) -> Bool {
   opaque
   lineage = editions.lineage_of(subject)
-  is_under_accepted = @accepted.any(listed => lineage.has(listed))
+  is_under_accepted = @is_open_to(subject) or @accepted.any(listed => lineage.has(listed))
   is_under_excluded = @excluded.any(listed => lineage.has(listed))
   match standing {
     :accepted(listed) =>
@@ -125,6 +158,7 @@ pub spec fn Majors.is_reason(
     :excluded(listed) =>
       @rejects(editions, subject) and @excluded.has(listed) and lineage.has(listed)
     :not_listed => @rejects(editions, subject) and not is_under_excluded
+    :not_excluded => @any_major and @accepts_all_of(editions, subject)
     :contradictory(accepted, excluded) => not @rejects(editions, subject)
       and @accepted.has(accepted)
       and lineage.has(accepted)
@@ -141,11 +175,17 @@ pub spec fn Majors.is_reason(
   }
 }
 
-// The subject or one of its categories is accepted, and no exclusion is above it, on it or in it.
+// The list accepts the subject, one of its categories or any major, and no exclusion touches it.
 pub spec fn Majors.accepts_all_of(self, editions: Editions, subject: Subject) -> Bool {
   opaque
-  @accepted.any(listed => editions.lineage_of(subject).has(listed)) and every listed in @excluded {
-    not editions.lineage_of(subject).has(listed) and not editions.lineage_of(listed).has(subject)
+  (@is_open_to(subject) or @accepted.any(listed => editions.lineage_of(subject).has(listed)))
+    and not @excludes_any_of(editions, subject)
+}
+
+// An exclusion is above the subject, on it or in it.
+pub spec fn Majors.excludes_any_of(self, editions: Editions, subject: Subject) -> Bool {
+  any listed in @excluded {
+    editions.lineage_of(subject).has(listed) or editions.lineage_of(listed).has(subject)
   }
 }
 
@@ -157,7 +197,7 @@ pub spec fn Majors.rejects(self, editions: Editions, subject: Subject) -> Bool {
   (any at in 0..lineage.size {
     @excluded.has(lineage[at]) and every nearer in 0..at { not @accepted.has(lineage[nearer]) }
   })
-    or every listed in @accepted {
+    or (not @is_open_to(subject) and every listed in @accepted {
       not lineage.has(listed) and not editions.lineage_of(listed).has(subject)
-    }
+    })
 }

@@ -6,12 +6,13 @@ fn sample_editions() -> Editions {
   Editions([source, edition("old", "T T.a z")])
 }
 
-fn majors(accept: Str, exclude: Str) -> Majors {
+fn majors(accept: Str, exclude: Str, any_major: Bool = false) -> Majors {
   Majors(sample_editions(), MajorsSource {
     level: :bachelor,
     edition: "new",
     accept: codes(accept),
     exclude: codes(exclude),
+    any_major,
   })
 }
 
@@ -56,4 +57,20 @@ test "a list that's empty, mistyped or at odds with itself is refused" {
   expect majors("z", "") fails MajorsError.unknown_subject(Subject { code: "z", .. })
   expect majors("T", "z") fails MajorsError.unknown_subject(Subject { code: "z", .. })
   expect majors("a b", "b") fails MajorsError.listed_both_ways(Subject { code: "b", .. })
+}
+
+test "a list that takes any major has no code to accept, and no mistyped exclusion" {
+  expect majors("", "", any_major: true).any_major
+  expect majors("a", "", any_major: true) fails MajorsError.codes_with_any_major(:bachelor)
+  expect majors("", "z", any_major: true) fails MajorsError.unknown_subject(Subject {
+    code: "z",
+    ..,
+  })
+}
+
+test "an exclusion beats any_major" {
+  list = majors("", "K", any_major: true)
+  expect list.standing(sample_editions(), subject("c")) == :not_excluded
+  expect list.standing(sample_editions(), subject(each("K", "a"))) == :excluded(subject("K"))
+  expect list.standing(sample_editions(), subject("T")) == :partly_excluded(subject("K"))
 }

@@ -127,6 +127,7 @@ fn standing_words(editions: Editions, subject: Subject, standing: Standing) -> T
     :excluded(listed) if listed == subject => "is excluded"
     :excluded(listed) => "is excluded through the category {label(editions, listed)}"
     :not_listed => "isn't listed"
+    :not_excluded => "is accepted, as it isn't excluded"
     :contradictory(accepted, excluded) =>
       "is accepted as {label(editions, accepted)}, but excluded as {label(editions, excluded)}"
     :partly_accepted(part) => "is accepted only in part, such as {label(editions, part)}"
