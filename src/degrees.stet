@@ -34,12 +34,13 @@ pub type Finding =
   | no_row(edition: Text)    // the mapping to this edition leaves it out
   | no_route(edition: Text)  // no mappings lead to this edition, which is the posting's
   | not_in_catalog
+  | any_major  // the list takes any major, and none of its exclusions touches this one
 
 pub Assessment is Json
 
 pub fn Finding.verdict(self) -> Verdict {
   match self {
-    :arrived(:accepted(_) | :not_excluded) => :eligible
+    :arrived(:accepted(_) | :not_excluded) | :any_major => :eligible
     :arrived(:excluded(_) | :not_listed) => :ineligible
     :arrived(:contradictory(_, _) | :partly_accepted(_) | :partly_excluded(_)) => :needs_ruling
     :no_row(_) | :no_route(_) | :not_in_catalog => :needs_ruling
@@ -53,9 +54,41 @@ pub fn assess(catalog: Catalog, majors: Majors, degree: Subject) -> Assessment {
   claim has_real_chains(catalog, majors, degree, result.branches)
   claim has_every_branch(catalog, majors, degree, result.branches)
 
+  if takes_as_any_major(catalog, majors, degree) { return unfollowed(degree, :any_major) }
   if not catalog.editions.has(degree) { return unfollowed(degree, :not_in_catalog) }
+  branches = all_branches(catalog, majors, degree)
+  if branches.is_empty() { return unfollowed(degree, :no_route(majors.edition)) }
+  Assessment {
+    degree,
+    verdict: unanimous(branches.map(branch => branch.finding.verdict())),
+    branches,
+  }
+}
+
+// An excluded major is never accepted, so the degree is still followed if anything is excluded.
+fn takes_as_any_major(catalog: Catalog, majors: Majors, degree: Subject) -> Bool {
+  claim result == any_major_will_do(catalog, majors, degree)
+
+  if not majors.any_major or degree.level != majors.level { return false }
+  majors.excluded.is_empty()
+    or not all_branches(catalog, majors, degree).any(branch => branch.finding.is_exclusion())
+}
+
+fn Finding.is_exclusion(self) -> Bool {
+  self is :arrived(:excluded(_) | :contradictory(_, _) | :partly_excluded(_))
+}
+
+// Returns the branches of all the routes that are followed.
+fn all_branches(catalog: Catalog, majors: Majors, degree: Subject) -> List<Branch> {
+  claim result.is_empty() == routes_to(catalog, majors, degree).is_empty()
+
+  // The branches agree exactly when the routes do.
+  claim all_are(result, :eligible) == is_accepted_along_all(catalog, majors, degree)
+  claim all_are(result, :ineligible) == is_rejected_along_all(catalog, majors, degree)
+  claim every branch in result { is_followed_branch(catalog, majors, degree, branch) }
+  claim covers_all(catalog, majors, degree, result)
+
   routes = routes_to(catalog, majors, degree)
-  if routes.is_empty() { return unfollowed(degree, :no_route(majors.edition)) }
   var branches = branches_along_each(catalog.editions, routes, majors, degree)
 
   // Only a subject's own row is exact enough to overrule a longer route.
@@ -64,9 +97,6 @@ pub fn assess(catalog: Catalog, majors: Majors, degree: Subject) -> Assessment {
     add_unshown(edit branches, branches_across(catalog, :backward, majors, degree))
   }
 
-  // The branches agree exactly when the routes do.
-  prove all_are(branches, :eligible) == is_accepted(catalog, majors, degree)
-  prove all_are(branches, :ineligible) == is_rejected(catalog, majors, degree)
   prove every route in routes { covers(catalog.editions, route, degree, branches) }
   prove every way: Way {
     if is_also_followed(catalog, majors, degree, way) {
@@ -74,11 +104,7 @@ pub fn assess(catalog: Catalog, majors: Majors, degree: Subject) -> Assessment {
     }
   }
 
-  Assessment {
-    degree,
-    verdict: unanimous(branches.map(branch => branch.finding.verdict())),
-    branches,
-  }
+  branches
 }
 
 // The branches stay as they are, to show what the employer was asked.
@@ -125,7 +151,7 @@ fn add_unshown(edit branches: List<Branch>, take more: List<Branch>) {
 fn unfollowed(degree: Subject, take finding: Finding) -> Assessment {
   Assessment {
     degree,
-    verdict: :needs_ruling,
+    verdict: finding.verdict(),
     branches: [Branch { chain: [], end: degree, finding }],
   }
 }
@@ -275,12 +301,43 @@ pub spec fn passes(catalog: Catalog, majors: Majors, degree: Subject, answer: An
   }
 }
 
-// The major can be followed to the posting's edition, and all that it became there is accepted.
+// Either any major will do, or this one can be followed to the posting's edition, and all that it
+// became there is accepted.
 pub spec fn is_accepted(catalog: Catalog, majors: Majors, degree: Subject) -> Bool {
-  can_follow(catalog, majors, degree)
-    and (every route in routes_to(catalog, majors, degree) {
-      is_accepted_along(catalog.editions, route, majors, degree)
-    })
+  any_major_will_do(catalog, majors, degree)
+    or (can_follow(catalog, majors, degree) and is_accepted_along_all(catalog, majors, degree))
+}
+
+// The major matters and can be followed to the posting's edition, and all that it became there is
+// rejected.
+pub spec fn is_rejected(catalog: Catalog, majors: Majors, degree: Subject) -> Bool {
+  not any_major_will_do(catalog, majors, degree)
+    and can_follow(catalog, majors, degree)
+    and is_rejected_along_all(catalog, majors, degree)
+}
+
+// The list takes any major at the degree's level, and no exclusion touches what this one became.
+pub spec fn any_major_will_do(catalog: Catalog, majors: Majors, degree: Subject) -> Bool {
+  majors.any_major and degree.level == majors.level and every end: Subject {
+    if became(catalog, majors, degree, end) { not majors.excludes_any_of(catalog.editions, end) }
+  }
+}
+
+// Whether the mappings lead from `degree` to `end`, on a route that's followed.
+pub spec fn became(catalog: Catalog, majors: Majors, degree: Subject, end: Subject) -> Bool {
+  (any route in routes_to(catalog, majors, degree) {
+    leads_to(catalog.editions, route, degree, end)
+  })
+    or any way: Way {
+      is_also_followed(catalog, majors, degree, way)
+        and leads_to(catalog.editions, way.route, degree, end)
+    }
+}
+
+spec fn is_accepted_along_all(catalog: Catalog, majors: Majors, degree: Subject) -> Bool {
+  (every route in routes_to(catalog, majors, degree) {
+    is_accepted_along(catalog.editions, route, majors, degree)
+  })
     and every way: Way {
       if is_also_followed(catalog, majors, degree, way) {
         is_accepted_along(catalog.editions, way.route, majors, degree)
@@ -288,12 +345,10 @@ pub spec fn is_accepted(catalog: Catalog, majors: Majors, degree: Subject) -> Bo
     }
 }
 
-// The major can be followed to the posting's edition, and all that it became there is rejected.
-pub spec fn is_rejected(catalog: Catalog, majors: Majors, degree: Subject) -> Bool {
-  can_follow(catalog, majors, degree)
-    and (every route in routes_to(catalog, majors, degree) {
-      is_rejected_along(catalog.editions, route, majors, degree)
-    })
+spec fn is_rejected_along_all(catalog: Catalog, majors: Majors, degree: Subject) -> Bool {
+  (every route in routes_to(catalog, majors, degree) {
+    is_rejected_along(catalog.editions, route, majors, degree)
+  })
     and every way: Way {
       if is_also_followed(catalog, majors, degree, way) {
         is_rejected_along(catalog.editions, way.route, majors, degree)
@@ -322,7 +377,8 @@ pub spec fn is_way_to(
 }
 
 // Each chain starts at the degree's major and follows a route to the posting's edition, as far as
-// it can, and its finding is true. A major that can't be followed has one branch, which says why.
+// it can, and its finding is true. A major that can't be followed, or needn't be, has one branch,
+// which says why.
 pub spec fn has_real_chains(
   catalog: Catalog,
   majors: Majors,
@@ -330,16 +386,11 @@ pub spec fn has_real_chains(
   branches: [Branch],
 ) -> Bool {
   opaque
-  if can_follow(catalog, majors, degree) {
-    not branches.is_empty() and every branch in branches {
-      (any route in routes_to(catalog, majors, degree) {
-        is_branch(catalog.editions, route, majors, degree, branch)
-      })
-        or any way: Way {
-          is_also_followed(catalog, majors, degree, way)
-            and is_branch(catalog.editions, way.route, majors, degree, branch)
-        }
-    }
+  if any_major_will_do(catalog, majors, degree) {
+    branches == [Branch { chain: [], end: degree, finding: :any_major }]
+  } else if can_follow(catalog, majors, degree) {
+    not branches.is_empty()
+      and every branch in branches { is_followed_branch(catalog, majors, degree, branch) }
   } else {
     why: Finding = if catalog.editions.has(degree) {
       :no_route(majors.edition)
@@ -349,6 +400,21 @@ pub spec fn has_real_chains(
 
     branches == [Branch { chain: [], end: degree, finding: why }]
   }
+}
+
+spec fn is_followed_branch(
+  catalog: Catalog,
+  majors: Majors,
+  degree: Subject,
+  branch: Branch,
+) -> Bool {
+  (any route in routes_to(catalog, majors, degree) {
+    is_branch(catalog.editions, route, majors, degree, branch)
+  })
+    or any way: Way {
+      is_also_followed(catalog, majors, degree, way)
+        and is_branch(catalog.editions, way.route, majors, degree, branch)
+    }
 }
 
 spec fn is_branch(
@@ -363,7 +429,7 @@ spec fn is_branch(
       and is_chain(editions, route, degree, branch.chain, branch.end)
       and majors.is_reason(editions, branch.end, standing)
     :no_row(edition) => is_dead_end(editions, route, degree, branch.chain, branch.end, edition)
-    :no_route(_) | :not_in_catalog => false
+    :no_route(_) | :not_in_catalog | :any_major => false
   }
 }
 
@@ -375,7 +441,12 @@ pub spec fn has_every_branch(
   branches: [Branch],
 ) -> Bool {
   opaque
-  if not catalog.editions.has(degree) { return true }
+  any_major_will_do(catalog, majors, degree)
+    or not catalog.editions.has(degree)
+    or covers_all(catalog, majors, degree, branches)
+}
+
+spec fn covers_all(catalog: Catalog, majors: Majors, degree: Subject, branches: [Branch]) -> Bool {
   (every route in routes_to(catalog, majors, degree) {
     covers(catalog.editions, route, degree, branches)
   })

@@ -114,3 +114,51 @@ test "a category with no row is settled if its members agree with the broader ca
   expect category_verdict("1/K", ["a > a", "b > x"], accept: "T U") == :eligible
   expect category_verdict("1/K", ["a > a", "b > x"], accept: "y") == :ineligible
 }
+
+// Assesses a degree for a list in edition 4 that takes any major.
+fn open_assessment(mappings: List<MappingSource>, degree: Subject, exclude: Str) -> Assessment {
+  editions = ["1", "2", "3", "4"].map(name => edition(name, "K K.a K.b L L.c"))
+  catalog = Catalog(CatalogSource { editions, mappings })
+  source = MajorsSource { level: :bachelor, edition: "4", exclude: codes(exclude), any_major: true }
+  assess(catalog, Majors(catalog.editions, source), degree)
+}
+
+// The major a becomes 4/b, and 2/c, which is lost. The major b is lost at once.
+fn with_gaps() -> List<MappingSource> {
+  [mapping("1", "2", ["a > a c"]), mapping("2", "4", ["a > b"])]
+}
+
+test "any major will do, whatever the gap, if no exclusion touches it" {
+  degree = bachelor(each("4/b", "2/a", "1/a", "1/b", "3/a", "4/z", "5/a"))
+  expect open_assessment(with_gaps(), degree, exclude: each("", "a", "L")) == Assessment {
+    degree,
+    verdict: :eligible,
+    branches: [Branch { chain: [], end: degree, finding: :any_major }],
+  }
+}
+
+test "any_major never lets in a degree that an exclusion touches" {
+  for (degree, exclude, expected) in [
+    ("4/b", "b", Verdict.ineligible),
+    ("2/a", "b", :ineligible),    // renumbered
+    ("2/a", "K", :ineligible),    // in an excluded category
+    ("3/a", "b", :needs_ruling),  // divided
+    ("1/a", "b", :needs_ruling),  // its other branch is lost
+    ("4/K", "b", :needs_ruling),  // a category with an exclusion inside
+  ] {
+    mappings = with_gaps() + [mapping("3", "4", ["a > b c"])]
+    expect open_assessment(mappings, bachelor(degree), exclude).verdict == expected
+  }
+}
+
+test "any_major heeds an exclusion on a longer route only if that route is followed" {
+  for (row, expected) in [("K > c", Verdict.needs_ruling), ("a > c", :eligible)] {
+    mappings = with_gaps() + [mapping("1", "4", [row])]
+    expect open_assessment(mappings, bachelor("1/a"), exclude: "b").verdict == expected
+  }
+}
+
+test "any_major is only for the list's own level" {
+  degree = Subject { ..bachelor("4/a"), level: :master }
+  expect open_assessment([], degree, exclude: "").branches[0].finding == :not_in_catalog
+}

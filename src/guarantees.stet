@@ -1,7 +1,7 @@
 // What must never happen to a graduate or an employer, stated apart from the code that decides.
 import ./catalog { Catalog }
 import ./chains { gets_lost, leads_to }
-import ./degrees { assess, is_also_followed, is_way_to, routes_to }
+import ./degrees { any_major_will_do, assess, became, is_also_followed, is_way_to, routes_to }
 import ./eligibility { decide }
 import ./majors { Majors }
 import ./mappings { Direction }
@@ -9,17 +9,6 @@ import ./network { Way }
 import ./postings { Posting }
 import ./rulings { Rulings }
 import ./subjects { Subject }
-
-// Whether the mappings lead from `degree` to `end`, on a route that's followed.
-pub spec fn became(catalog: Catalog, majors: Majors, degree: Subject, end: Subject) -> Bool {
-  (any route in routes_to(catalog, majors, degree) {
-    leads_to(catalog.editions, route, degree, end)
-  })
-    or any way: Way {
-      is_also_followed(catalog, majors, degree, way)
-        and leads_to(catalog.editions, way.route, degree, end)
-    }
-}
 
 pub proof fn a_mixed_split_needs_a_ruling(
   catalog: Catalog,
@@ -56,6 +45,7 @@ pub proof fn a_gap_in_the_mappings_decides_nothing(
   majors: Majors,
   degree: Subject,
 ) {
+  require not any_major_will_do(catalog, majors, degree)
   require routes_to(catalog, majors, degree).is_empty()
     or (any route in routes_to(catalog, majors, degree) {
       gets_lost(catalog.editions, route, degree)
@@ -95,7 +85,8 @@ pub proof fn a_missing_row_overrules_no_route(
   prove not (majors.accepts_all_of(catalog.editions, end) and majors.rejects(catalog.editions, end))
 }
 
-// An accepted major is at the list's own level, and mappings carry it into the list's own edition.
+// An accepted major is at the list's own level. If the list names the majors that it accepts,
+// mappings carry it into the list's own edition.
 pub proof fn a_reused_number_never_matches(
   catalog: Catalog,
   majors: Majors,
@@ -105,10 +96,12 @@ pub proof fn a_reused_number_never_matches(
   require became(catalog, majors, degree, end)
 
   claim if assess(catalog, majors, degree).verdict == :eligible {
-    degree.level == majors.level and end.level == majors.level and end.edition == majors.edition
+    degree.level == majors.level
+      and end.level == majors.level
+      and (majors.any_major or end.edition == majors.edition)
   }
 
-  prove if assess(catalog, majors, degree).verdict == :eligible {
+  prove if not majors.any_major and assess(catalog, majors, degree).verdict == :eligible {
     majors.accepts_all_of(catalog.editions, end)
   }
 }

@@ -7,7 +7,7 @@ import ./rulings { Ruling, Rulings }
 import ./subjects { Subject }
 
 // The degrees aren't checked against the catalog. One that isn't in it, such as a foreign degree,
-// needs a ruling, and shouldn't hold up the other students.
+// may need a ruling, and shouldn't hold up the other students.
 pub data Student { id: Text, name: Text, degrees: List<Subject> }
 
 pub Student is Json

@@ -4,9 +4,8 @@ import ./catalog {
   no_route_is_missed, the_mappings_are_the_offices,
 }
 import ./chains { Link, gets_lost, has_own_rows, is_chain, leads_to, links_of }
-import ./degrees { assess, is_also_followed, is_way_to, routes_to }
+import ./degrees { assess, became, is_also_followed, is_way_to, routes_to }
 import ./editions { is_nested_in, is_placed, lineage_is_the_offices, members_are_the_offices }
-import ./guarantees { became }
 import ./majors { Majors, MajorsSource }
 import ./mappings { Direction, Mapping, MappingSource }
 import ./network { Way, connects }

@@ -117,6 +117,7 @@ fn finding_words(editions: Editions, subject: Subject, finding: Finding) -> Text
     :no_row(edition) => "has no row in the mapping that leads to {edition}"
     :no_route(edition) => "can't be followed, as no mappings lead to {edition}"
     :not_in_catalog => "isn't in the catalog"
+    :any_major => "is accepted, as any major will do"
   }
 }
 

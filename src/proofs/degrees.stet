@@ -7,7 +7,7 @@ spec fn is_from(editions: Editions, majors: Majors, trace: Trace, branch: Branch
       and majors.is_reason(editions, branch.end, standing)
     :no_row(edition) =>
       trace.dead_ends.has(DeadEnd { chain: branch.chain, subject: branch.end, edition })
-    :no_route(_) | :not_in_catalog => false
+    :no_route(_) | :not_in_catalog | :any_major => false
   }
 }
 
