@@ -83,6 +83,13 @@ fn random_posting(edit rng: random.Rng) -> PostingSource {
   PostingSource { id: "P", title: "Clerk", rule: pick(edit rng, DegreeRule.all), majors }
 }
 
+// Makes one of the posting's lists take any major, and maybe others. They keep their exclusions.
+fn open_some_lists(edit rng: random.Rng, edit posting: PostingSource) {
+  for at, edit list in posting.majors {
+    if at == 0 or rng.below(3) == 0 { list = MajorsSource { ..list, accept: [], any_major: true } }
+  }
+}
+
 // Now and then there's no degree, or one whose edition or code isn't in the catalog.
 fn random_degrees(edit rng: random.Rng) -> List<Subject> {
   List.filled_by(rng.below(8), _ => Subject {
@@ -128,6 +135,10 @@ fn model_standing(source: CatalogSource, list: MajorsSource, code: Str) -> Verdi
   above = model_lineage(source, list.edition, list.level, code)
   inside =
     all_codes.filter(other => model_lineage(source, list.edition, list.level, other).has(code))
+  if list.any_major and not above.any(each => list.exclude.has(each)) {
+    return if inside.any(each => list.exclude.has(each)) { :needs_ruling } else { :eligible }
+  }
+
   nearest = above.first_where(each => list.accept.has(each) or list.exclude.has(each))
     else return if inside.any(each => list.accept.has(each)) { :needs_ruling } else { :ineligible }
   if list.exclude.has(nearest) { return :ineligible }
@@ -188,8 +199,18 @@ fn model_endings(source: CatalogSource, list: MajorsSource, degree: Subject) -> 
   endings
 }
 
+// Whether the list takes any major, and no path arrives at anything that it excludes.
+fn model_is_open(source: CatalogSource, list: MajorsSource, degree: Subject) -> Bool {
+  if not list.any_major { return false }
+  endings = model_endings(source, list, degree) else return true
+  (endings.shortest.join([]) + endings.longer).all(ending => {
+    ending.lost_to is not none or model_standing(source, list, ending.end.code) == :eligible
+  })
+}
+
 // Scores are 0 for ineligible, 1 for a ruling and 2 for eligible.
 fn model_score(source: CatalogSource, list: MajorsSource, degree: Subject) -> Int {
+  if model_is_open(source, list, degree) { return 2 }
   endings = model_endings(source, list, degree) else return 1
   outcomes = (endings.shortest.join([]) + endings.longer).map(ending => {
     if ending.lost_to is none {
@@ -309,12 +330,13 @@ fn compare_branches(endings: Endings, branches: [Branch]) {
 }
 
 // Compares some pairings in one random catalog, and returns their verdicts.
-fn compare(seed: u64) -> List<Verdict> {
+fn compare(seed: u64, has_open_lists: Bool = false) -> List<Verdict> {
   var rng = random.new(seed), verdicts = List<Verdict>()
   source = random_catalog(edit rng)
   catalog = Catalog(source)
   for _ in 0..20 {
-    posting = random_posting(edit rng)
+    var posting = random_posting(edit rng)
+    if has_open_lists { open_some_lists(edit rng, edit posting) }
     degrees = random_degrees(edit rng)
     scored = model_degrees(source, posting, Student { id: "S", name: "", degrees }, [])
     decision = decide(catalog, Posting(catalog.editions, posting), degrees)
@@ -325,7 +347,9 @@ fn compare(seed: u64) -> List<Verdict> {
       for shown in level.degrees {
         score = model_score(source, posting.majors[at], shown.degree)
         expect shown.verdict == [Verdict.ineligible, :needs_ruling, :eligible][score]
-        if model_endings(source, posting.majors[at], shown.degree) is some(endings) {
+        if model_is_open(source, posting.majors[at], shown.degree) {
+          expect shown.branches == [Branch { chain: [], end: shown.degree, finding: :any_major }]
+        } else if model_endings(source, posting.majors[at], shown.degree) is some(endings) {
           compare_branches(endings, shown.branches)
         }
 
@@ -341,12 +365,32 @@ fn compare(seed: u64) -> List<Verdict> {
   verdicts
 }
 
-test "decisions agree with the model" (seed: u64) { _ = compare(seed) }
+test "decisions agree with the model" (seed: u64) {
+  _ = compare(seed, has_open_lists: each(false, true))
+}
 
 test "the random pairings often reach each verdict" {
   var verdicts = List<Verdict>()
   for seed in 0..50 { verdicts.append(compare(u64(seed))) }
   for verdict in Verdict.all { expect verdicts.count(each => each == verdict) > 100 }
+}
+
+test "the random degrees often reach each verdict for a list that takes any major" {
+  var scores = List<Int>()
+  for seed in 0..50 {
+    var rng = random.new(u64(seed))
+    source = random_catalog(edit rng)
+    for _ in 0..20 {
+      var posting = random_posting(edit rng)
+      open_some_lists(edit rng, edit posting)
+      list = posting.majors[0]
+      for degree in random_degrees(edit rng) {
+        if degree.level == list.level { scores.push(model_score(source, list, degree)) }
+      }
+    }
+  }
+
+  for score in 0..=2 { expect scores.count(each => each == score) > 20 }
 }
 
 // Two postings, some students who share their degrees, and rulings on some of those.
@@ -357,9 +401,10 @@ data Office {
   entries: List<Ruling>,
 }
 
-fn random_office(edit rng: random.Rng) -> Office {
+fn random_office(edit rng: random.Rng, has_open_lists: Bool = false) -> Office {
   source = random_catalog(edit rng)
-  postings = ["P", "Q"].map(id => PostingSource { ..random_posting(edit rng), id })
+  var postings = ["P", "Q"].map(id => PostingSource { ..random_posting(edit rng), id })
+  if has_open_lists { open_some_lists(edit rng, edit postings[0]) }
   pool = random_degrees(edit rng) + random_degrees(edit rng)
   students = List.filled_by(8, at => {
     count = if pool.is_empty() { 0 } else { rng.below(7) }
@@ -399,7 +444,7 @@ fn Office.load(self, more: List<Ruling> = []) -> (Catalog, Posting, Rulings) {
 
 test "decisions after the rulings agree with the model" (seed: u64) {
   var rng = random.new(seed)
-  office = random_office(edit rng)
+  office = random_office(edit rng, has_open_lists: each(false, true))
   (catalog, posting, rulings) = office.load()
   for student in office.students {
     scored = model_degrees(office.source, office.postings[0], student, office.entries)
@@ -453,7 +498,7 @@ fn model_questions(office: Office) -> List<(Subject, List<Size>)> {
 
 test "the open questions agree with the model" (seed: u64) {
   var rng = random.new(seed)
-  office = random_office(edit rng)
+  office = random_office(edit rng, has_open_lists: each(false, true))
   (catalog, posting, rulings) = office.load()
   questions = open_questions(catalog, posting, office.students, rulings)
   expect questions.map(question => (question.degree, question.waiting)) == model_questions(office)
@@ -465,7 +510,7 @@ test "the open questions agree with the model" (seed: u64) {
 
 test "answers to the listed questions are accepted, and settle every pairing" (seed: u64) {
   var rng = random.new(seed)
-  office = random_office(edit rng)
+  office = random_office(edit rng, has_open_lists: each(false, true))
   (catalog, posting, rulings) = office.load()
   answers = open_questions(catalog, posting, office.students, rulings).map(question => {
     Ruling { posting: posting.id, degree: question.degree, answer: pick(edit rng, Answer.all) }
@@ -491,7 +536,7 @@ test "the random offices often have tied questions, and ones that several studen
 
 test "each student who waits has a verdict that some answers leave to that question" (seed: u64) {
   var rng = random.new(seed)
-  office = random_office(edit rng)
+  office = random_office(edit rng, has_open_lists: each(false, true))
   (catalog, posting, rulings) = office.load()
   questions = open_questions(catalog, posting, office.students, rulings)
   asked = questions.get(rng.below(questions.size + 1)) else return
