@@ -22,7 +22,7 @@ Rules 1, 2, 4, 7 and 8 are about a degree's verdict before any ruling.
 
 ## Other rules
 - A list with `"any_major": true` has no code to accept, and its edition needn't be in the catalog. Any codes that it excludes must be. `false` is the same as leaving it out, and anything else, even `null`, stops the run.
-- An exclusion touches a degree if, on a route that's followed, its major became an excluded subject, one inside an excluded category, or a category with something excluded inside it.
+- An exclusion touches a degree if, on a route that's followed, its major became an excluded subject, one inside an excluded category, or a category with something excluded inside it. It also does if the degree is lost at a category that has no row, and one of that category's members became any of those.
 - For an `any_major` list, a degree that no exclusion touches is eligible, even where a rule below would ask for a ruling. It shows one branch, with no chain.
 - A degree that an exclusion touches is decided by the rules below, as if the `any_major` list accepted a category above its whole edition, and shows all of its branches. So it's ineligible if all that it became is excluded, and otherwise needs a ruling.
 - A route between two editions goes only forward in time, or only backward, at the degree's level. All of those with the fewest mappings are followed. If any subject on one of them has no row of its own, every longer route is followed too. The degree needs a ruling if a branch is lost, if the branches disagree, or if there's no route.

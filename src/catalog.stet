@@ -28,6 +28,9 @@ pub CatalogError is Shown {
 pub type Route = List<Frozen<Mapping>>
 
 pub type Catalog { pub readonly editions: Editions, routes: Routes, networks: Networks }
+  // Each route ends in the edition that it's kept under.
+  claim every journey, found in @routes { all_arrive(journey, found) }
+
 type Routes = Map<Journey, List<Route>>
 
 // All of the mappings for each degree level, read in each direction.
@@ -63,6 +66,10 @@ pub fn Catalog.new(source: CatalogSource) -> Catalog {
 
       add_routes(edit routes, source.mappings, bridges, level, edition.edition)
     }
+  }
+
+  prove every journey, found in routes { all_arrive(journey, found) } by {
+    routes_are_real(source.mappings, journey, found)
   }
 
   Catalog { editions, routes, networks: build_networks(source.mappings, bridges) }
@@ -300,6 +307,10 @@ pub spec fn is_route(
   }
 }
 
+spec fn all_arrive(journey: Journey, routes: [Route]) -> Bool {
+  every route in routes { edition_after(journey, route, route.size) == journey.to }
+}
+
 spec fn edition_after(journey: Journey, route: [Frozen<Mapping>], count: Int) -> Text {
   if 0 < count <= route.size { route[count - 1].to } else { journey.from }
 }
@@ -320,18 +331,7 @@ pub proof fn every_route_is_real(source: CatalogSource, catalog: Catalog, journe
       or is_route(source.mappings, journey, :backward, route)
   }
 
-  routes = catalog.routes_for(journey)
-  prove every direction: Direction {
-    every paths: List<Legs> {
-      every at, route in routes {
-        if follow_paths(source.mappings, journey, direction, paths, routes) {
-          is_route(source.mappings, journey, direction, route)
-        }
-      }
-    }
-  } by {
-    a_path_makes_a_route(source.mappings, journey, direction, paths[at], route)
-  }
+  routes_are_real(source.mappings, journey, catalog.routes_for(journey))
 }
 
 // If the office's mappings lead from one edition to the other, either way, then the catalog has a

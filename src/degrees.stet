@@ -70,8 +70,30 @@ fn takes_as_any_major(catalog: Catalog, majors: Majors, degree: Subject) -> Bool
   claim result == any_major_will_do(catalog, majors, degree)
 
   if not majors.any_major or degree.level != majors.level { return false }
-  majors.excluded.is_empty()
-    or not all_branches(catalog, majors, degree).any(branch => branch.finding.is_exclusion())
+  if majors.excluded.is_empty() { return true }
+  branches = all_branches(catalog, majors, degree)
+  proof the_branches_show_any_exclusion(catalog, majors, degree, branches)
+  if branches.any(branch => branch.finding.is_exclusion()) { return false }
+
+  // A category may be lost though its members have rows, which can lead to an exclusion.
+  proof the_branches_show_every_loss(catalog, majors, degree, branches)
+  not branches.any(branch => {
+    branch.finding is :no_row(_) and has_excluded_member(catalog, majors, branch.end)
+  })
+}
+
+fn has_excluded_member(catalog: Catalog, majors: Majors, category: Subject) -> Bool {
+  proved require majors.any_major
+
+  claim result == a_member_meets_exclusion(catalog, majors, category)
+
+  for member in catalog.editions.members_of(category) {
+    branches = all_branches(catalog, majors, member)
+    proof the_branches_show_any_exclusion(catalog, majors, member, branches)
+    if branches.any(branch => branch.finding.is_exclusion()) { return true }
+  }
+
+  false
 }
 
 fn Finding.is_exclusion(self) -> Bool {
@@ -316,11 +338,46 @@ pub spec fn is_rejected(catalog: Catalog, majors: Majors, degree: Subject) -> Bo
     and is_rejected_along_all(catalog, majors, degree)
 }
 
-// The list takes any major at the degree's level, and no exclusion touches what this one became.
+// The list takes any major at the degree's level. No exclusion touches what this major became, or
+// what became of the members of a category at which it was lost.
 pub spec fn any_major_will_do(catalog: Catalog, majors: Majors, degree: Subject) -> Bool {
-  majors.any_major and degree.level == majors.level and every end: Subject {
-    if became(catalog, majors, degree, end) { not majors.excludes_any_of(catalog.editions, end) }
+  majors.any_major
+    and degree.level == majors.level
+    and not meets_exclusion(catalog, majors, degree)
+    and every lost: Subject {
+      if was_lost_at(catalog, majors, degree, lost) {
+        not a_member_meets_exclusion(catalog, majors, lost)
+      }
+    }
+}
+
+pub spec fn meets_exclusion(catalog: Catalog, majors: Majors, subject: Subject) -> Bool {
+  any end: Subject {
+    became(catalog, majors, subject, end) and majors.excludes_any_of(catalog.editions, end)
   }
+}
+
+spec fn a_member_meets_exclusion(catalog: Catalog, majors: Majors, category: Subject) -> Bool {
+  any member in catalog.editions.members_of(category) { meets_exclusion(catalog, majors, member) }
+}
+
+// Whether a route that's followed leads from `degree` to `lost`, and then has no row for it.
+pub spec fn was_lost_at(catalog: Catalog, majors: Majors, degree: Subject, lost: Subject) -> Bool {
+  opaque
+  (any route in routes_to(catalog, majors, degree) { loses(catalog.editions, route, degree, lost) })
+    or any way: Way {
+      is_also_followed(catalog, majors, degree, way)
+        and loses(catalog.editions, way.route, degree, lost)
+    }
+}
+
+spec fn loses(
+  editions: Editions,
+  route: [Frozen<Mapping>],
+  degree: Subject,
+  lost: Subject,
+) -> Bool {
+  any at in 0..route.size { is_lost_at(editions, route, degree, at, lost) }
 }
 
 // Whether the mappings lead from `degree` to `end`, on a route that's followed.

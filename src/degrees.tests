@@ -158,6 +158,16 @@ test "any_major heeds an exclusion on a longer route only if that route is follo
   }
 }
 
+test "any_major doesn't overlook an excluded member of a category that has no row" {
+  mappings: List<MappingSource> = [
+    mapping("1", "2", ["L > K"]),
+    mapping("2", "4", ["a > a", "b > c"]),
+  ]
+  degree = bachelor(each("2/K", "1/L"))
+  expect open_assessment(mappings, degree, exclude: "c").verdict == :needs_ruling
+  expect open_assessment(mappings, degree, exclude: "b").verdict == :eligible
+}
+
 test "any_major is only for the list's own level" {
   degree = Subject { ..bachelor("4/a"), level: :master }
   expect open_assessment([], degree, exclude: "").branches[0].finding == :not_in_catalog

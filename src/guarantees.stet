@@ -1,7 +1,10 @@
 // What must never happen to a graduate or an employer, stated apart from the code that decides.
 import ./catalog { Catalog }
 import ./chains { gets_lost, leads_to }
-import ./degrees { any_major_will_do, assess, became, is_also_followed, is_way_to, routes_to }
+import ./degrees {
+  a_major_arrives_in_the_lists_edition, any_major_will_do, assess, became, is_also_followed,
+  is_way_to, routes_to,
+}
 import ./eligibility { decide }
 import ./majors { Majors }
 import ./mappings { Direction }
@@ -22,6 +25,8 @@ pub proof fn a_mixed_split_needs_a_ruling(
   require not majors.accepts_all_of(catalog.editions, unwanted)
 
   claim assess(catalog, majors, degree).verdict == :needs_ruling
+
+  a_major_arrives_in_the_lists_edition(catalog, majors, degree, unwanted)
 
   // The wanted subject is what keeps the degree from being ineligible.
   prove not majors.rejects(catalog.editions, wanted)
@@ -85,8 +90,7 @@ pub proof fn a_missing_row_overrules_no_route(
   prove not (majors.accepts_all_of(catalog.editions, end) and majors.rejects(catalog.editions, end))
 }
 
-// An accepted major is at the list's own level. If the list names the majors that it accepts,
-// mappings carry it into the list's own edition.
+// An accepted major is at the list's own level, and mappings carry it into the list's own edition.
 pub proof fn a_reused_number_never_matches(
   catalog: Catalog,
   majors: Majors,
@@ -96,12 +100,11 @@ pub proof fn a_reused_number_never_matches(
   require became(catalog, majors, degree, end)
 
   claim if assess(catalog, majors, degree).verdict == :eligible {
-    degree.level == majors.level
-      and end.level == majors.level
-      and (majors.any_major or end.edition == majors.edition)
+    degree.level == majors.level and end.level == majors.level and end.edition == majors.edition
   }
 
-  prove if not majors.any_major and assess(catalog, majors, degree).verdict == :eligible {
+  a_major_arrives_in_the_lists_edition(catalog, majors, degree, end)
+  prove if assess(catalog, majors, degree).verdict == :eligible {
     majors.accepts_all_of(catalog.editions, end)
   }
 }

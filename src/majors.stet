@@ -39,6 +39,7 @@ pub type Majors {
   pub readonly any_major: Bool,
 }
   claim every subject in @accepted { subject.level == @level and subject.edition == @edition }
+  claim every subject in @excluded { subject.level == @level and subject.edition == @edition }
   claim if @any_major { @accepted.is_empty() }
 
 // An unknown code is refused, since a mistyped exclusion would let in those it should keep out.

@@ -199,11 +199,25 @@ fn model_endings(source: CatalogSource, list: MajorsSource, degree: Subject) -> 
   endings
 }
 
-// Whether the list takes any major, and no path arrives at anything that it excludes.
+fn all_endings(source: CatalogSource, list: MajorsSource, subject: Subject) -> List<Ending> {
+  endings = model_endings(source, list, subject) else return []
+  endings.shortest.join([]) + endings.longer
+}
+
+// Whether the list takes any major, and no path arrives at anything that it excludes, either from
+// the degree or from inside a category at which the degree is lost.
 fn model_is_open(source: CatalogSource, list: MajorsSource, degree: Subject) -> Bool {
   if not list.any_major { return false }
-  endings = model_endings(source, list, degree) else return true
-  (endings.shortest.join([]) + endings.longer).all(ending => {
+  var endings = all_endings(source, list, degree)
+  for lost in endings.filter(ending => ending.lost_to is not none).map(ending => ending.end) {
+    for code in all_codes {
+      if model_lineage(source, lost.edition, lost.level, code)[1..].has(lost.code) {
+        endings.append(all_endings(source, list, Subject { ..lost, code }))
+      }
+    }
+  }
+
+  endings.all(ending => {
     ending.lost_to is not none or model_standing(source, list, ending.end.code) == :eligible
   })
 }

@@ -13,6 +13,26 @@ spec fn has_bridge(bridges: Map<Journey, Bridge>, source: MappingSource, level: 
     and bridge.backward.is_loaded_from(source, level, :backward)
 }
 
+proof fn routes_are_real(sources: [MappingSource], journey: Journey, routes: [Route]) {
+  require routes.is_empty() or are_routes(sources, journey, routes)
+
+  claim every route in routes {
+    is_route(sources, journey, :forward, route) or is_route(sources, journey, :backward, route)
+  }
+
+  prove every direction: Direction {
+    every paths: List<Legs> {
+      every at, route in routes {
+        if follow_paths(sources, journey, direction, paths, routes) {
+          is_route(sources, journey, direction, route)
+        }
+      }
+    }
+  } by {
+    a_path_makes_a_route(sources, journey, direction, paths[at], route)
+  }
+}
+
 proof fn a_path_makes_a_route(
   sources: [MappingSource],
   journey: Journey,
