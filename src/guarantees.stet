@@ -2,14 +2,16 @@
 import ./catalog { Catalog }
 import ./chains { gets_lost, leads_to }
 import ./degrees {
-  a_major_arrives_in_the_lists_edition, any_major_will_do, assess, became, is_also_followed,
+  Branch, a_major_arrives_in_the_lists_edition, any_major_will_do, assess, became, is_also_followed,
   is_way_to, routes_to,
 }
 import ./eligibility { decide }
-import ./majors { Majors }
+import ./inputs { Student }
+import ./majors { Majors, MajorsSource }
 import ./mappings { Direction }
 import ./network { Way }
-import ./postings { Posting }
+import ./postings { Posting, PostingSource }
+import ./questions { open_questions, waits }
 import ./rulings { Rulings }
 import ./subjects { Subject }
 
@@ -121,4 +123,96 @@ pub proof fn nobody_qualifies_without_a_degree_at_a_listed_level(
   }
 
   claim decide(catalog, posting, degrees, rulings, student).verdict == :ineligible
+}
+
+spec fn is_open_to_all(list: MajorsSource) -> Bool { list.any_major and list.exclude.is_empty() }
+
+// This holds for every catalog, even an empty one.
+pub proof fn an_open_list_takes_every_degree_at_its_level(
+  catalog: Catalog,
+  list: MajorsSource,
+  majors: Majors,
+  degree: Subject,
+) {
+  require majors.is_loaded_from(list) and is_open_to_all(list) and degree.level == list.level
+
+  spec assessment = assess(catalog, majors, degree)
+  claim assessment.verdict == :eligible
+  claim assessment.branches == [Branch { chain: [], end: degree, finding: :any_major }]
+}
+
+spec fn has_the_levels(posting: PostingSource, degrees: [Subject]) -> Bool {
+  if posting.rule == :every_level {
+    return every list in posting.majors {
+      any degree in degrees { degree.level == list.level }
+    }
+  }
+
+  any degree in degrees {
+    (any list in posting.majors { degree.level == list.level })
+      and (posting.rule == :any_degree
+        or every other in degrees { other.level.rank <= degree.level.rank })
+  }
+}
+
+// No gap in the catalog or its mappings, and no ruling, makes any difference.
+pub proof fn a_post_that_is_open_to_every_major_asks_only_for_levels(
+  catalog: Catalog,
+  source: PostingSource,
+  posting: Posting,
+  degrees: [Subject],
+  rulings: Rulings,
+  student: Str?,
+) {
+  require posting.is_loaded_from(source)
+  require every list in source.majors { is_open_to_all(list) }
+
+  claim decide(catalog, posting, degrees, rulings, student).verdict
+    == if has_the_levels(source, degrees) { :eligible } else { :ineligible }
+
+  prove every list in posting.lists {
+    every degree in degrees {
+      if degree.level == list.level { any_major_will_do(catalog, list, degree) }
+    }
+  }
+}
+
+// The posting's other lists may name their majors.
+pub proof fn nobody_waits_on_a_degree_for_an_open_list(
+  catalog: Catalog,
+  posting: Posting,
+  list: Majors,
+  students: [Student],
+  rulings: Rulings,
+) {
+  require posting.lists.has(list) and list.any_major and list.excluded.is_empty()
+
+  claim every question in open_questions(catalog, posting, students, rulings) {
+    question.degree.level != list.level
+  }
+
+  prove every question in open_questions(catalog, posting, students, rulings) {
+    waits(catalog, posting, students[question.waiting[0]], rulings, question.degree)
+  }
+
+  prove every student in students {
+    every degree: Subject {
+      if degree.level == list.level { not waits(catalog, posting, student, rulings, degree) }
+    }
+  }
+}
+
+pub proof fn a_list_without_any_major_takes_only_what_it_names(
+  catalog: Catalog,
+  list: MajorsSource,
+  majors: Majors,
+  degree: Subject,
+) {
+  require majors.is_loaded_from(list) and not list.any_major
+
+  claim every branch in assess(catalog, majors, degree).branches {
+    if branch.finding.verdict() == :eligible {
+      branch.finding is :arrived(:accepted(listed)) and list.accept.has(listed.code)
+    }
+  }
 }
