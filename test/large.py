@@ -39,6 +39,12 @@ def posting(number, edition, accept, exclude=()):
     return {"id": f"P{number}", "title": "岗位", "rule": "any_degree", "majors": [majors]}
 
 
+def open_posting(number, edition, exclude=()):
+    result = posting(number, edition, [], exclude)
+    result["majors"][0]["any_major"] = True
+    return result
+
+
 def save(files):
     names = ["catalog.json", "postings.json", "students.json", "rulings.json"][:len(files)]
     for name, contents in zip(names, files):
@@ -65,6 +71,11 @@ last = EDITIONS - 1
 check("300,000 students",
       [renumbered, [posting(0, last, ["C7"], [code(71)])], [student(n) for n in range(300_000)]],
       {"eligible": 2700, "ineligible": 297_300})
+
+check("300,000 students, for any major and for any but one",
+      [renumbered, [open_posting(0, "unknown"), open_posting(1, last, [code(71)])],
+       [student(n) for n in range(300_000)]],
+      {"eligible": 599_700, "ineligible": 300})
 
 check("20,000 postings",
       [renumbered,
