@@ -19,6 +19,14 @@ prints
 
 Without `--student` or `--posting`, it pairs every student with every posting. Each of those options may be given only once. `--json` prints each decision as one line of JSON. It exits with 0 whatever the verdicts are, with 2 for a mistake in its input, and with 3 if its output couldn't be written, or 141 if that's because its reader went away, as with `| head`.
 
+### When any major will do
+
+A degree that counts for a list such as `{"level": "bachelor", "edition": "1998", "any_major": true}` is eligible, even if it's foreign or can't be followed to that edition. It has one branch, whose JSON has an empty `chain` and the `finding` `"any_major"`:
+
+        - foreign/CS is accepted, as any major will do
+
+If the list also has an `exclude`, that still wins. A degree whose major became only excluded subjects is ineligible. One that's excluded only in part, as a split or a category can be, needs a ruling. Both show all of their branches, and one that's clear of the exclusions ends with `is accepted, as it isn't excluded`, or in JSON `{"arrived":"not_excluded"}`. Every other degree is eligible, so an exclusion never catches a foreign one.
+
 ### Questions and rulings
 
 `--questions` prints the open questions in place of the decisions, and nothing if there are none. Each is one posting and one degree, with the students who wait on it and the degree's branches:
@@ -45,6 +53,7 @@ They're JSON in UTF-8, and example/ has one of each. Its catalog is only an illu
 - **The catalog** has `editions` and `mappings`. An edition has a name (`edition`), the `levels` that it's for and its `subjects`. A subject has a `code` and a `name`, and a category has `subjects` of its own. The levels are `associate`, `bachelor`, `master` and `doctor`.
 - **A mapping** leads `from` an earlier edition `to` a later one, for some `levels`. Each of its `rows` says that the codes in `from` became those in `to`. A subject that didn't change needs a row too, since a code is never assumed to keep its meaning.
 - **A posting** has an `id`, a `title`, a `rule` and `majors`, which has one list for each degree level. A list has a `level`, an `edition`, the codes to `accept` and, optionally, those to `exclude`. A code may be a category's.
+- **A list that takes any major** (专业不限) has `"any_major": true` in place of `accept`, which may be left out or empty. Its edition needn't be in the catalog, but any codes that it excludes must be.
 - **A student** has an `id`, a `name` and `degrees`, each with a `level`, an `edition` and a `code`.
 - **A ruling** has a `posting`, a `degree` and an `answer`, which is `granted` or `refused`. It may add a `note`, and a `student` if the employer judged one transcript. Without `student` it covers everyone who holds exactly that degree, apart from those who have a ruling of their own. An entry is refused, with its place in the file, if it repeats an earlier one's posting, degree and student, or names an unknown posting or student, a level that the posting doesn't list or a degree that its student doesn't hold.
 - **An id** is used only once in its file. One that's empty or begins with a space is refused, with its entry's place in the file, counting from 1.
@@ -83,7 +92,7 @@ pub fn open_postings(catalog_json: [u8], postings_json: [u8]) -> List<Text> {
 }
 ```
 
-To do without JSON, call `Catalog(source)` and `Posting(catalog.editions, source)`. A posting's codes are checked only against the catalog that it was loaded with, so load it again if the catalog changes. A `Decision` holds the verdict and each degree's chains, and src/reports.stet writes it out.
+To do without JSON, call `Catalog(source)` and `Posting(catalog.editions, source)`. A list that takes any major is `MajorsSource { level, edition, any_major: true }`. A posting's codes are checked only against the catalog that it was loaded with, so load it again if the catalog changes. A `Decision` holds the verdict and each degree's chains, and src/reports.stet writes it out.
 
 Load rulings with `read_rulings(postings, students, rulings_json)` or `Rulings(postings, students, entries)`, and apply them with `decide(catalog, posting, student.degrees, rulings, student.id)`. If the id is left out, only the rulings for whole majors apply. `open_questions(catalog, posting, students, rulings)`, in src/questions.stet, returns one posting's questions, each with its students' indexes in `students`. If there are no rulings yet, pass `Rulings.empty()`.
 
@@ -96,15 +105,17 @@ The proofs start from the office's data as it's decoded from JSON, and end at th
 - It has just the office's editions and subjects, and each subject is in just the categories that the office nested it in, nearest first.
 - At each of its levels, a mapping has exactly the pairs in the office's rows, both forward and backward.
 - A route starts at the degree's edition, has no gap and ends at the posting's edition. It uses only the office's mappings for that level, all forward or all backward. The shortest routes are exactly those with the fewest mappings, and there's one whenever the mappings lead there. The longer ones are all the others that those mappings make.
-- A posting has the office's rule, and just its lists, accepted codes and exclusions. `Posting` refuses one exactly when it has no list or two for one level, or a list accepts nothing, names a code that isn't in the catalog, or both accepts and excludes a code.
+- A posting has the office's rule, and just its lists, with their `any_major`, accepted codes and exclusions. `Posting` refuses one exactly when it has no list or two for one level, or a list has neither `any_major` nor a code to accept, has both, names a code that isn't in the catalog, or both accepts and excludes a code.
 
-**Verdicts.** A degree's verdict here is the one before any ruling, and what a major became is where the rows that apply to it lead, along the routes that are followed. Those are the shortest routes alone if each subject on them has a row of its own, and otherwise every route. NOTES.md says which rows apply. No other row or route is consulted, even if it disagrees.
+**Verdicts.** A degree's verdict here is the one before any ruling, and what a major became is where the rows that apply to it lead, along the routes that are followed. Those are the shortest routes alone if each subject on them has a row of its own, and otherwise every route. NOTES.md says which rows apply. No other row or route is consulted, even if it disagrees, except to look for an exclusion inside a lost category. An `any_major` list accepts each subject of its edition that has no exclusion above it, on it or in it.
 
-- A degree is eligible exactly when its major can be followed to the posting's edition and all that it became there is accepted. It's ineligible exactly when it can be followed and all that it became is excluded or unlisted. No branch of a split is overlooked.
-- A major that split into accepted and unaccepted subjects needs a ruling. So does one that meets a gap in the mappings.
+- A degree at an `any_major` list's level is eligible, whatever the catalog holds, if no exclusion touches it, as NOTES.md defines that. If all of a posting's lists take any major and exclude none, the pairing's verdict depends only on the rule and the levels of the degrees, and never needs a ruling.
+- Any other degree is eligible exactly when its major can be followed to the posting's edition and all that it became there is accepted. It's ineligible exactly when it can be followed and all that it became is excluded or unlisted. No branch of a split is overlooked.
+- A major that split into accepted and unaccepted subjects needs a ruling. So does one that meets a gap in the mappings, unless `any_major` makes it eligible as above.
 - If a major has no row of its own on a shortest route, its degree is never eligible when any route leads to a subject that isn't accepted, and never ineligible when any leads to one that is.
 - If a category has no row in a mapping straight to the posting's edition, it's never eligible when a row leads from a subject inside it to one that isn't accepted, and never ineligible when a row leads to one that is.
 - A degree is never eligible if something that its major became is excluded, by name or through a category. An exclusion makes a subject ineligible even though a broader category is accepted.
+- A list without `any_major` accepts a subject only through a code that it lists.
 - A subject is accepted only in the list's own edition and at its own degree level, and a degree reaches another edition only through a mapping's rows.
 - A pairing's verdict follows the posting's rule, and needs a ruling exactly when the rulings that haven't been given could change it. The levels rise from associate through bachelor and master to doctor.
 
@@ -117,6 +128,7 @@ The proofs start from the office's data as it's decoded from JSON, and end at th
 **Questions.**
 
 - A posting's questions are just the degrees that someone waits on, each once, with the most students first. Each has just those students, in order and each once, and its degree's branches as described below.
+- Nobody waits on a degree for a list that takes any major and excludes none.
 - Once every question is answered, either way, for the whole major or for each student who waits, none of those students needs a ruling for the posting. That supposes that no new answer overrules an earlier entry.
 - A question's answer decides the verdict of each student who waits on it, if their other questions are refused, apart from those at the other levels of an `every_level` posting, which are granted.
 
@@ -124,7 +136,8 @@ The proofs start from the office's data as it's decoded from JSON, and end at th
 
 - Each of the posting's lists is there with its right verdict, and under it each degree that counts, with its right verdict. The other degrees, and only those, are listed as ignored.
 - A degree that counts shows the ruling that covers it, if any, as applied exactly when the degree needed one.
-- A degree has a branch for every subject that it became, and for every one that was lost at a missing row. If it isn't in the catalog or has no route, it has one branch that says so.
+- A degree that no exclusion of an `any_major` list touches has just one branch, which says that any major will do. No other degree has that branch.
+- Any other degree has a branch for every subject that it became, and for every one that was lost at a missing row. If it isn't in the catalog or has no route, it has one branch that says so.
 - Each chain starts at the graduate's major, and runs without a gap, along a route that's followed, to the posting's edition or to a missing row. Each link is in one of the office's rows: the subject's own, or else that of its nearest category that has one, or of a subject inside it.
 - Each finding is true, and any accepted or excluded subject that it names is in the posting's list.
 
@@ -136,6 +149,7 @@ The proofs start from the office's data as it's decoded from JSON, and end at th
 - The order of questions that have equally many students.
 - The subjects' names, and the kind of change that a link is called, such as "was merged into".
 - The order of the branches, and that a longer route's branch is left out if its end and its finding were already shown.
+- That a posting without `any_major` gets the same output as before there was such a field. The rules above that give its verdicts are proved.
 - The printed text and JSON, the messages and the command.
 - That the program finishes, and doesn't panic. Overflows and indexes that the compiler hasn't proved safe are checked at run time.
 
