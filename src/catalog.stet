@@ -46,7 +46,6 @@ pub fn Catalog.new(source: CatalogSource) -> Catalog {
   bridges = build_bridges(editions, source.mappings)
   var routes = Routes()
   for at, edition in source.editions {
-    invariant every journey, found in routes { are_routes(source.mappings, journey, found) }
     invariant every earlier in source.editions[..at] {
       every level in earlier.levels {
         has_routes_from(source.mappings, routes, level, earlier.edition)

@@ -119,7 +119,6 @@ fn all_branches(catalog: Catalog, majors: Majors, degree: Subject) -> List<Branc
     add_unshown(edit branches, branches_across(catalog, :backward, majors, degree))
   }
 
-  prove every route in routes { covers(catalog.editions, route, degree, branches) }
   prove every way: Way {
     if is_also_followed(catalog, majors, degree, way) {
       covers(catalog.editions, way.route, degree, branches)

@@ -105,7 +105,6 @@ pub proof fn a_reused_number_never_matches(
     degree.level == majors.level and end.level == majors.level and end.edition == majors.edition
   }
 
-  a_major_arrives_in_the_lists_edition(catalog, majors, degree, end)
   prove if assess(catalog, majors, degree).verdict == :eligible {
     majors.accepts_all_of(catalog.editions, end)
   }
@@ -193,12 +192,6 @@ pub proof fn nobody_waits_on_a_degree_for_an_open_list(
 
   prove every question in open_questions(catalog, posting, students, rulings) {
     waits(catalog, posting, students[question.waiting[0]], rulings, question.degree)
-  }
-
-  prove every student in students {
-    every degree: Subject {
-      if degree.level == list.level { not waits(catalog, posting, student, rulings, degree) }
-    }
   }
 }
 

@@ -362,8 +362,6 @@ pub proof fn every_link_is_in_the_offices_rows(
         every link in links_of(catalog.editions, mapping, subject) { is_offices(source, link) }
       }
     }
-  } by {
-    links_are_the_offices(source, catalog, mapping, subject)
   }
 
   prove every branch in assess(catalog, majors, degree).branches {

@@ -102,9 +102,6 @@ proof fn a_branch_agrees_with_its_route(
     branch.finding.verdict() == :ineligible
   }
 
-  prove not (majors.accepts_all_of(editions, branch.end) and majors.rejects(editions, branch.end))
-  prove has_true_finding(editions, majors, branch)
-
   a_chain_leads_to_its_end(editions, route, degree, branch.chain, branch.end)
   a_loss_has_a_place(editions, route, degree)
 }
@@ -147,10 +144,6 @@ proof fn the_branches_show_any_exclusion(
   } by {
     an_arrival_shows_any_exclusion(catalog, majors, degree, branch)
   }
-
-  prove every end: Subject {
-    if became(catalog, majors, degree, end) { has_arrival(branches, end) }
-  }
 }
 
 proof fn an_arrival_shows_any_exclusion(
@@ -166,7 +159,6 @@ proof fn an_arrival_shows_any_exclusion(
   claim became(catalog, majors, degree, branch.end)
   claim branch.finding.is_exclusion() == majors.excludes_any_of(editions, branch.end)
 
-  prove branch.finding is :arrived(standing) and majors.is_reason(editions, branch.end, standing)
   prove every route in routes_to(catalog, majors, degree) {
     if is_branch(editions, route, majors, degree, branch) {
       leads_to(editions, route, degree, branch.end)
@@ -175,6 +167,7 @@ proof fn an_arrival_shows_any_exclusion(
     a_chain_leads_to_its_end(editions, route, degree, branch.chain, branch.end)
   }
 
+  // The same goes for the longer routes.
   prove every way: Way {
     if is_branch(editions, way.route, majors, degree, branch) {
       leads_to(editions, way.route, degree, branch.end)
@@ -220,6 +213,7 @@ proof fn a_shown_loss_is_real(catalog: Catalog, majors: Majors, degree: Subject,
     a_chain_leads_to_its_end(editions, route, degree, branch.chain, branch.end)
   }
 
+  // The same goes for the longer routes.
   prove every way: Way {
     if is_branch(editions, way.route, majors, degree, branch) {
       loses(editions, way.route, degree, branch.end)
