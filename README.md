@@ -25,7 +25,7 @@ A degree that counts for a list such as `{"level": "bachelor", "edition": "1998"
 
         - foreign/CS is accepted, as any major will do
 
-If the list also has an `exclude`, that still wins. A degree whose major became only excluded subjects is ineligible. One that's excluded only in part, as a split or a category can be, needs a ruling. Both show all of their branches, and one that's clear of the exclusions ends with `is accepted, as it isn't excluded`, or in JSON `{"arrived":"not_excluded"}`. Every other degree is eligible, so an exclusion never catches a foreign one.
+If the list also has an `exclude`, that still wins. A degree whose major became only excluded subjects is ineligible. One that's excluded only in part, as a split or a category can be, needs a ruling. Both show all of their branches, and one that's clear of the exclusions ends with `is accepted, as it isn't excluded`, or in JSON `{"arrived":"not_excluded"}`. A degree also needs a ruling if its chain stops at a category that has no row, and one of that category's members became something excluded. In these cases an exclusion *touches* the degree, and NOTES.md has the exact rule. Every other degree is eligible, so an exclusion never catches one that isn't in the catalog, such as a foreign one.
 
 ### Questions and rulings
 
@@ -107,16 +107,23 @@ The proofs start from the office's data as it's decoded from JSON, and end at th
 - A route starts at the degree's edition, has no gap and ends at the posting's edition. It uses only the office's mappings for that level, all forward or all backward. The shortest routes are exactly those with the fewest mappings, and there's one whenever the mappings lead there. The longer ones are all the others that those mappings make.
 - A posting has the office's rule, and just its lists, with their `any_major`, accepted codes and exclusions. `Posting` refuses one exactly when it has no list or two for one level, or a list has neither `any_major` nor a code to accept, has both, names a code that isn't in the catalog, or both accepts and excludes a code.
 
-**Verdicts.** A degree's verdict here is the one before any ruling, and what a major became is where the rows that apply to it lead, along the routes that are followed. Those are the shortest routes alone if each subject on them has a row of its own, and otherwise every route. NOTES.md says which rows apply. No other row or route is consulted, even if it disagrees, except to look for an exclusion inside a lost category. An `any_major` list accepts each subject of its edition that has no exclusion above it, on it or in it.
+**Verdicts.** A degree's verdict here is the one before any ruling. What a major *became* is where its rows lead, and NOTES.md says which rows apply. The proofs take those rows on trust, even in these three cases:
 
-- A degree at an `any_major` list's level is eligible, whatever the catalog holds, if no exclusion touches it, as NOTES.md defines that. If all of a posting's lists take any major and exclude none, the pairing's verdict depends only on the rule and the levels of the degrees, and never needs a ruling.
-- Any other degree is eligible exactly when its major can be followed to the posting's edition and all that it became there is accepted. It's ineligible exactly when it can be followed and all that it became is excluded or unlisted. No branch of a split is overlooked.
-- A major that split into accepted and unaccepted subjects needs a ruling. So does one that meets a gap in the mappings, unless `any_major` makes it eligible as above.
+- If each subject on the shortest routes has a row of its own, those routes decide, even if a longer one disagrees. Otherwise every route is followed.
+- A category that has a row follows it, even if its members' rows disagree. Going backward, any row that leads to the category counts as its own.
+- A major with no row follows its nearest category that has one, even if it really left that category.
+
+A subject is *accepted* if the list takes it by name, through a category or by `any_major`, and doesn't exclude it, a category that it's in or anything inside it.
+
+- A degree at an `any_major` list's level is eligible unless an exclusion touches it, as described under "When any major will do". So a gap in the catalog or its mappings can let in a major that the list meant to exclude.
+- Any other degree is eligible exactly when its major can be followed to the posting's edition and all that it became there is accepted. It's ineligible exactly when it can be followed and all that it became is excluded or unlisted. But a major that's in `accept` and inside an excluded category needs a ruling, and so does an unlisted category that has a major from `accept` inside it.
+- If all of a posting's lists take any major and exclude none, the pairing's verdict depends only on the posting's rule and the levels of the degrees, and never needs a ruling.
+- No branch of a split is overlooked. A major that split into accepted and unaccepted subjects needs a ruling. So does one that meets a gap in the mappings, unless `any_major` makes it eligible as above.
 - If a major has no row of its own on a shortest route, its degree is never eligible when any route leads to a subject that isn't accepted, and never ineligible when any leads to one that is.
 - If a category has no row in a mapping straight to the posting's edition, it's never eligible when a row leads from a subject inside it to one that isn't accepted, and never ineligible when a row leads to one that is.
 - A degree is never eligible if something that its major became is excluded, by name or through a category. An exclusion makes a subject ineligible even though a broader category is accepted.
 - A list without `any_major` accepts a subject only through a code that it lists.
-- A subject is accepted only in the list's own edition and at its own degree level, and a degree reaches another edition only through a mapping's rows.
+- A code in a list matches only in the list's own edition and at its own degree level. A degree reaches another edition only through a mapping's rows.
 - A pairing's verdict follows the posting's rule, and needs a ruling exactly when the rulings that haven't been given could change it. The levels rise from associate through bachelor and master to doctor.
 
 **Rulings.**
@@ -130,7 +137,7 @@ The proofs start from the office's data as it's decoded from JSON, and end at th
 - A posting's questions are just the degrees that someone waits on, each once, with the most students first. Each has just those students, in order and each once, and its degree's branches as described below.
 - Nobody waits on a degree for a list that takes any major and excludes none.
 - Once every question is answered, either way, for the whole major or for each student who waits, none of those students needs a ruling for the posting. That supposes that no new answer overrules an earlier entry.
-- A question's answer decides the verdict of each student who waits on it, if their other questions are refused, apart from those at the other levels of an `every_level` posting, which are granted.
+- Nobody waits on an answer that couldn't matter. There's a way to answer a student's other questions that leaves this one to decide their verdict.
 
 **What a decision shows.**
 
