@@ -46,3 +46,25 @@ Each of these follows NOTES.md, but could hurt someone. They use the example's c
    - Change that row to lead to 081201, and the degree 2012/0809 is eligible for a 2020 list that accepts 08 and excludes 081201.
    - The master's 2022/0812 is ineligible for a 2011 list that excludes 0812 but accepts its member 081201 by name.
    - Someone whose record has only a master's is ineligible for a post that takes any bachelor's major.
+
+## 2027-01-08, a second review
+
+I found no new bug. The code hasn't changed since the review above, so its bug and its five items still stand.
+
+### What I tried
+- **The chains between their ends.** I checked 96,000 pairings against a model of my own, on 1,000 random offices with up to seven editions. All 124,000 links were real and had the right kind of change, and their text matched their JSON. The longer routes' branches were the right ones, in the right order, each by a shortest chain.
+- **Rulings over several rounds.** In each office I answered half of the questions, for a major or for one student, and asked again until none was left. No settled verdict changed, and nobody was left needing a ruling. `--student` and `--posting` gave the same decision as the whole run. Reordering the catalog and repeating its rows changed no verdict.
+- **A clerk's slips.** Swapped files, output fed back as input, blank and mistyped degrees, ids that are numbers or begin with a dash or an invisible character, a line break in a note, a file name in GBK, and a mapping that's empty, the wrong way round or to its own edition.
+- **The library,** from another package, with a changed catalog, without a student's id, and with repeated ids.
+- **Size,** mostly with 776 majors in each edition. A million students with a million rulings loaded in 2 s and 1.2 GB. A million pairings took 5 to 25 s, on six or twelve editions. With 2,000 students, 3,000 postings and 50,000 rulings, `--questions` took 13 s, against about 30 s for the decisions. With 30,000 students it took 126 s, for 90 million pairings. 36 editions, in parallel pairs, took 9 s and 1.5 GB for one pairing, as README.md warns.
+- **Two blemishes,** which change no verdict. A branch that's lost before two equally short routes part is printed twice, word for word. An id that begins with a zero-width space and then spaces is accepted, so its verdict's line looks indented.
+
+### For the owner to decide
+These go on from the list above. None breaks NOTES.md or README.md. They use the example's files, and bachelor's degrees.
+
+6. **A true row in a mapping that skips an edition can hide a merger.** 2020/080902 was merged from 1998's 080611W and 080619W. So it needs a ruling for a 1998 list that accepts only 080619W, and for one that accepts 0806 and excludes 080619W. Now add a mapping from 1998 to 2020 with these rows: 080611W to 080902, 0806 to 0809, 080901 to 081201, and 070702 to 070502 and 070503. Every 1998 major has its own row or a category's, as README.md advises. But the degree is now **ineligible for the first list and eligible for the second**, and nobody is asked. Its chain says that it "was renamed or renumbered from" 080611W, and never mentions 080619W. This is rule 8 read backward, and unlike item 1, no category's row is used. Should a row that's read backward overrule a longer route? If so, the advice should say that such a mapping must name all that was merged into a major, or none of it.
+7. **Beside `any_major`, a typing slip gets past an exclusion.** This is item 2 with a likelier cause. For a 2020 list that takes any major but 080903, the degree 2020/80903 is eligible, and a spreadsheet drops that zero by itself. So is 080903 with a space after it, and a degree whose edition and code are both empty. The employer's refusal of that very student is shown as not applied. If the mapping from 2012 to 2020 has its `from` and `to` swapped, it still loads, and 1998/080613W 网络工程 is eligible too. A list that names its majors asks for a ruling on such degrees. Should an unknown code in a known edition need one here?
+8. **Two slips by a caller of the library let in someone who was ruled out.** README.md mentions both, and the command makes neither.
+   - Load the postings, and then correct the catalog so that 2020/080903 is 080903K. With the new catalog and the old P1, `decide` makes 2012/080903 eligible, though P1 excludes that major. Loading P1 again would have refused it.
+   - P2 grants 1998/070702, and refuses it for S2. Given those rulings and no id, `decide` makes S2's degree eligible.
+9. **No other project can add the library.** `stet add` refuses src/, saying that none of its modules is marked `pub module`. README.md shows only a caller inside src/. Is that enough for the library that SPEC.md asks for?
