@@ -1,8 +1,10 @@
 // These tests run the real main on a simulated machine.
 import json
 import server/scenarios { CommandResult, run_command, start_command, write_file }
+import ./majors { MajorsSource }
+import ./postings { PostingSource }
 import ./rulings { Ruling }
-import ./samples { bachelor, example_catalog, example_postings, example_students }
+import ./samples { bachelor, codes, example_catalog, example_postings, example_students }
 import ./subjects { Subject }
 import ./verdicts { Verdict }
 
@@ -640,5 +642,82 @@ test "an exclusion beside any_major holds back just the degrees that it touches"
       .contains(`"finding":{"arrived":"not_excluded"}`)
     expect outcome([grant("P4", "1998/070702")], "S2", "P4")
       == ["eligible", "Ruling: granted for this major"]
+  })
+}
+
+// Writes a student S with one bachelor's degree, and a posting P with one bachelor's list.
+fn write_pairing(degree: Str, list: MajorsSource) {
+  posting = PostingSource { id: "P", title: "岗位", rule: :any_degree, majors: [list] }
+  write_file("p", json.encode([posting]))
+  write_file("s", json.encode([Student { id: "S", name: "学生", degrees: [bachelor(degree)] }]))
+}
+
+// Returns the pairing's verdict, and then each of its branches, without the indentation.
+fn report(degree: Str, list: MajorsSource) -> List<Text> {
+  write_pairing(degree, list)
+  parts = run_command("c p s").stdout.split_text("\n    - ").map(part => copy part.trim())
+  outcome([], "S", "P") + parts[1..].map(branch => branch.replace("\n      ", "\n"))
+}
+
+// The same, with only the last line of each branch.
+fn findings(degree: Str, list: MajorsSource) -> List<Text> {
+  report(degree, list).map(part => copy (part.cut_last('\n').1 else part))
+}
+
+fn any_major_but(edition: Str, exclude: Str) -> MajorsSource {
+  MajorsSource { level: :bachelor, edition, exclude: codes(exclude), any_major: true }
+}
+
+test "beside an exclusion, a degree that isn't in the catalog goes to the employer" with scenarios {
+  degree = each("2020/80903", "2024/080903", "foreign/CS")
+  with_example(() => {
+    expect report(degree, any_major_but("2020", "080903"))
+      == ["needs the employer's ruling", "{degree} isn't in the catalog"]
+    expect run_command("c p s --questions").stdout.lines()
+      == ["P 岗位: bachelor {degree}", "  Waiting: S 学生", "    - {degree} isn't in the catalog"]
+    expect outcome([refuse("P", degree)], "S", "P")
+      == ["ineligible", "Ruling: refused for this major"]
+    expect outcome([grant("P", degree)], "S", "P") == ["eligible", "Ruling: granted for this major"]
+  })
+}
+
+test "beside an exclusion, a degree that loses a branch goes to the employer" with scenarios {
+  with_example(() => {
+    expect findings("2020/080910T", any_major_but("1998", "070702")) == [
+      "needs the employer's ruling",
+      "2012/0809 计算机类 has no row in the mapping that leads to 1998",
+    ]
+
+    list = any_major_but("2020", "080903")
+    expect findings("1998/080613W", list) == ["ineligible", "2020/080903 网络工程 is excluded"]
+    write_file("c", example_catalog.replace(`{"from": ["080613W"], "to": ["080903"]},`, ""))
+    expect report("1998/080613W", list) == [
+      "needs the employer's ruling",
+      "1998/080613W 网络工程 has no row in the mapping that leads to 2012",
+    ]
+  })
+}
+
+test "a degree that's clear of the exclusions shows its chain" with scenarios {
+  branch = """
+    1998/080619W 计算机软件 was merged into 2012/080902 软件工程
+    2012/080902 软件工程 is unchanged in 2020/080902 软件工程
+    2020/080902 软件工程 is accepted, as it isn't excluded
+    """
+  with_example(() => {
+    expect report("1998/080619W", any_major_but("2020", "080903")) == ["eligible", branch]
+  })
+}
+
+test "any major will do if exclude is empty or left out" with scenarios {
+  label = each("1998/080619W 计算机软件", "2020/80903", "2024/080903", "foreign/CS")
+  with_example(() => {
+    expect report(label.cut(' ').0, any_major_but("2020", ""))
+      == ["eligible", "{label} is accepted, as any major will do"]
+    for fields in [`"any_major": true`, `"any_major": true, "exclude": []`] {
+      write_open_postings(fields, edition: "2020")
+      expect run_command("c p s --posting P4").stdout.lines()[2..]
+        == ["  bachelor {label}: eligible", "    - {label} is accepted, as any major will do"]
+    }
   })
 }
