@@ -47,6 +47,26 @@ pub proof fn an_excluded_major_is_never_accepted(
   claim assess(catalog, majors, degree).verdict != :eligible
 }
 
+// It isn't enough that no exclusion was found. The degree has to be shown to be clear of them all.
+pub proof fn nobody_gets_past_an_exclusion_unchecked(
+  catalog: Catalog,
+  majors: Majors,
+  degree: Subject,
+) {
+  require not majors.excluded.is_empty()
+
+  spec assessment = assess(catalog, majors, degree)
+  claim if assessment.verdict == :eligible {
+    catalog.editions.has(degree)
+      and not assessment.branches.is_empty()
+      and every branch in assessment.branches {
+        branch.finding is :arrived(_)
+          and branch.end.edition == majors.edition
+          and not majors.excludes_any_of(catalog.editions, branch.end)
+      }
+  }
+}
+
 pub proof fn a_gap_in_the_mappings_decides_nothing(
   catalog: Catalog,
   majors: Majors,
