@@ -1,0 +1,84 @@
+#!/usr/bin/env python3
+"""Checks that no kind of degree or list makes the built program, $PROGRAM, slow.
+
+Times are the processor's, since other scripts run beside this one. The limits leave room for a slow
+machine, and are meant to catch work that multiplies."""
+import collections
+import itertools
+import json
+import os
+import resource
+import subprocess
+
+LIMIT_SECONDS = 30
+NEEDS_RULING = "needs the employer's ruling"
+
+
+def catalog(editions, majors, mappings):
+    """Each edition has the category 08, with the majors in it, and the major X outside it."""
+    inside = [{"code": str(number), "name": ""} for number in range(majors)]
+    subjects = [{"code": "08", "name": "", "subjects": inside}, {"code": "X", "name": ""}]
+    return {
+        "editions": [{"edition": name, "levels": ["bachelor"], "subjects": subjects} for name in editions],
+        "mappings": [{"from": earlier, "to": later, "levels": ["bachelor"], "rows": rows}
+                     for earlier, later, rows in mappings]}
+
+
+def row(earlier, later):
+    return {"from": [str(code) for code in earlier], "to": [str(code) for code in later]}
+
+
+def unchanged(codes):
+    return [row([code], [code]) for code in codes]
+
+
+def limit_time():
+    resource.setrlimit(resource.RLIMIT_CPU, (LIMIT_SECONDS, LIMIT_SECONDS))
+
+
+def run(title, source, degree, majors, students, postings):
+    """Returns the seconds that were used, and leaves the decisions in the file out."""
+    edition, code = degree.split("/")
+    degrees = [{"level": "bachelor", "edition": edition, "code": code}]
+    files = {
+        "catalog.json": source,
+        "postings.json": [{"id": f"P{n}", "title": "", "rule": "any_degree", "majors": [majors]}
+                          for n in range(postings)],
+        "students.json": [{"id": f"S{n}", "name": "", "degrees": degrees} for n in range(students)]}
+    for name, contents in files.items():
+        with open(name, "w", encoding="utf-8") as file:
+            file.write(json.dumps(contents))
+    with open("out", "wb") as out:
+        process = subprocess.Popen([os.environ["PROGRAM"], *files], stdout=out, preexec_fn=limit_time)
+        _, status, usage = os.wait4(process.pid, 0)
+    seconds = usage.ru_utime + usage.ru_stime
+    assert status == 0, f"{title}: ended with status {status} after {seconds:.0f} s"
+    return seconds
+
+
+def check(title, source, degree, edition, verdict, students=1, postings=1):
+    """The two lists here take the same majors, so they should take about as long."""
+    title = f"{title}, {degree} for a list in {edition}"
+    times = []
+    for fields in [{"accept": ["08"]}, {"any_major": True, "exclude": ["X"]}]:
+        majors = {"level": "bachelor", "edition": edition, **fields}
+        times.append(run(f"{title} with {fields}", source, degree, majors, students, postings))
+        with open("out", "rb") as out:
+            found = collections.Counter(line.split(b": ")[1] for line in out if line[:1] != b" ")
+        assert found == {f"{verdict}\n".encode(): students * postings}, f"{title}: {found}"
+    named, any_major = times
+    print(f"{title}: {named:.1f} s, and {any_major:.1f} s with any_major")
+    assert any_major < 3 * named + 2, f"{title}: any_major is much slower"
+
+
+def check_lost_category():
+    rows = unchanged([*range(1, 250), "X"])
+    source = catalog("ABCD", 250, [("A", "B", rows + unchanged(["08"])), ("B", "C", rows), ("C", "D", rows)])
+    check("600,000 pairings", source, "A/0", "D", NEEDS_RULING, students=200, postings=3000)
+    with open("out", "rb") as out:
+        printed = out.read()
+    assert printed.count(b"\n    - ") == 600_000
+    assert printed.count(b" B/08  has no row in the mapping that leads to C\n") == 600_000
+
+
+check_lost_category()
