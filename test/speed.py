@@ -81,4 +81,26 @@ def check_lost_category():
     assert printed.count(b" B/08  has no row in the mapping that leads to C\n") == 600_000
 
 
+def check_twelve_editions():
+    """There's a mapping between every two editions. The one from first to last has only X's row, so
+    every route is followed, and every degree loses a branch."""
+    editions, majors = "ABCDEFGHIJKL", range(700)
+    divided = [row([n], [n, 2 * n % 700, (2 * n + 1) % 700]) for n in majors]
+    whole = unchanged(["08"])
+    for title, outer_rows, inner_rows in [
+        ("the category has no row", divided, divided),
+        ("the category is lost on the way", divided + whole, divided),
+        ("everything has a row", divided + whole, divided + whole),
+        ("the category becomes its majors", [row(["08"], majors)], [row(["08"], majors)]),
+        ("the majors become their category", [row(majors, ["08"])], [row(majors, ["08"])]),
+    ]:
+        special = {"AB": outer_rows, "KL": outer_rows, "AL": []}
+        source = catalog(editions, len(majors), [
+            (earlier, later, special.get(earlier + later, inner_rows) + unchanged("X"))
+            for earlier, later in itertools.combinations(editions, 2)])
+        for (start, end), code in itertools.product(["AL", "LA"], ["08", "1"]):
+            check(title, source, f"{start}/{code}", end, NEEDS_RULING)
+
+
+check_twelve_editions()
 check_lost_category()
