@@ -1,7 +1,7 @@
 # Notes
 
 ## Open questions for the owner
-- **What should `any_major` do beside an `exclude`?** The ticket says that the rest of the list is written as today, which allows `exclude`, and also that every degree that counts is eligible. That clashes with rule 2 and with SPEC.md, so the exclusion wins for just the degrees that it touches, as given under Other rules. A degree that can't be followed to the exclusion, such as a foreign one, is eligible as the ticket says, though it might really be in the excluded subject. Should that one go to the employer instead?
+None.
 
 ## Rules that must always hold
 Rules 1, 2, 4, 7 and 8 are about a degree's verdict before any ruling.
@@ -17,14 +17,14 @@ Rules 1, 2, 4, 7 and 8 are about a degree's verdict before any ruling.
 9. A ruling changes only a degree that needed one, and only for the posting, degree and any student that it names.
 10. Once every listed question is answered, either way, none of the pairings that were considered needs a ruling.
 11. Nobody is listed as waiting on an answer that couldn't affect their verdict, however the other questions are answered.
-12. A gap in the catalog or its mappings never holds a graduate back from a post that's open to every major. A degree that counts for an `any_major` list is eligible, unless one of the list's exclusions touches it.
+12. A gap in the catalog or its mappings never holds a graduate back from a post that's open to every major. A degree that counts for an `any_major` list that excludes nothing is eligible.
 13. `any_major` changes no answer for a posting that doesn't use it.
+14. For a list that excludes anything, a degree is never eligible without a ruling unless all of its branches reach the list's edition, clear of every exclusion.
 
 ## Other rules
 - A list with `"any_major": true` has no code to accept, and its edition needn't be in the catalog. Any codes that it excludes must be. `false` is the same as leaving it out, and anything else, even `null`, stops the run.
-- An exclusion touches a degree if, on a route that's followed, its major became an excluded subject, one inside an excluded category, or a category with something excluded inside it. It also does if the degree is lost at a category that has no row, and one of that category's members became any of those.
-- For an `any_major` list, a degree that no exclusion touches is eligible, even where a rule below would ask for a ruling. It shows one branch, with no chain.
-- A degree that an exclusion touches is decided by the rules below, as if the `any_major` list accepted a category above its whole edition, and shows all of its branches. So it's ineligible if all that it became is excluded, and otherwise needs a ruling.
+- For an `any_major` list that excludes nothing, a degree is eligible even where a rule below would ask for a ruling. It shows one branch, with no chain.
+- For an `any_major` list with an exclusion, every degree is decided by the rules below, as if the list accepted a category above its whole edition, and shows all of its branches.
 - A route between two editions goes only forward in time, or only backward, at the degree's level. All of those with the fewest mappings are followed. If any subject on one of them has no row of its own, every longer route is followed too. The degree needs a ruling if a branch is lost, if the branches disagree, or if there's no route.
 - The longer routes' branches are shown after the shortest routes': first those that arrive and then those that are lost, each by a chain with the fewest links, and the shorter chains first. One that ends at the same subject, with the same finding, as a branch already shown is left out.
 - If several chains on one route end at the same subject, one of them is shown.

@@ -25,7 +25,7 @@ A degree that counts for a list such as `{"level": "bachelor", "edition": "1998"
 
         - foreign/CS is accepted, as any major will do
 
-If the list also has an `exclude`, that still wins. A degree whose major became only excluded subjects is ineligible. One that's excluded only in part, as a split or a category can be, needs a ruling. Both show all of their branches, and one that's clear of the exclusions ends with `is accepted, as it isn't excluded`, or in JSON `{"arrived":"not_excluded"}`. A degree also needs a ruling if its chain stops at a category that has no row, and one of that category's members became something excluded. In these cases an exclusion *touches* the degree, and NOTES.md has the exact rule. Every other degree is eligible, so an exclusion never catches one that isn't in the catalog, such as a foreign one.
+A list that also excludes something isn't open to every major. Each degree is decided for it as if it accepted a category above its whole edition, and shows all of its branches. A branch that arrives clear of the exclusions ends with `is accepted, as it isn't excluded`, or in JSON `{"arrived":"not_excluded"}`, and the degree is eligible if they all do. It's ineligible if its major became only excluded subjects. It needs a ruling if it's excluded only in part, isn't in the catalog, has no route or loses a branch.
 
 ### Questions and rulings
 
@@ -115,13 +115,14 @@ The proofs start from the office's data as it's decoded from JSON, and end at th
 
 A subject is *accepted* if the list takes it by name, through a category or by `any_major`, and doesn't exclude it, a category that it's in or anything inside it.
 
-- A degree at an `any_major` list's level is eligible unless an exclusion touches it, as described under "When any major will do". So a gap in the catalog or its mappings can let in a major that the list meant to exclude.
+- A degree at the level of an `any_major` list that excludes nothing is eligible.
 - Any other degree is eligible exactly when its major can be followed to the posting's edition and all that it became there is accepted. It's ineligible exactly when it can be followed and all that it became is excluded or unlisted. But a major that's in `accept` and inside an excluded category needs a ruling, and so does an unlisted category that has a major from `accept` inside it.
 - If all of a posting's lists take any major and exclude none, the pairing's verdict depends only on the posting's rule and the levels of the degrees, and never needs a ruling.
 - No branch of a split is overlooked. A major that split into accepted and unaccepted subjects needs a ruling. So does one that meets a gap in the mappings, unless `any_major` makes it eligible as above.
 - If a major has no row of its own on a shortest route, its degree is never eligible when any route leads to a subject that isn't accepted, and never ineligible when any leads to one that is.
 - If a category has no row in a mapping straight to the posting's edition, it's never eligible when a row leads from a subject inside it to one that isn't accepted, and never ineligible when a row leads to one that is.
 - A degree is never eligible if something that its major became is excluded, by name or through a category. An exclusion makes a subject ineligible even though a broader category is accepted.
+- For a list that excludes anything, a degree is eligible only if it's in the catalog and all of its branches reach the list's edition, clear of every exclusion.
 - A list without `any_major` accepts a subject only through a code that it lists.
 - A code in a list matches only in the list's own edition and at its own degree level. A degree reaches another edition only through a mapping's rows.
 - A pairing's verdict follows the posting's rule, and needs a ruling exactly when the rulings that haven't been given could change it. The levels rise from associate through bachelor and master to doctor.
@@ -143,7 +144,7 @@ A subject is *accepted* if the list takes it by name, through a category or by `
 
 - Each of the posting's lists is there with its right verdict, and under it each degree that counts, with its right verdict. The other degrees, and only those, are listed as ignored.
 - A degree that counts shows the ruling that covers it, if any, as applied exactly when the degree needed one.
-- A degree that no exclusion of an `any_major` list touches has just one branch, which says that any major will do. No other degree has that branch.
+- For an `any_major` list that excludes nothing, a degree has just one branch, which says that any major will do. No other degree has that branch.
 - Any other degree has a branch for every subject that it became, and for every one that was lost at a missing row. If it isn't in the catalog or has no route, it has one branch that says so.
 - Each chain starts at the graduate's major, and runs without a gap, along a route that's followed, to the posting's edition or to a missing row. Each link is in one of the office's rows: the subject's own, or else that of its nearest category that has one, or of a subject inside it.
 - Each finding is true, and any accepted or excluded subject that it names is in the posting's list.

@@ -34,7 +34,7 @@ pub type Finding =
   | no_row(edition: Text)    // the mapping to this edition leaves it out
   | no_route(edition: Text)  // no mappings lead to this edition, which is the posting's
   | not_in_catalog
-  | any_major  // the list takes any major, and none of its exclusions touches this one
+  | any_major  // the list takes any major, and excludes none
 
 pub Assessment is Json
 
@@ -54,7 +54,7 @@ pub fn assess(catalog: Catalog, majors: Majors, degree: Subject) -> Assessment {
   claim has_real_chains(catalog, majors, degree, result.branches)
   claim has_every_branch(catalog, majors, degree, result.branches)
 
-  if takes_as_any_major(catalog, majors, degree) { return unfollowed(degree, :any_major) }
+  if takes_as_any_major(majors, degree) { return unfollowed(degree, :any_major) }
   if not catalog.editions.has(degree) { return unfollowed(degree, :not_in_catalog) }
   branches = all_branches(catalog, majors, degree)
   if branches.is_empty() { return unfollowed(degree, :no_route(majors.edition)) }
@@ -65,39 +65,11 @@ pub fn assess(catalog: Catalog, majors: Majors, degree: Subject) -> Assessment {
   }
 }
 
-// An excluded major is never accepted, so the degree is still followed if anything is excluded.
-fn takes_as_any_major(catalog: Catalog, majors: Majors, degree: Subject) -> Bool {
-  claim result == any_major_will_do(catalog, majors, degree)
+// A list that excludes anything isn't open to every major, so its degrees have to be followed.
+fn takes_as_any_major(majors: Majors, degree: Subject) -> Bool {
+  claim result == any_major_will_do(majors, degree)
 
-  if not majors.any_major or degree.level != majors.level { return false }
-  if majors.excluded.is_empty() { return true }
-  branches = all_branches(catalog, majors, degree)
-  proof the_branches_show_any_exclusion(catalog, majors, degree, branches)
-  if branches.any(branch => branch.finding.is_exclusion()) { return false }
-
-  // A category may be lost though its members have rows, which can lead to an exclusion.
-  proof the_branches_show_every_loss(catalog, majors, degree, branches)
-  not branches.any(branch => {
-    branch.finding is :no_row(_) and has_excluded_member(catalog, majors, branch.end)
-  })
-}
-
-fn has_excluded_member(catalog: Catalog, majors: Majors, category: Subject) -> Bool {
-  proved require majors.any_major
-
-  claim result == a_member_meets_exclusion(catalog, majors, category)
-
-  for member in catalog.editions.members_of(category) {
-    branches = all_branches(catalog, majors, member)
-    proof the_branches_show_any_exclusion(catalog, majors, member, branches)
-    if branches.any(branch => branch.finding.is_exclusion()) { return true }
-  }
-
-  false
-}
-
-fn Finding.is_exclusion(self) -> Bool {
-  self is :arrived(:excluded(_) | :contradictory(_, _) | :partly_excluded(_))
+  majors.any_major and majors.excluded.is_empty() and degree.level == majors.level
 }
 
 // Returns the branches of all the routes that are followed.
@@ -325,58 +297,21 @@ pub spec fn passes(catalog: Catalog, majors: Majors, degree: Subject, answer: An
 // Either any major will do, or this one can be followed to the posting's edition, and all that it
 // became there is accepted.
 pub spec fn is_accepted(catalog: Catalog, majors: Majors, degree: Subject) -> Bool {
-  any_major_will_do(catalog, majors, degree)
+  any_major_will_do(majors, degree)
     or (can_follow(catalog, majors, degree) and is_accepted_along_all(catalog, majors, degree))
 }
 
 // The major matters and can be followed to the posting's edition, and all that it became there is
 // rejected.
 pub spec fn is_rejected(catalog: Catalog, majors: Majors, degree: Subject) -> Bool {
-  not any_major_will_do(catalog, majors, degree)
+  not any_major_will_do(majors, degree)
     and can_follow(catalog, majors, degree)
     and is_rejected_along_all(catalog, majors, degree)
 }
 
-// The list takes any major at the degree's level. No exclusion touches what this major became, or
-// what became of the members of a category at which it was lost.
-pub spec fn any_major_will_do(catalog: Catalog, majors: Majors, degree: Subject) -> Bool {
-  majors.any_major
-    and degree.level == majors.level
-    and not meets_exclusion(catalog, majors, degree)
-    and every lost: Subject {
-      if was_lost_at(catalog, majors, degree, lost) {
-        not a_member_meets_exclusion(catalog, majors, lost)
-      }
-    }
-}
-
-pub spec fn meets_exclusion(catalog: Catalog, majors: Majors, subject: Subject) -> Bool {
-  any end: Subject {
-    became(catalog, majors, subject, end) and majors.excludes_any_of(catalog.editions, end)
-  }
-}
-
-spec fn a_member_meets_exclusion(catalog: Catalog, majors: Majors, category: Subject) -> Bool {
-  any member in catalog.editions.members_of(category) { meets_exclusion(catalog, majors, member) }
-}
-
-// Whether a route that's followed leads from `degree` to `lost`, and then has no row for it.
-pub spec fn was_lost_at(catalog: Catalog, majors: Majors, degree: Subject, lost: Subject) -> Bool {
-  opaque
-  (any route in routes_to(catalog, majors, degree) { loses(catalog.editions, route, degree, lost) })
-    or any way: Way {
-      is_also_followed(catalog, majors, degree, way)
-        and loses(catalog.editions, way.route, degree, lost)
-    }
-}
-
-spec fn loses(
-  editions: Editions,
-  route: [Frozen<Mapping>],
-  degree: Subject,
-  lost: Subject,
-) -> Bool {
-  any at in 0..route.size { is_lost_at(editions, route, degree, at, lost) }
+// The list takes any major at the degree's level, and excludes none.
+pub spec fn any_major_will_do(majors: Majors, degree: Subject) -> Bool {
+  majors.any_major and degree.level == majors.level and majors.excluded.is_empty()
 }
 
 // Whether the mappings lead from `degree` to `end`, on a route that's followed.
@@ -442,7 +377,7 @@ pub spec fn has_real_chains(
   branches: [Branch],
 ) -> Bool {
   opaque
-  if any_major_will_do(catalog, majors, degree) {
+  if any_major_will_do(majors, degree) {
     branches == [Branch { chain: [], end: degree, finding: :any_major }]
   } else if can_follow(catalog, majors, degree) {
     not branches.is_empty()
@@ -497,7 +432,7 @@ pub spec fn has_every_branch(
   branches: [Branch],
 ) -> Bool {
   opaque
-  any_major_will_do(catalog, majors, degree)
+  any_major_will_do(majors, degree)
     or not catalog.editions.has(degree)
     or covers_all(catalog, majors, degree, branches)
 }

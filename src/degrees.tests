@@ -128,16 +128,29 @@ fn with_gaps() -> List<MappingSource> {
   [mapping("1", "2", ["a > a c"]), mapping("2", "4", ["a > b"])]
 }
 
-test "any major will do, whatever the gap, if no exclusion touches it" {
+test "any major will do, whatever the gap, if nothing is excluded" {
   degree = bachelor(each("4/b", "2/a", "1/a", "1/b", "3/a", "4/z", "5/a"))
-  expect open_assessment(with_gaps(), degree, exclude: each("", "a", "L")) == Assessment {
+  expect open_assessment(with_gaps(), degree, exclude: "") == Assessment {
     degree,
     verdict: :eligible,
     branches: [Branch { chain: [], end: degree, finding: :any_major }],
   }
 }
 
-test "any_major never lets in a degree that an exclusion touches" {
+test "beside an exclusion, any_major lets in only a degree that meets no gap" {
+  exclude = each("a", "L")
+  for degree in ["4/b", "2/a"] {
+    found = open_assessment(with_gaps(), bachelor(degree), exclude)
+    expect found.verdict == :eligible
+    expect found.branches is [Branch { finding: :arrived(:not_excluded), .. }]
+  }
+
+  for degree in ["1/a", "1/b", "3/a", "4/z", "5/a"] {
+    expect open_assessment(with_gaps(), bachelor(degree), exclude).verdict == :needs_ruling
+  }
+}
+
+test "any_major never lets in a degree that became something excluded" {
   for (degree, exclude, expected) in [
     ("4/b", "b", Verdict.ineligible),
     ("2/a", "b", :ineligible),    // renumbered
@@ -165,7 +178,7 @@ test "any_major doesn't overlook an excluded member of a category that has no ro
   ]
   degree = bachelor(each("2/K", "1/L"))
   expect open_assessment(mappings, degree, exclude: "c").verdict == :needs_ruling
-  expect open_assessment(mappings, degree, exclude: "b").verdict == :eligible
+  expect open_assessment(mappings, degree, exclude: "b").verdict == :needs_ruling
 }
 
 test "any_major is only for the list's own level" {

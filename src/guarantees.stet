@@ -72,7 +72,7 @@ pub proof fn a_gap_in_the_mappings_decides_nothing(
   majors: Majors,
   degree: Subject,
 ) {
-  require not any_major_will_do(catalog, majors, degree)
+  require not majors.any_major or not majors.excluded.is_empty() or degree.level != majors.level
   require routes_to(catalog, majors, degree).is_empty()
     or (any route in routes_to(catalog, majors, degree) {
       gets_lost(catalog.editions, route, degree)
@@ -191,7 +191,7 @@ pub proof fn a_post_that_is_open_to_every_major_asks_only_for_levels(
 
   prove every list in posting.lists {
     every degree in degrees {
-      if degree.level == list.level { any_major_will_do(catalog, list, degree) }
+      if degree.level == list.level { any_major_will_do(list, degree) }
     }
   }
 }

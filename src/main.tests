@@ -624,8 +624,11 @@ test "an any_major that's false is the same as none" with scenarios {
   })
 }
 
-test "an exclusion beside any_major holds back just the degrees that it touches" with scenarios {
+test "an exclusion beside any_major holds back all who aren't clear of it" with scenarios {
   stdout = """
+    P4 综合管理: bachelor foreign/CS
+      Waiting: S6 周杰, S7 吴婷
+        - foreign/CS isn't in the catalog
     P4 综合管理: bachelor 1998/070702 资源环境与城乡规划管理
       Waiting: S2 李强
         - 1998/070702 资源环境与城乡规划管理 was divided into 2012/070502 自然地理与资源环境
@@ -635,7 +638,7 @@ test "an exclusion beside any_major holds back just the degrees that it touches"
     """
   with_open_postings(() => {
     write_open_postings(`"any_major": true, "exclude": ["070502", "081201"]`, edition: "2012")
-    expect students_with(:eligible, "P4") == "S1 S4 S5 S6 S7"
+    expect students_with(:eligible, "P4") == "S1 S4 S5"
     expect students_with(:ineligible, "P4") == "S3 S8 S9"
     expect run_command("c p s --questions --posting P4") == CommandResult { stdout: "{stdout}\n" }
     expect run_command("c p s --student S2 --posting P4 --json").stdout

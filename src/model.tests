@@ -199,32 +199,11 @@ fn model_endings(source: CatalogSource, list: MajorsSource, degree: Subject) -> 
   endings
 }
 
-fn all_endings(source: CatalogSource, list: MajorsSource, subject: Subject) -> List<Ending> {
-  endings = model_endings(source, list, subject) else return []
-  endings.shortest.join([]) + endings.longer
-}
-
-// Whether the list takes any major, and no path arrives at anything that it excludes, either from
-// the degree or from inside a category at which the degree is lost.
-fn model_is_open(source: CatalogSource, list: MajorsSource, degree: Subject) -> Bool {
-  if not list.any_major { return false }
-  var endings = all_endings(source, list, degree)
-  for lost in endings.filter(ending => ending.lost_to is not none).map(ending => ending.end) {
-    for code in all_codes {
-      if model_lineage(source, lost.edition, lost.level, code)[1..].has(lost.code) {
-        endings.append(all_endings(source, list, Subject { ..lost, code }))
-      }
-    }
-  }
-
-  endings.all(ending => {
-    ending.lost_to is not none or model_standing(source, list, ending.end.code) == :eligible
-  })
-}
+fn model_is_open(list: MajorsSource) -> Bool { list.any_major and list.exclude.is_empty() }
 
 // Scores are 0 for ineligible, 1 for a ruling and 2 for eligible.
 fn model_score(source: CatalogSource, list: MajorsSource, degree: Subject) -> Int {
-  if model_is_open(source, list, degree) { return 2 }
+  if model_is_open(list) { return 2 }
   endings = model_endings(source, list, degree) else return 1
   outcomes = (endings.shortest.join([]) + endings.longer).map(ending => {
     if ending.lost_to is none {
@@ -361,7 +340,7 @@ fn compare(seed: u64, has_open_lists: Bool = false) -> List<Verdict> {
       for shown in level.degrees {
         score = model_score(source, posting.majors[at], shown.degree)
         expect shown.verdict == [Verdict.ineligible, :needs_ruling, :eligible][score]
-        if model_is_open(source, posting.majors[at], shown.degree) {
+        if model_is_open(posting.majors[at]) {
           expect shown.branches == [Branch { chain: [], end: shown.degree, finding: :any_major }]
         } else if model_endings(source, posting.majors[at], shown.degree) is some(endings) {
           compare_branches(endings, shown.branches)

@@ -3,10 +3,9 @@ import ./catalog {
   Catalog, CatalogSource, a_direct_mapping_is_the_route, are_mappings, every_route_is_real,
   no_route_is_missed, the_mappings_are_the_offices,
 }
-import ./chains { Link, gets_lost, has_own_rows, is_chain, is_lost_at, leads_to, links_of }
+import ./chains { Link, gets_lost, has_own_rows, is_chain, leads_to, links_of }
 import ./degrees {
-  a_major_arrives_in_the_lists_edition, any_major_will_do, assess, became, is_also_followed,
-  is_way_to, routes_to, was_lost_at,
+  a_major_arrives_in_the_lists_edition, assess, became, is_also_followed, is_way_to, routes_to,
 }
 import ./editions { is_nested_in, is_placed, lineage_is_the_offices, members_are_the_offices }
 import ./majors { Majors, MajorsSource }
@@ -119,19 +118,6 @@ pub proof fn a_categorys_members_are_not_overlooked(
     gets_lost(catalog.editions, route, degree) or leads_to(catalog.editions, route, degree, end)
   } by {
     one_mapping_leads_by_a_members_row(catalog, route, mapping, direction, degree, member, end)
-  }
-
-  // If any major will do, a lost category can be eligible, but only after its members are followed.
-  if any_major_will_do(catalog, majors, degree) {
-    route = routes_to(catalog, majors, degree)[0]
-    one_mapping_leads_by_its_rows(catalog, route, mapping, direction, member, end)
-    prove became(catalog, majors, member, end)
-    prove became(catalog, majors, degree, end)
-      or is_lost_at(catalog.editions, route, degree, 0, degree)
-    prove became(catalog, majors, degree, end) or was_lost_at(catalog, majors, degree, degree)
-    prove catalog.editions.members_of(degree).has(member)
-    prove not majors.excludes_any_of(catalog.editions, end)
-    prove majors.accepts_all_of(catalog.editions, end)
   }
 }
 

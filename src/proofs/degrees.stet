@@ -123,106 +123,6 @@ proof fn a_route_agrees_with_its_branches(
   a_loss_has_a_place(editions, route, degree)
 }
 
-proof fn the_branches_show_any_exclusion(
-  catalog: Catalog,
-  majors: Majors,
-  degree: Subject,
-  branches: [Branch],
-) {
-  require majors.any_major
-  require every branch in branches { is_followed_branch(catalog, majors, degree, branch) }
-  require covers_all(catalog, majors, degree, branches)
-
-  claim (any branch in branches { branch.finding.is_exclusion() })
-    == meets_exclusion(catalog, majors, degree)
-
-  prove every branch in branches {
-    if branch.finding is :arrived(_) {
-      became(catalog, majors, degree, branch.end)
-        and branch.finding.is_exclusion() == majors.excludes_any_of(catalog.editions, branch.end)
-    }
-  } by {
-    an_arrival_shows_any_exclusion(catalog, majors, degree, branch)
-  }
-}
-
-proof fn an_arrival_shows_any_exclusion(
-  catalog: Catalog,
-  majors: Majors,
-  degree: Subject,
-  branch: Branch,
-) {
-  require majors.any_major
-  require is_followed_branch(catalog, majors, degree, branch) and branch.finding is :arrived(_)
-
-  spec editions = catalog.editions
-  claim became(catalog, majors, degree, branch.end)
-  claim branch.finding.is_exclusion() == majors.excludes_any_of(editions, branch.end)
-
-  prove every route in routes_to(catalog, majors, degree) {
-    if is_branch(editions, route, majors, degree, branch) {
-      leads_to(editions, route, degree, branch.end)
-    }
-  } by {
-    a_chain_leads_to_its_end(editions, route, degree, branch.chain, branch.end)
-  }
-
-  // The same goes for the longer routes.
-  prove every way: Way {
-    if is_branch(editions, way.route, majors, degree, branch) {
-      leads_to(editions, way.route, degree, branch.end)
-    }
-  } by {
-    a_chain_leads_to_its_end(editions, way.route, degree, branch.chain, branch.end)
-  }
-}
-
-proof fn the_branches_show_every_loss(
-  catalog: Catalog,
-  majors: Majors,
-  degree: Subject,
-  branches: [Branch],
-) {
-  require every branch in branches { is_followed_branch(catalog, majors, degree, branch) }
-  require covers_all(catalog, majors, degree, branches)
-
-  claim every branch in branches {
-    if branch.finding is :no_row(_) { was_lost_at(catalog, majors, degree, branch.end) }
-  } by {
-    a_shown_loss_is_real(catalog, majors, degree, branch)
-  }
-
-  claim every lost: Subject {
-    if was_lost_at(catalog, majors, degree, lost) {
-      any branch in branches { branch.finding is :no_row(_) and branch.end == lost }
-    }
-  }
-}
-
-proof fn a_shown_loss_is_real(catalog: Catalog, majors: Majors, degree: Subject, branch: Branch) {
-  require is_followed_branch(catalog, majors, degree, branch) and branch.finding is :no_row(_)
-
-  claim was_lost_at(catalog, majors, degree, branch.end)
-
-  editions = catalog.editions
-  prove every route in routes_to(catalog, majors, degree) {
-    if is_branch(editions, route, majors, degree, branch) {
-      loses(editions, route, degree, branch.end)
-    }
-  } by {
-    a_chain_leads_to_its_end(editions, route, degree, branch.chain, branch.end)
-  }
-
-  // The same goes for the longer routes.
-  prove every way: Way {
-    if is_branch(editions, way.route, majors, degree, branch) {
-      loses(editions, way.route, degree, branch.end)
-    }
-  } by {
-    a_chain_leads_to_its_end(editions, way.route, degree, branch.chain, branch.end)
-  }
-}
-
 proof fn a_chain_leads_to_its_end(
   editions: Editions,
   route: [Frozen<Mapping>],
