@@ -1,10 +1,11 @@
 // These tests run the real main on a simulated machine.
 import json
 import server/scenarios { CommandResult, run_command, start_command, write_file }
+import ./catalog { CatalogSource }
 import ./majors { MajorsSource }
 import ./postings { PostingSource }
 import ./rulings { Ruling }
-import ./samples { bachelor, codes, example_catalog, example_postings, example_students }
+import ./samples { bachelor, codes, example_catalog, example_postings, example_students, mapping }
 import ./subjects { Subject }
 import ./verdicts { Verdict }
 
@@ -722,5 +723,54 @@ test "any major will do if exclude is empty or left out" with scenarios {
       expect run_command("c p s --posting P4").stdout.lines()[2..]
         == ["  bachelor {label}: eligible", "    - {label} is accepted, as any major will do"]
     }
+  })
+}
+
+fn accepting(edition: Str, accept: Str, exclude: Str = "") -> MajorsSource {
+  MajorsSource { level: :bachelor, edition, accept: codes(accept), exclude: codes(exclude) }
+}
+
+// The mapping straight from 1998 to 2020 names only one of the majors that were merged into 080902.
+fn with_direct_mapping(scene: fn()) {
+  rows = ["080611W > 080902", "0806 > 0809", "080901 > 081201", "070702 > 070503"]
+  var source = json.decode<CatalogSource>(example_catalog)
+  source.mappings.push(mapping("1998", "2020", rows))
+  with_example(() => {
+    write_file("c", json.encode_deep(source))
+    scene()
+  })
+}
+
+test "a direct mapping doesn't hide a merger" with scenarios {
+  direct = """
+    2020/080902 软件工程 was renamed or renumbered from 1998/080611W 软件工程
+    1998/080611W 软件工程 is accepted through the category 1998/0806 电气信息类
+    """
+  longer = """
+    2020/080902 软件工程 is unchanged in 2012/080902 软件工程
+    2012/080902 软件工程 was merged from 1998/080619W 计算机软件
+    1998/080619W 计算机软件 is excluded
+    """
+  with_direct_mapping(() => {
+    expect report("2020/080902", accepting("1998", "0806", exclude: "080619W"))
+      == ["needs the employer's ruling", direct, longer]
+    for (accept, expected) in [
+      ("080619W", Verdict.needs_ruling),
+      ("0806", :eligible),
+      ("07", :ineligible),
+    ] {
+      expect report("2020/080902", accepting("1998", accept)) is [verdict, first, second]
+        and verdict == expected.words
+        and first.starts_with(direct.cut_last('\n').0)
+        and second.starts_with(longer.cut_last('\n').0)
+    }
+  })
+}
+
+test "a direct row stands alone going forward, or if the longer route agrees" with scenarios {
+  (degree, list) =
+    each(("1998/070702", accepting("2020", "070503")), ("2020/081201", accepting("1998", "080901")))
+  with_direct_mapping(() => {
+    expect report(degree, list) is ["eligible", branch] and branch.lines().size == 2
   })
 }
