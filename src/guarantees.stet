@@ -112,6 +112,22 @@ pub proof fn a_missing_row_overrules_no_route(
   prove not (majors.accepts_all_of(catalog.editions, end) and majors.rejects(catalog.editions, end))
 }
 
+// Going backward in time, the verdict goes against no route, whatever rows the other routes have.
+pub proof fn no_route_back_is_overruled(
+  catalog: Catalog,
+  majors: Majors,
+  degree: Subject,
+  way: Way,
+  origin: Subject,
+) {
+  require is_way_to(catalog, :backward, majors, degree, way)
+  require leads_to(catalog.editions, way.route, degree, origin)
+
+  spec verdict = assess(catalog, majors, degree).verdict
+  claim if verdict == :eligible { majors.accepts_all_of(catalog.editions, origin) }
+  claim if verdict == :ineligible { not majors.accepts_all_of(catalog.editions, origin) }
+}
+
 // An accepted major is at the list's own level, and mappings carry it into the list's own edition.
 pub proof fn a_reused_number_never_matches(
   catalog: Catalog,
