@@ -13,19 +13,20 @@ Rules 1, 2, 4, 7 and 8 are about a degree's verdict before any ruling.
 5. Only the degree that the posting asks about can make a graduate eligible.
 6. The chain that's shown is real: it starts at the graduate's major, and each step comes from the office's own catalog and mappings.
 7. When a major has no row of its own on a shortest route, its degree is never eligible if any route leads to a subject that isn't accepted, and never ineligible if any leads to one that is.
-8. A degree that follows only its subjects' own rows, on all of the shortest routes, gets its verdict and any chains from those routes alone.
+8. Going forward in time, a degree that follows only its subjects' own rows, on all of the shortest routes, gets its verdict and any chains from those routes alone.
 9. A ruling changes only a degree that needed one, and only for the posting, degree and any student that it names.
 10. Once every listed question is answered, either way, none of the pairings that were considered needs a ruling.
 11. Nobody is listed as waiting on an answer that couldn't affect their verdict, however the other questions are answered.
 12. A gap in the catalog or its mappings never holds a graduate back from a post that's open to every major. A degree that counts for an `any_major` list that excludes nothing is eligible.
 13. `any_major` changes no answer for a posting that doesn't use it.
 14. For a list that excludes anything, a degree is never eligible without a ruling unless all of its branches reach the list's edition, clear of every exclusion.
+15. Going backward, a degree is never eligible without a ruling if any route leads to a subject that isn't accepted, and never ineligible without one if any leads to one that is.
 
 ## Other rules
 - A list with `"any_major": true` has no code to accept, and its edition needn't be in the catalog. Any codes that it excludes must be. `false` is the same as leaving it out, and anything else, even `null`, stops the run.
 - For an `any_major` list that excludes nothing, a degree is eligible even where a rule below would ask for a ruling. It shows one branch, with no chain.
 - For an `any_major` list with an exclusion, every degree is decided by the rules below, as if the list accepted a category above its whole edition, and shows all of its branches.
-- A route between two editions goes only forward in time, or only backward, at the degree's level. All of those with the fewest mappings are followed. If any subject on one of them has no row of its own, every longer route is followed too. The degree needs a ruling if a branch is lost, if the branches disagree, or if there's no route.
+- A route between two editions goes only forward in time, or only backward, at the degree's level. All of those with the fewest mappings are followed. Going backward, every longer route is followed too. Going forward, they are only if a subject on one of the shortest has no row of its own. The degree needs a ruling if a branch is lost, if the branches disagree, or if there's no route.
 - The longer routes' branches are shown after the shortest routes': first those that arrive and then those that are lost, each by a chain with the fewest links, and the shorter chains first. One that ends at the same subject, with the same finding, as a branch already shown is left out.
 - If several chains on one route end at the same subject, one of them is shown.
 - Read backward, a merger is a split. So a merged major needs a ruling for an older posting that accepts only some of what was merged.

@@ -83,13 +83,16 @@ fn all_branches(catalog: Catalog, majors: Majors, degree: Subject) -> List<Branc
   claim covers_all(catalog, majors, degree, result)
 
   routes = routes_to(catalog, majors, degree)
+  if routes.is_empty() { return [] }
   var branches = branches_along_each(catalog.editions, routes, majors, degree)
 
   // Only a subject's own row is exact enough to overrule a longer route.
   if not routes.all(route => follows_own_rows(route, degree)) {
     add_unshown(edit branches, branches_across(catalog, :forward, majors, degree))
-    add_unshown(edit branches, branches_across(catalog, :backward, majors, degree))
   }
+
+  // Going backward, not even that is, since a row needn't name all that was merged into a subject.
+  add_unshown(edit branches, branches_across(catalog, :backward, majors, degree))
 
   prove every way: Way {
     if is_also_followed(catalog, majors, degree, way) {
@@ -347,13 +350,13 @@ spec fn is_rejected_along_all(catalog: Catalog, majors: Majors, degree: Subject)
     }
 }
 
-// Besides the shortest routes, every route counts if one of those lacks a subject's own row.
+// Besides the shortest routes, every route back in time counts. So does every route forward, if one
+// of the shortest lacks a subject's own row.
 pub spec fn is_also_followed(catalog: Catalog, majors: Majors, degree: Subject, way: Way) -> Bool {
-  (is_way_to(catalog, :forward, majors, degree, way)
-      or is_way_to(catalog, :backward, majors, degree, way))
-    and any route in routes_to(catalog, majors, degree) {
-      not has_own_rows(catalog.editions, route, degree)
-    }
+  shortest = routes_to(catalog, majors, degree)
+  (is_way_to(catalog, :backward, majors, degree, way) and not shortest.is_empty())
+    or (is_way_to(catalog, :forward, majors, degree, way)
+      and any route in shortest { not has_own_rows(catalog.editions, route, degree) })
 }
 
 // Whether it leads from the degree's edition to the list's, at the degree's level.

@@ -187,7 +187,8 @@ fn model_endings(source: CatalogSource, list: MajorsSource, degree: Subject) -> 
   forward = source.mappings.filter(mapping => mapping.levels.has(degree.level))
   backward = forward.map(each => reversed(each))
   var routes = all_routes(forward, degree.edition, list.edition)
-  if routes.is_empty() { routes = all_routes(backward, degree.edition, list.edition) }
+  is_forward = not routes.is_empty()
+  if not is_forward { routes = all_routes(backward, degree.edition, list.edition) }
   fewest = try routes.map(route => route.size).min()
   var endings = Endings {}
   for route in routes {
@@ -195,7 +196,10 @@ fn model_endings(source: CatalogSource, list: MajorsSource, degree: Subject) -> 
     if route.size == fewest { endings.shortest.push(found) } else { endings.longer.append(found) }
   }
 
-  if endings.shortest.all(found => found.all(ending => ending.is_exact)) { endings.longer.clear() }
+  if is_forward and endings.shortest.all(found => found.all(ending => ending.is_exact)) {
+    endings.longer.clear()
+  }
+
   endings
 }
 

@@ -21,8 +21,8 @@ spec fn has_row(source: CatalogSource, direction: Direction, from: Subject, to: 
   }
 }
 
-// If a major has rows of its own into the list's edition, it's eligible exactly when all that
-// they lead to is accepted, and ineligible exactly when all is rejected.
+// If a major has rows of its own into the list's edition, it's eligible only if all that they lead
+// to is accepted, and ineligible only if all is rejected. Going forward, that's also enough.
 pub proof fn a_majors_own_rows_decide(
   source: CatalogSource,
   catalog: Catalog,
@@ -36,15 +36,21 @@ pub proof fn a_majors_own_rows_decide(
   require source.mappings.has(mapping) and mapping.levels.has(degree.level)
   require mapping.joins(degree.level, direction, degree, one) and one.edition == majors.edition
 
-  claim (assess(catalog, majors, degree).verdict == :eligible) == every end: Subject {
+  spec verdict = assess(catalog, majors, degree).verdict
+  spec are_accepted = every end: Subject {
     if mapping.joins(degree.level, direction, degree, end) {
       majors.accepts_all_of(catalog.editions, end)
     }
   }
 
-  claim (assess(catalog, majors, degree).verdict == :ineligible) == every end: Subject {
+  spec are_rejected = every end: Subject {
     if mapping.joins(degree.level, direction, degree, end) { majors.rejects(catalog.editions, end) }
   }
+
+  claim if verdict == :eligible { are_accepted }
+  claim if verdict == :ineligible { are_rejected }
+  claim if direction is :forward and are_accepted { verdict == :eligible }
+  claim if direction is :forward and are_rejected { verdict == :ineligible }
 
   a_direct_mapping_is_the_route(source, catalog, mapping, degree.level, direction)
   prove catalog.editions.has(degree)
