@@ -774,3 +774,50 @@ test "a direct row stands alone going forward, or if the longer route agrees" wi
     expect report(degree, list) is ["eligible", branch] and branch.lines().size == 2
   })
 }
+
+// Returns the pairing's verdict, and then the subjects that its branches end at, sorted.
+fn ends(degree: Str, list: MajorsSource) -> Text {
+  found = findings(degree, list)
+  subjects = found[1..].map(line => copy line.cut(' ').0).sorted().join(" ")
+  "{found[0]}: {subjects}"
+}
+
+test "a category is traced back to its members' origins too" with scenarios {
+  with_example(() => {
+    write_file("c", example_catalog.replace(`05"], "to": ["080901"]`, `05"], "to": ["0809"]`))
+    for (degree, list, verdict) in [
+      ("2012/0809", accepting("1998", "08", exclude: "080613W"), Verdict.needs_ruling),
+      ("2012/0809", accepting("1998", "080611W"), Verdict.needs_ruling),
+      ("2012/0809", accepting("1998", "0806"), Verdict.eligible),
+      ("2020/080910T", accepting("1998", "080605"), Verdict.needs_ruling),
+    ] {
+      expect ends(degree, list)
+        == "{verdict.words}: 1998/080605 1998/080611W 1998/080613W 1998/080619W"
+    }
+  })
+}
+
+test "a major that moved into a category is one of its origins" with scenarios {
+  origins = "2012/0809 2012/080901 2012/080902 2012/080903"
+  branch = """
+    2020/0809 计算机类 includes 2020/080910T 数据科学与大数据技术
+    2020/080910T 数据科学与大数据技术 was renamed or renumbered from 2012/081201 测绘工程
+    2012/081201 测绘工程 is excluded
+    """
+  link = `{"from":{"edition":"2020","level":"bachelor","code":"0809"},`
+    + `"member":{"edition":"2020","level":"bachelor","code":"080910T"},`
+    + `"relation":"renamed_from","to":{"edition":"2012","level":"bachelor","code":"081201"}}`
+  with_example(() => {
+    expect ends("2020/0809", accepting("2012", "0809")) == "eligible: {origins}"
+    expect ends("2020/080910T", accepting("2012", "0809")) == "eligible: 2012/0809"
+
+    write_file(
+      "c",
+      example_catalog.replace(`1201"], "to": ["081201"]`, `1201"], "to": ["080910T"]`),
+    )
+    list = accepting("2012", "08", exclude: "081201")
+    expect ends("2020/0809", list) == "needs the employer's ruling: {origins} 2012/081201"
+    expect report("2020/0809", list).last() == branch
+    expect run_command("c p s --json").stdout.contains(link)
+  })
+}
