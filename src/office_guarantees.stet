@@ -254,6 +254,46 @@ proof fn rows_make_a_route(
   }
 }
 
+// Whether a row leads from `origin` to `subject`, or to anything that the office nested in it.
+spec fn came_from(source: CatalogSource, subject: Subject, origin: Subject) -> Bool {
+  any holder: Subject {
+    has_row(source, :backward, holder, origin)
+      and holder.edition == subject.edition
+      and holder.level == subject.level
+      and (holder == subject or is_nested_in(source.editions, holder, subject.code))
+  }
+}
+
+// Whether `start` came from `origin`, in whole or in part. `later` has the subjects that are met on
+// the way back, in order.
+spec fn descends_from(
+  source: CatalogSource,
+  start: Subject,
+  later: [Subject],
+  origin: Subject,
+) -> Bool {
+  last = later.last() else return origin == start
+  came_from(source, last, origin) and descends_from(source, start, later[..later.size - 1], last)
+}
+
+// A verdict never goes against an origin that the office's rows record, across however many
+// mappings, and whatever other rows there are.
+pub proof fn no_recorded_origin_is_overlooked(
+  source: CatalogSource,
+  catalog: Catalog,
+  majors: Majors,
+  degree: Subject,
+  later: List<Subject>,
+  origin: Subject,
+) {
+  require catalog.is_loaded_from(source)
+  require descends_from(source, degree, later, origin) and origin.edition == majors.edition
+
+  spec verdict = assess(catalog, majors, degree).verdict
+  claim if verdict == :eligible { majors.accepts_all_of(catalog.editions, origin) }
+  claim if verdict == :ineligible { majors.rejects(catalog.editions, origin) }
+}
+
 // In the list's own edition, a major is eligible if the posting accepts it or one of its
 // categories, and excludes nothing.
 pub proof fn a_listed_major_is_eligible(
