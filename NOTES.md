@@ -31,7 +31,10 @@ Rules 1, 2, 4, 7 and 8 are about a degree's verdict before any ruling.
 - If several chains on one route end at the same subject, one of them is shown.
 - Read backward, a merger is a split. So a merged major needs a ruling for an older posting that accepts only some of what was merged.
 - A major that has no row in a mapping, such as a new or a discontinued one, follows the nearest of its categories that has a row, and the chain says so. If none has, it needs a ruling.
-- A category that has a row crosses a mapping by that row alone, even if a member's row leads out of it. One that has none follows a broader category's row and also the rows of the subjects inside it, so it needs a ruling unless they all agree. If no broader category has a row either, it needs a ruling.
+- Going forward, a category that has a row crosses a mapping by that row alone, even if a member's row leads out of it.
+- Going backward, a category that a row leads to follows that row, and then the rows that lead to any of its members, at any depth. That's so whether the degree names it or a chain arrives at it, but not for a major that only borrows its row. A member that has no row adds no branch, and loses none.
+- A branch that uses a member's row says that the category `includes` that member, and adds that the category has no row only if that's so. In JSON, the link has a `member` either way.
+- A category that has no row follows a broader category's row and also the rows of the subjects inside it, so it needs a ruling unless they all agree. If no broader category has a row either, it needs a ruling.
 - A major that's accepted by name, inside an excluded category, needs a ruling. A degree that names that category, or can only be followed to it, is ineligible.
 - Otherwise, a degree that names a whole category needs a ruling if the posting accepts only something inside it, or accepts the category and excludes something inside it.
 - A subject's categories come from how the catalog nests it, and not from the digits of its code.

@@ -70,7 +70,7 @@ To ask for the bachelor's major whatever else a student holds, list only that le
 
 - **Every major that left its category needs a row.** A major with no row follows its category's, so a forgotten row can't be told from a major that stayed. Its graduates could be accepted or turned away wrongly, with no ruling.
 - **Every major that was merged needs a row.** A merger that no row records can't be seen. For an older list, the merged major is then judged by its recorded origins alone, so its graduates could be accepted or turned away wrongly, with no ruling.
-- **A category's row must list all that the category became.** Its own row decides for it, whatever its members' rows say.
+- **A category's row must list all that the category became.** Going forward, its own row decides for it, whatever its members' rows say. Going backward, it also follows the rows that lead to its members, at any depth.
 - **A mapping may skip editions,** so there can be several routes between two of them. Going forward, the shortest ones decide alone if each subject on them has a row of its own, which is how to record something more exact than a longer route can say. Otherwise, and always when the list's edition is earlier than the degree's, every route is followed, and the degree needs a ruling if a branch is lost or the branches disagree. So in such a mapping too, each major needs its own row or a category's.
 - **A catalog is expected to have about a dozen editions at most for each level.** More aren't refused, but dozens of parallel ones can take a great deal of time and memory.
 
@@ -111,7 +111,7 @@ The proofs start from the office's data as it's decoded from JSON, and end at th
 **Verdicts.** A degree's verdict here is the one before any ruling. What a major *became* is where its rows lead, and NOTES.md says which rows apply. The proofs take those rows on trust, even in these three cases:
 
 - Going forward, if each subject on the shortest routes has a row of its own, those routes decide, even if a longer one disagrees. Otherwise every route is followed.
-- A category that has a row follows it, even if its members' rows disagree. Going backward, any row that leads to the category counts as its own.
+- Going forward, a category that has a row follows it alone, even if its members' rows disagree.
 - A major with no row follows its nearest category that has one, even if it really left that category.
 
 A subject is *accepted* if the list takes it by name, through a category or by `any_major`, and doesn't exclude it, a category that it's in or anything inside it.
@@ -121,6 +121,7 @@ A subject is *accepted* if the list takes it by name, through a category or by `
 - If all of a posting's lists take any major and exclude none, the pairing's verdict depends only on the posting's rule and the levels of the degrees, and never needs a ruling.
 - No branch of a split is overlooked. A major that split into accepted and unaccepted subjects needs a ruling. So does one that meets a gap in the mappings, unless `any_major` makes it eligible as above.
 - Going backward, or if its major has no row of its own on a shortest route, a degree is never eligible when any route leads to a subject that isn't accepted, and never ineligible when any leads to one that is.
+- If the office's rows lead back from a degree to a subject in the list's edition, each from the subject reached so far or from one inside it, the degree is never eligible when that origin isn't accepted, and never ineligible when it is.
 - If a category has no row in a mapping straight to the posting's edition, it's never eligible when a row leads from a subject inside it to one that isn't accepted, and never ineligible when a row leads to one that is.
 - A degree is never eligible if something that its major became is excluded, by name or through a category. An exclusion makes a subject ineligible even though a broader category is accepted.
 - For a list that excludes anything, a degree is eligible only if it's in the catalog and all of its branches reach the list's edition, clear of every exclusion.

@@ -4,17 +4,18 @@ import ./editions { Editions }
 import ./mappings { Mapping, Relation, Step }
 import ./subjects { Subject }
 
-// One use of a mapping. If `from` has no row of its own, the row that was used is either that of
-// `category`, which it's in, or that of `member`, which is in it.
+// One use of a mapping. The row that was used is that of `from` itself, of `category`, which it's
+// in, or of `member`, which is in it.
 pub data Link {
   from: Subject,
+  has_own_row: Bool = false,  // whether `from` has one, even if this link uses a member's
   category: Subject?,
   member: Subject?,
   relation: Relation,
   to: Subject,
 }
 
-pub Link is Json
+pub Link is Json { skip has_own_row }
 
 // A branch that ends at `subject`, since the mapping to `edition` has no row for it.
 pub data DeadEnd { chain: List<Link>, subject: Subject, edition: Text }
@@ -86,8 +87,8 @@ pub fn follow(editions: Editions, route: [Frozen<Mapping>], start: Subject) -> T
   trace
 }
 
-// Whether each subject that `start` is followed from has a row of its own. A trace can't tell,
-// since it drops all but one of the chains that merge.
+// Whether each subject that `start` is followed from has a row of its own, going forward. A trace
+// can't tell, since it drops all but one of the chains that merge.
 pub fn follows_own_rows(route: [Frozen<Mapping>], start: Subject) -> Bool {
   claim every editions: Editions { result == has_own_rows(editions, route, start) }
 
@@ -98,6 +99,8 @@ pub fn follows_own_rows(route: [Frozen<Mapping>], start: Subject) -> Bool {
         subjects.has(end) == leads_to(editions, route[..at], start, end)
       }
     }
+
+    if mapping.direction is :backward { return false }
 
     // A subject that has a row of its own follows that row alone.
     prove every editions: Editions {
@@ -199,20 +202,36 @@ spec fn is_extended(
 
 // Applies the subject's own row, or else that of the nearest of its categories that has one. That
 // category's row doesn't speak for what left it, so the rows of the subject's members apply too.
+// Going backward they always do, since a row that leads to a category is only one of its origins.
 pub fn links_from(editions: Editions, mapping: Mapping, subject: Subject) -> List<Link> {
   claim result == links_of(editions, mapping, subject)
 
   lineage = editions.lineage(subject)
   holder = lineage.first_where(each => not mapping.steps_from(each).is_empty()) else return []
-  category: Subject? = if holder == subject { none } else { holder }
+  has_own_row = holder == subject
+  category: Subject? = if has_own_row { none } else { holder }
   links = mapping.steps_from(holder).map(step => {
-    Link { from: subject, category, member: none, relation: step.relation, to: step.to }
+    Link {
+      from: subject,
+      has_own_row,
+      category,
+      member: none,
+      relation: step.relation,
+      to: step.to,
+    }
   })
 
-  if holder == subject { return links }
+  if has_own_row and mapping.direction is :forward { return links }
   links + editions.members_of(subject).flat_map(member => {
     mapping.steps_from(member).map(step => {
-      Link { from: subject, category: none, member, relation: step.relation, to: step.to }
+      Link {
+        from: subject,
+        has_own_row,
+        category: none,
+        member,
+        relation: step.relation,
+        to: step.to,
+      }
     })
   })
 }
@@ -235,9 +254,13 @@ pub spec fn links_of(editions: Editions, mapping: Mapping, subject: Subject) -> 
       every link: Link {
         result.has(link)
           == if link.member is none {
-            link.from == subject and link.category == category and steps.has(link.step())
+            link.from == subject
+              and link.has_own_row == (each == subject)
+              and link.category == category
+              and steps.has(link.step())
           } else {
-            each != subject and is_member_link(editions, mapping, subject, link)
+            (each != subject or mapping.direction is :backward)
+              and is_member_link(editions, mapping, subject, link)
           }
       }
     }
@@ -245,12 +268,20 @@ pub spec fn links_of(editions: Editions, mapping: Mapping, subject: Subject) -> 
 
   lineage = editions.lineage_of(subject)
   holder = lineage.first_where(each => not mapping.steps_from(each).is_empty()) else return []
-  category: Subject? = if holder == subject { none } else { holder }
+  has_own_row = holder == subject
+  category: Subject? = if has_own_row { none } else { holder }
   links = mapping.steps_from(holder).map(step => {
-    Link { from: subject, category, member: none, relation: step.relation, to: step.to }
+    Link {
+      from: subject,
+      has_own_row,
+      category,
+      member: none,
+      relation: step.relation,
+      to: step.to,
+    }
   })
 
-  if holder == subject { return links }
+  if has_own_row and mapping.direction is :forward { return links }
   links + member_links_of(editions, mapping, subject)
 }
 
@@ -259,9 +290,17 @@ spec fn member_links_of(editions: Editions, mapping: Mapping, subject: Subject) 
     result.has(link) == is_member_link(editions, mapping, subject, link)
   }
 
+  has_own_row = not mapping.steps_from(subject).is_empty()
   editions.members_of(subject).flat_map(member => {
     mapping.steps_from(member).map(step => {
-      Link { from: subject, category: none, member, relation: step.relation, to: step.to }
+      Link {
+        from: subject,
+        has_own_row,
+        category: none,
+        member,
+        relation: step.relation,
+        to: step.to,
+      }
     })
   })
 }
@@ -270,6 +309,7 @@ spec fn member_links_of(editions: Editions, mapping: Mapping, subject: Subject) 
 spec fn is_member_link(editions: Editions, mapping: Mapping, subject: Subject, link: Link) -> Bool {
   member = link.member else return false
   link.from == subject
+    and link.has_own_row == not mapping.steps_from(subject).is_empty()
     and link.category is none
     and editions.lineage_of(member)[1..].has(subject)
     and mapping.steps_from(member).has(link.step())
@@ -302,10 +342,11 @@ pub spec fn gets_lost(editions: Editions, route: [Frozen<Mapping>], start: Subje
   }
 }
 
-// Whether each mapping has a row for each subject that a branch of `start` brings to it.
+// Whether each mapping goes forward, and has a row for each subject that a branch of `start` brings
+// to it.
 pub spec fn has_own_rows(editions: Editions, route: [Frozen<Mapping>], start: Subject) -> Bool {
   every at, mapping in route {
-    every subject: Subject {
+    mapping.direction is :forward and every subject: Subject {
       if leads_to(editions, route[..at], start, subject) {
         not mapping.steps_from(subject).is_empty()
       }

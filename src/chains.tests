@@ -53,3 +53,14 @@ test "a category follows its members' rows only along with a broader category's"
   expect trace_of(["T > T", "K > K", "a > c"], same, "1/K").paths() == ["K K"]
   expect trace_of(["a > c"], same, "1/K").dead_ends is [DeadEnd { chain: [], edition: "2", .. }]
 }
+
+test "going backward, a category with a row also follows its members' rows, at any depth" {
+  same = ["T > T", "L > L", "c > c"]
+  expect trace_of(["c > c", "L > L", "b > b"], ["b > T", "L > K", "c > a"], "3/T").paths()
+    == ["b b", "L L", "L c"]
+  expect trace_of(["T > T", "c > a"], ["T > b"], "3/b").paths() == ["T T", "T c"]
+
+  // A major with no row takes only its category's own, and so does a category going forward.
+  expect trace_of(same, ["c > K", "T > a"], "3/b").paths() == ["c c"]
+  expect trace_of(["K > c", "a > T"], same, "1/K").paths() == ["c c"]
+}

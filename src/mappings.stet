@@ -44,7 +44,12 @@ pub data Step { relation: Relation, to: Subject }
 pub type Direction = forward | backward
 
 // A mapping for one degree level, read in one direction, which leads from one edition to another.
-pub type Mapping { pub readonly from: Text, pub readonly to: Text, rows: Map<Subject, List<Step>> }
+pub type Mapping {
+  pub readonly from: Text,
+  pub readonly to: Text,
+  pub readonly direction: Direction,
+  rows: Map<Subject, List<Step>>,
+}
   // A row never leads to another degree level, or to an edition other than the mapping's.
   claim every subject, steps in @rows {
     every step in steps { step.to.edition == @to and step.to.level == subject.level }
@@ -71,7 +76,7 @@ pub fn Mapping.new(
     :backward => (source.to, source.from)
   }
 
-  var mapping = Mapping { from, to, rows: Map() }
+  var mapping = Mapping { from, to, direction, rows: Map() }
   for (earlier, later) in links {
     invariant mapping.from == source.start(direction) and mapping.to == source.end(direction)
     invariant every one: Subject {
@@ -101,9 +106,12 @@ pub spec fn Mapping.is_loaded_from(
   direction: Direction,
 ) -> Bool {
   opaque
-  @from == source.start(direction) and @to == source.end(direction) and every from: Subject {
-    every to: Subject { @leads(from, to) == source.joins(level, direction, from, to) }
-  }
+  @from == source.start(direction)
+    and @to == source.end(direction)
+    and @direction == direction
+    and every from: Subject {
+      every to: Subject { @leads(from, to) == source.joins(level, direction, from, to) }
+    }
 }
 
 pub spec fn Mapping.leads(self, from: Subject, to: Subject) -> Bool {

@@ -116,6 +116,10 @@ fn model_lineage(source: CatalogSource, name: Str, level: Level, code: Str) -> L
   path_up(found.subjects, code)
 }
 
+fn is_earlier(one: Str, other: Str) -> Bool {
+  edition_names.first_where(name => name == one or name == other) == one
+}
+
 fn reversed(mapping: MappingSource) -> MappingSource {
   rows = mapping.rows.map(row => Row { from: row.to, to: row.from })
   MappingSource { from: mapping.to, to: mapping.from, levels: mapping.levels, rows }
@@ -156,12 +160,16 @@ fn model_paths(source: CatalogSource, route: [MappingSource], subject: Subject) 
   var next = successors(mapping, code)
   has_own_row = not next.is_empty()
   if not has_own_row {
-    // With no row of its own, it's whatever its category and the subjects inside it became.
     category = model_lineage(source, mapping.from, level, code)
         .first_where(each => not successors(mapping, each).is_empty())
       else return [Ending { end: subject, lost_to: mapping.to, is_exact: false }]
+    next = successors(mapping, category)
+  }
+
+  // With no row of its own, or going backward, it also follows the subjects inside it.
+  if not has_own_row or is_earlier(mapping.to, mapping.from) {
     inside = all_codes.filter(each => model_lineage(source, mapping.from, level, each).has(code))
-    next = successors(mapping, category) + inside.flat_map(each => successors(mapping, each))
+    next += inside.flat_map(each => successors(mapping, each))
   }
 
   Set.of(next)
@@ -269,8 +277,7 @@ fn model_verdict(posting: PostingSource, scored: [Scored]) -> Verdict {
 // Names a link's kind of change from the rows. In these catalogs, a subject's name is its code.
 fn model_relation(source: CatalogSource, link: Link) -> Relation {
   (start, end) = (link.member else link.category else link.from, link.to)
-  is_forward = edition_names.find_where(name => name == start.edition or name == end.edition)
-    == edition_names.find(start.edition)
+  is_forward = is_earlier(start.edition, end.edition)
   (earlier, later) = if is_forward { (start, end) } else { (end, start) }
   mapping = source.mappings.first_where(each => {
     each.from == earlier.edition and each.to == later.edition and each.levels.has(start.level)

@@ -150,6 +150,7 @@ proof fn one_mapping_leads_by_a_members_row(
   prove every step in route[0].steps_from(member) {
     links.is_empty() or links.has(Link {
       from: degree,
+      has_own_row: false,
       category: none,
       member,
       relation: step.relation,

@@ -104,7 +104,8 @@ fn link_lines(editions: Editions, link: Link) -> List<Text> {
   change = "{link.relation.words} {label(editions, link.to)}"
   if link.member is some(inside) {
     member = label(editions, inside)
-    return ["{from} has no row of its own, and includes {member}", "{member} {change}"]
+    includes = if link.has_own_row { "includes" } else { "has no row of its own, and includes" }
+    return ["{from} {includes} {member}", "{member} {change}"]
   }
 
   category = label(editions, link.category else return ["{from} {change}"])
