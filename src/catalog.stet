@@ -3,6 +3,7 @@ part proofs/catalog
 
 import json { Json }
 import ./editions { EditionSource, Editions }
+import ./forks { Exits, exits_toward, is_only_route }
 import ./mappings { Direction, Mapping, MappingSource }
 import ./paths { Journey, Legs, are_shortest, is_for, is_path, shortest_paths }
 import ./subjects { Level }
@@ -27,7 +28,12 @@ pub CatalogError is Shown {
 // The mappings to apply, in order. They all go forward in time, or they all go backward.
 pub type Route = List<Frozen<Mapping>>
 
-pub type Catalog { pub readonly editions: Editions, routes: Routes, networks: Networks }
+pub type Catalog {
+  pub readonly editions: Editions,
+  routes: Routes,
+  networks: Networks,
+  forks: Forks,
+}
   // Each route ends in the edition that it's kept under.
   claim every journey, found in @routes { all_arrive(journey, found) }
 
@@ -35,6 +41,9 @@ type Routes = Map<Journey, List<Route>>
 
 // All of the mappings for each degree level, read in each direction.
 type Networks = Map<(Level, Direction), List<Frozen<Mapping>>>
+
+// The journeys that have more than one route, of any length, and the direction that those go in.
+type Forks = Set<(Journey, Direction)>
 
 // One of the office's mappings, for one degree level.
 type Bridge { forward: Frozen<Mapping>, backward: Frozen<Mapping> }
@@ -71,7 +80,9 @@ pub fn Catalog.new(source: CatalogSource) -> Catalog {
     routes_are_real(source.mappings, journey, found)
   }
 
-  Catalog { editions, routes, networks: build_networks(source.mappings, bridges) }
+  networks = build_networks(source.mappings, bridges)
+  forked = find_forks(routes, networks)
+  Catalog { editions, routes, networks, forks: forked }
 }
 
 // Adds the routes from an edition to itself and to each later one, and the routes back.
@@ -167,6 +178,27 @@ fn build_networks(sources: [MappingSource], bridges: Map<Journey, Bridge>) -> Ne
   }
 
   networks
+}
+
+fn find_forks(routes: Routes, networks: Networks) -> Forks {
+  var forked = Forks()
+  var toward = Map<(Level, Direction, Text), Exits>()
+  for journey, found in routes {
+    for direction in Direction.all {
+      exits = toward.get_or_insert_by((journey.level, direction, journey.to), () => {
+        exits_toward(networks[(journey.level, direction)], journey.to)
+      })
+
+      if not is_only_route(exits, journey, found[0]) { forked.add((journey, direction)) }
+    }
+  }
+
+  forked
+}
+
+// Whether more than one route, of any length, makes the journey in this direction.
+pub fn Catalog.has_fork(self, journey: Journey, direction: Direction) -> Bool {
+  @forks.has((journey, direction))
 }
 
 pub fn Catalog.mappings_for(self, level: Level, direction: Direction) -> [Frozen<Mapping>] {

@@ -1,6 +1,6 @@
 import ./editions { Levels }
 import ./mappings { MappingError }
-import ./samples { edition, mapping }
+import ./samples { codes, edition, mapping }
 import ./subjects { Subject }
 
 // Each pair is written as in "AB", for a mapping from edition A to edition B.
@@ -33,6 +33,23 @@ test "a route never turns around, or uses another level's mappings" {
   expect routes("AC BC", "A", "B").is_empty()
   expect routes("AB AC", "B", "C").is_empty()
   expect routes("AB", "A", "B", :master).is_empty()
+}
+
+fn route_count(pairs: [Text], from: Str, to: Str) -> Int {
+  if from == to { return 1 }
+  pairs.filter(pair => pair[..1] == from).sum(pair => route_count(pairs, pair[1..], to))
+}
+
+test "a journey has a fork exactly when it has several routes, whichever mappings there are" {
+  pairs = codes("AB AC AD BC BD CD").filter(_ => each(false, true))
+  catalog = catalog_with(pairs.join(" "))
+  for from in codes("A B C D") {
+    for to in codes("A B C D") {
+      journey = Journey { level: :bachelor, from, to }
+      expect catalog.has_fork(journey, :forward) == (route_count(pairs, from, to) > 1)
+      expect catalog.has_fork(journey, :backward) == (route_count(pairs, to, from) > 1)
+    }
+  }
 }
 
 test "mappings that repeat or go in a circle are refused" {

@@ -82,17 +82,20 @@ fn all_branches(catalog: Catalog, majors: Majors, degree: Subject) -> List<Branc
   claim every branch in result { is_followed_branch(catalog, majors, degree, branch) }
   claim covers_all(catalog, majors, degree, result)
 
-  routes = routes_to(catalog, majors, degree)
-  if routes.is_empty() { return [] }
+  journey = journey_to(majors, degree)
+  routes = catalog.routes_for(journey)
   var branches = branches_along_each(catalog.editions, routes, majors, degree)
 
   // Only a subject's own row is exact enough to overrule a longer route.
-  if not routes.all(route => follows_own_rows(route, degree)) {
+  if catalog.has_fork(journey, :forward)
+      and not routes.all(route => follows_own_rows(route, degree)) {
     add_unshown(edit branches, branches_across(catalog, :forward, majors, degree))
   }
 
   // Going backward, not even that is, since a row needn't name all that was merged into a subject.
-  add_unshown(edit branches, branches_across(catalog, :backward, majors, degree))
+  if catalog.has_fork(journey, :backward) {
+    add_unshown(edit branches, branches_across(catalog, :backward, majors, degree))
+  }
 
   prove every way: Way {
     if is_also_followed(catalog, majors, degree, way) {
@@ -153,7 +156,11 @@ fn unfollowed(degree: Subject, take finding: Finding) -> Assessment {
 }
 
 pub fn routes_to(catalog: Catalog, majors: Majors, degree: Subject) -> [List<Frozen<Mapping>>] {
-  catalog.routes_for(Journey { level: degree.level, from: degree.edition, to: majors.edition })
+  catalog.routes_for(journey_to(majors, degree))
+}
+
+fn journey_to(majors: Majors, degree: Subject) -> Journey {
+  Journey { level: degree.level, from: degree.edition, to: majors.edition }
 }
 
 // Returns the branches of every route that goes in this direction, whatever its length.

@@ -33,9 +33,7 @@ pub fn follow_every_route(
   }
 
   // A missing row loses nothing in a mapping that isn't on the way.
-  on_the_way = editions_leading_to(mappings, to)
-  useful = mappings.filter(mapping => on_the_way.has(mapping.to))
-  prove are_useful(mappings, on_the_way, useful)
+  useful = mappings_toward(mappings, to)
   var trace = explore(editions, useful, start)
 
   prove every way: Way {
@@ -45,7 +43,6 @@ pub fn follow_every_route(
       }
     }
   } by {
-    a_route_has_only_useful_mappings(mappings, on_the_way, useful, start.edition, way.route, to)
     a_finished_search_misses_nothing(editions, useful, trace, start, way.route, to)
   }
 
@@ -62,6 +59,32 @@ pub fn follow_every_route(
 
   trace.reached.retain((end, _) => end.edition == to)
   trace
+}
+
+// Returns the mappings that lead to `to`, or to an edition that has a route there.
+pub fn mappings_toward(mappings: [Frozen<Mapping>], to: Text) -> List<Frozen<Mapping>> {
+  claim every mapping in result {
+    is_among(mappings, mapping) and is_connected(mappings, mapping.to, to)
+  }
+
+  claim every from: Text {
+    every way: Way {
+      if connects(mappings, from, way.route, to) { connects(result, from, way.route, to) }
+    }
+  }
+
+  on_the_way = editions_leading_to(mappings, to)
+  useful = mappings.filter(mapping => on_the_way.has(mapping.to))
+  prove are_useful(mappings, on_the_way, useful)
+  prove every from: Text {
+    every way: Way {
+      if connects(mappings, from, way.route, to) { connects(useful, from, way.route, to) }
+    }
+  } by {
+    a_route_has_only_useful_mappings(mappings, on_the_way, useful, from, way.route, to)
+  }
+
+  useful
 }
 
 // The result includes `to` itself.

@@ -1,0 +1,29 @@
+// Tells whether a route is the only one between two editions, so that no degree has to be searched
+// for along others that don't exist.
+import ./mappings { Mapping }
+import ./network { mappings_toward }
+import ./paths { Journey }
+
+// For each edition, the mappings that lead out of it on the way to one destination.
+pub type Exits = Map<Text, List<Frozen<Mapping>>>
+
+pub fn exits_toward(mappings: [Frozen<Mapping>], to: Text) -> Exits {
+  mappings_toward(mappings, to).group_by(mapping => mapping.from)
+}
+
+// Whether none of the exits toward the journey's end turns off the route.
+pub fn is_only_route(exits: Exits, journey: Journey, route: [Frozen<Mapping>]) -> Bool {
+  var edition: Str = journey.from
+  for mapping in route {
+    if edition == journey.to { return false }
+    found = exits.get(edition) else return true
+    if not found.all(exit => is_same_leg(exit, mapping)) { return false }
+    edition = mapping.to
+  }
+
+  not exits.has(edition)
+}
+
+pub fn is_same_leg(one: Mapping, other: Mapping) -> Bool {
+  one.from == other.from and one.to == other.to and one.direction == other.direction
+}
