@@ -172,9 +172,9 @@ fn cross(editions: Editions, mapping: Mapping, chains: Map<Subject, List<Link>>)
 
   var reached = Map<Subject, List<Link>>(), dead_ends = List<DeadEnd>()
   for subject, chain in chains {
-    links = links_from(editions, mapping, subject)
-    if links.is_empty() {
+    links = new_links(editions, mapping, subject, reached) else {
       dead_ends.push(DeadEnd { chain, subject, edition: mapping.to })
+      continue
     }
 
     for link in links {
@@ -203,14 +203,27 @@ spec fn is_extended(
 // Applies the subject's own row, or else that of the nearest of its categories that has one. That
 // category's row doesn't speak for what left it, so the rows of the subject's members apply too.
 // Going backward they always do, since a row that leads to a category is only one of its origins.
-pub fn links_from(editions: Editions, mapping: Mapping, subject: Subject) -> List<Link> {
-  claim result == links_of(editions, mapping, subject)
+// Returns none if the subject is lost. Hundreds of majors can share one long row, so no link is
+// built to a subject that's already in `reached`.
+pub fn new_links(
+  editions: Editions,
+  mapping: Mapping,
+  subject: Subject,
+  reached: Map<Subject, List<Link>>,
+) -> List<Link>? {
+  spec all_links = links_of(editions, mapping, subject)
+  claim (result is none) == all_links.is_empty()
+  claim if result is some(found) { found == all_links.filter(link => not reached.has(link.to)) }
 
-  lineage = editions.lineage(subject)
-  holder = lineage.first_where(each => not mapping.steps_from(each).is_empty()) else return []
-  has_own_row = holder == subject
-  category: Subject? = if has_own_row { none } else { holder }
-  links = mapping.steps_from(holder).map(step => {
+  has_own_row = not mapping.steps_from(subject).is_empty()
+  category: Subject? = if has_own_row {
+    none
+  } else {
+    try editions.lineage(subject).first_where(each => not mapping.steps_from(each).is_empty())
+  }
+
+  links = mapping.steps_from(category else subject).filter_map(step => {
+    if reached.has(step.to) { return none }
     Link {
       from: subject,
       has_own_row,
@@ -223,7 +236,8 @@ pub fn links_from(editions: Editions, mapping: Mapping, subject: Subject) -> Lis
 
   if has_own_row and mapping.direction is :forward { return links }
   links + editions.members_of(subject).flat_map(member => {
-    mapping.steps_from(member).map(step => {
+    mapping.steps_from(member).filter_map(step => {
+      if reached.has(step.to) { return none }
       Link {
         from: subject,
         has_own_row,

@@ -3,7 +3,7 @@
 part proofs/network
 
 import ./chains {
-  DeadEnd, Link, Trace, is_chain, is_dead_end, is_lost_at, leads_to, links_from, links_of,
+  DeadEnd, Link, Trace, is_chain, is_dead_end, is_lost_at, leads_to, links_of, new_links,
 }
 import ./editions { Editions }
 import ./mappings { Mapping }
@@ -180,9 +180,9 @@ fn advance(
   claim is_crossed(editions, trace, mapping, subject)
   claim is_advanced(editions, mapping, subject, old trace, trace)
 
-  links = links_from(editions, mapping, subject)
-  if links.is_empty() {
+  links = new_links(editions, mapping, subject, trace.reached) else {
     trace.dead_ends.push(DeadEnd { chain: trace.reached[subject], subject, edition: mapping.to })
+    return []
   }
 
   var added = List<Subject>()

@@ -102,5 +102,19 @@ def check_twelve_editions():
             check(title, source, f"{start}/{code}", end, NEEDS_RULING)
 
 
+def check_one_route():
+    """With no longer route to search, going backward should cost no more than going forward."""
+    editions = "ABCDEFGHIJKL"
+    source = catalog(editions, 10, [(*pair, unchanged(range(10))) for pair in zip(editions, editions[1:])])
+    times = collections.defaultdict(list)
+    for start, end in ["AL", "LA"] * 5:
+        majors = {"level": "bachelor", "edition": end, "accept": ["08"]}
+        times[start].append(run("one route", source, f"{start}/1", majors, students=20, postings=1000))
+    forward, backward = min(times["A"]), min(times["L"])
+    print(f"one route: {forward:.2f} s forward, and {backward:.2f} s backward")
+    assert backward < 1.6 * forward, "one route: going backward is much slower"
+
+
 check_twelve_editions()
 check_lost_category()
+check_one_route()
