@@ -3,9 +3,16 @@ part proofs/catalog
 
 import json { Json }
 import ./editions { EditionSource, Editions }
-import ./forks { Exits, exits_toward, is_only_route }
+import ./forks {
+  Exits, another_route_would_turn_off, are_exits, exits_toward, has_no_other, is_only_route,
+  shares_mappings,
+}
 import ./mappings { Direction, Mapping, MappingSource }
-import ./paths { Journey, Legs, are_shortest, is_for, is_path, shortest_paths }
+import ./network { Way, connects }
+import ./paths {
+  Journey, Legs, are_onward, are_shortest, has_no_circle, is_for, is_mapped, is_path,
+  shortest_paths,
+}
 import ./subjects { Level }
 
 pub data CatalogSource { editions: List<EditionSource>, mappings: List<MappingSource> = [] }
@@ -36,6 +43,7 @@ pub type Catalog {
 }
   // Each route ends in the edition that it's kept under.
   claim every journey, found in @routes { all_arrive(journey, found) }
+  claim has_every_fork(@routes, @networks, @forks)
 
 type Routes = Map<Journey, List<Route>>
 
@@ -55,6 +63,7 @@ pub fn Catalog.new(source: CatalogSource) -> Catalog {
   bridges = build_bridges(editions, source.mappings)
   var routes = Routes()
   for at, edition in source.editions {
+    invariant are_made_of(bridges, routes)
     invariant every earlier in source.editions[..at] {
       every level in earlier.levels {
         has_routes_from(source.mappings, routes, level, earlier.edition)
@@ -62,6 +71,7 @@ pub fn Catalog.new(source: CatalogSource) -> Catalog {
     }
 
     for done, level in edition.levels {
+      invariant are_made_of(bridges, routes)
       invariant every earlier in source.editions[..at] {
         every other in earlier.levels {
           has_routes_from(source.mappings, routes, other, earlier.edition)
@@ -81,6 +91,7 @@ pub fn Catalog.new(source: CatalogSource) -> Catalog {
   }
 
   networks = build_networks(source.mappings, bridges)
+  proof routes_share_the_networks_mappings(bridges, routes, networks)
   forked = find_forks(routes, networks)
   Catalog { editions, routes, networks, forks: forked }
 }
@@ -95,7 +106,9 @@ fn add_routes(
 ) {
   proved require are_bridges(sources, bridges)
   proved require every journey, found in routes { are_routes(sources, journey, found) }
+  proved require are_made_of(bridges, routes)
 
+  claim are_made_of(bridges, routes)
   claim every journey, found in routes { are_routes(sources, journey, found) }
   claim every journey, _ in old routes { routes.has(journey) }
   claim if succeeds { has_routes_from(sources, routes, level, from) }
@@ -105,6 +118,7 @@ fn add_routes(
   }
 
   for to, paths in shortest {
+    invariant are_made_of(bridges, routes)
     invariant every journey, found in routes { are_routes(sources, journey, found) }
     invariant every end, _ in shortest {
       _rest.has(end)
@@ -126,6 +140,10 @@ fn route_along(bridges: Map<Journey, Bridge>, legs: [Journey], direction: Direct
     if are_bridges(sources, bridges) { applies(sources, legs, direction, result) }
   }
 
+  claim every level: Level {
+    if legs.all(leg => leg.level == level) { are_from(bridges, level, result) }
+  }
+
   match direction {
     :forward => legs.map(leg => bridges[leg].forward)
     :backward => legs.reversed().map(leg => bridges[leg].backward)
@@ -133,7 +151,7 @@ fn route_along(bridges: Map<Journey, Bridge>, legs: [Journey], direction: Direct
 }
 
 fn build_bridges(editions: Editions, sources: [MappingSource]) -> Map<Journey, Bridge> {
-  claim if succeeds { are_bridges(sources, result) }
+  claim if succeeds { are_bridges(sources, result) and are_labeled(result) }
   claim if succeeds {
     every source in sources {
       every level in source.levels { source.is_valid(editions, level) }
@@ -159,6 +177,7 @@ fn build_networks(sources: [MappingSource], bridges: Map<Journey, Bridge>) -> Ne
   proved require are_bridges(sources, bridges)
 
   claim are_networks(sources, result)
+  claim every key, mappings in result { are_from(bridges, key.0, mappings) }
 
   var networks = Networks()
   for at, level in Level.all {
@@ -167,6 +186,7 @@ fn build_networks(sources: [MappingSource], bridges: Map<Journey, Bridge>) -> Ne
     }
 
     invariant every key, mappings in networks { are_mappings(sources, key.0, key.1, mappings) }
+    invariant every key, mappings in networks { are_from(bridges, key.0, mappings) }
 
     found = sources
       .filter(source => source.levels.has(level))
@@ -181,15 +201,40 @@ fn build_networks(sources: [MappingSource], bridges: Map<Journey, Bridge>) -> Ne
 }
 
 fn find_forks(routes: Routes, networks: Networks) -> Forks {
+  proved require all_share_mappings(routes, networks)
+
+  claim has_every_fork(routes, networks, result)
+
   var forked = Forks()
   var toward = Map<(Level, Direction, Text), Exits>()
   for journey, found in routes {
-    for direction in Direction.all {
+    invariant are_all_exits(networks, toward) and all_have_routes(routes, forked)
+    invariant every done, its_routes in routes {
+      every direction: Direction {
+        _rest.has(done)
+          or forked.has((done, direction))
+          or is_unforked(networks, done, direction, its_routes)
+      }
+    }
+
+    spec before = forked
+    for at, direction in Direction.all {
+      invariant are_all_exits(networks, toward) and all_have_routes(routes, forked)
+      invariant every fork in before { forked.has(fork) }
+      invariant every done in Direction.all[..at] {
+        forked.has((journey, done)) or is_unforked(networks, journey, done, found)
+      }
+
+      mappings = networks[(journey.level, direction)]
       exits = toward.get_or_insert_by((journey.level, direction, journey.to), () => {
-        exits_toward(networks[(journey.level, direction)], journey.to)
+        exits_toward(mappings, journey.to)
       })
 
-      if not is_only_route(exits, journey, found[0]) { forked.add((journey, direction)) }
+      if is_only_route(exits, journey, found[0]) {
+        proof another_route_would_turn_off(mappings, exits, journey, found[0])
+      } else {
+        forked.add((journey, direction))
+      }
     }
   }
 
@@ -198,6 +243,12 @@ fn find_forks(routes: Routes, networks: Networks) -> Forks {
 
 // Whether more than one route, of any length, makes the journey in this direction.
 pub fn Catalog.has_fork(self, journey: Journey, direction: Direction) -> Bool {
+  claim if not result and @routes_for(journey).first() is some(route) {
+    has_no_other(@mappings_for(journey.level, direction), journey, route)
+  }
+
+  claim if result { not @routes_for(journey).is_empty() }
+
   @forks.has((journey, direction))
 }
 
@@ -265,7 +316,7 @@ spec fn has_routes_from(
   level: Level,
   from: Text,
 ) -> Bool {
-  every to: Text {
+  has_no_circle(sources, level, from) and every to: Text {
     every legs: Legs {
       if is_path(sources, Journey { level, from, to }, legs) {
         back = Journey { level, from: to, to: from }
@@ -342,7 +393,7 @@ spec fn all_arrive(journey: Journey, routes: [Route]) -> Bool {
   every route in routes { edition_after(journey, route, route.size) == journey.to }
 }
 
-spec fn edition_after(journey: Journey, route: [Frozen<Mapping>], count: Int) -> Text {
+pub spec fn edition_after(journey: Journey, route: [Frozen<Mapping>], count: Int) -> Text {
   if 0 < count <= route.size { route[count - 1].to } else { journey.from }
 }
 
@@ -407,4 +458,32 @@ pub proof fn a_direct_mapping_is_the_route(
   leg = Journey { level, from: mapping.from, to: mapping.to }
   prove has_routes_from(source.mappings, catalog.routes, level, mapping.from)
   no_route_is_missed(source, catalog, journey, direction, [leg])
+}
+
+// No mappings lead backward from an edition to itself, or to one that the office maps it to.
+pub proof fn going_back_never_circles(
+  source: CatalogSource,
+  catalog: Catalog,
+  journey: Journey,
+  way: Way,
+) {
+  require catalog.is_loaded_from(source)
+  require catalog.editions.has_edition(journey.from, journey.level)
+  require journey.from == journey.to or is_mapped(source.mappings, journey)
+
+  spec backward = catalog.mappings_for(journey.level, :backward)
+  claim if connects(backward, journey.from, way.route, journey.to) { way.route.is_empty() }
+  claim if is_mapped(source.mappings, journey) { journey.from != journey.to }
+
+  Journey { level, from, to } = journey
+  the_mappings_are_the_offices(source, catalog, level)
+  prove has_routes_from(source.mappings, catalog.routes, level, from)
+  prove every onward: List<Text> {
+    if are_onward(source.mappings, level, from, onward)
+        and connects(backward, from, way.route, to) {
+      way.route.is_empty()
+    }
+  } by {
+    no_route_back_leads_onward(source.mappings, level, backward, onward, from, way.route, to)
+  }
 }

@@ -172,12 +172,20 @@ fn cross(editions: Editions, mapping: Mapping, chains: Map<Subject, List<Link>>)
 
   var reached = Map<Subject, List<Link>>(), dead_ends = List<DeadEnd>()
   for subject, chain in chains {
+    invariant every done, _ in chains {
+      _rest.has(done) or every link in links_of(editions, mapping, done) { reached.has(link.to) }
+    }
+
     links = new_links(editions, mapping, subject, reached) else {
       dead_ends.push(DeadEnd { chain, subject, edition: mapping.to })
       continue
     }
 
-    for link in links {
+    spec before = reached
+    for at, link in links {
+      invariant every end, _ in before { reached.has(end) }
+      invariant every done in links[..at] { reached.has(done.to) }
+
       if not reached.has(link.to) { reached[link.to] = chain + [link] }
     }
   }
@@ -203,6 +211,7 @@ spec fn is_extended(
 // Applies the subject's own row, or else that of the nearest of its categories that has one. That
 // category's row doesn't speak for what left it, so the rows of the subject's members apply too.
 // Going backward they always do, since a row that leads to a category is only one of its origins.
+//
 // Returns none if the subject is lost. Hundreds of majors can share one long row, so no link is
 // built to a subject that's already in `reached`.
 pub fn new_links(
@@ -213,7 +222,11 @@ pub fn new_links(
 ) -> List<Link>? {
   spec all_links = links_of(editions, mapping, subject)
   claim (result is none) == all_links.is_empty()
-  claim if result is some(found) { found == all_links.filter(link => not reached.has(link.to)) }
+  claim if result is some(found) {
+    every link: Link {
+      found.has(link) == (all_links.has(link) and not reached.has(link.to))
+    }
+  }
 
   has_own_row = not mapping.steps_from(subject).is_empty()
   category: Subject? = if has_own_row {
@@ -222,32 +235,48 @@ pub fn new_links(
     try editions.lineage(subject).first_where(each => not mapping.steps_from(each).is_empty())
   }
 
-  links = mapping.steps_from(category else subject).filter_map(step => {
-    if reached.has(step.to) { return none }
-    Link {
-      from: subject,
-      has_own_row,
-      category,
-      member: none,
-      relation: step.relation,
-      to: step.to,
-    }
+  links = new_links_by_row(mapping, subject, has_own_row, category, none, reached)
+  if has_own_row and mapping.direction is :forward { return links }
+  member_links = editions.members_of(subject).flat_map(member => {
+    new_links_by_row(mapping, subject, has_own_row, none, member, reached)
   })
 
-  if has_own_row and mapping.direction is :forward { return links }
-  links + editions.members_of(subject).flat_map(member => {
-    mapping.steps_from(member).filter_map(step => {
-      if reached.has(step.to) { return none }
-      Link {
-        from: subject,
-        has_own_row,
-        category: none,
-        member,
-        relation: step.relation,
-        to: step.to,
-      }
-    })
-  })
+  prove every link in all_links {
+    if link.member is not none and not reached.has(link.to) { member_links.has(link) }
+  } by {
+    prove is_member_link(editions, mapping, subject, link)
+    prove link.member is some(inner) and editions.members_of(subject).has(inner)
+  }
+
+  links + member_links
+}
+
+// Applies the member's row if one is given, or else the category's, or else the subject's own.
+fn new_links_by_row(
+  mapping: Mapping,
+  from: Subject,
+  has_own_row: Bool,
+  category: Subject?,
+  member: Subject?,
+  reached: Map<Subject, List<Link>>,
+) -> List<Link> {
+  claim every link: Link {
+    result.has(link)
+      == (link.from == from
+        and link.has_own_row == has_own_row
+        and link.category == category
+        and link.member == member
+        and mapping.steps_from(member else category else from).has(link.step())
+        and not reached.has(link.to))
+  }
+
+  var links = List<Link>()
+  for Step { relation, to } in mapping.steps_from(member else category else from) {
+    if reached.has(to) { continue }
+    links.push(Link { from, has_own_row, category, member, relation, to })
+  }
+
+  links
 }
 
 // The same rule, for claims. A proof can't suppose that the code above returns.
@@ -327,6 +356,33 @@ spec fn is_member_link(editions: Editions, mapping: Mapping, subject: Subject, l
     and link.category is none
     and editions.lineage_of(member)[1..].has(subject)
     and mapping.steps_from(member).has(link.step())
+}
+
+pub proof fn a_members_origin_is_followed(
+  editions: Editions,
+  mapping: Mapping,
+  subject: Subject,
+  inner: Subject,
+  origin: Subject,
+) {
+  require mapping.direction is :backward and mapping.leads(inner, origin)
+  require inner == subject or editions.lineage_of(inner)[1..].has(subject)
+
+  spec links = links_of(editions, mapping, subject)
+  claim links.is_empty() or links.any(link => link.to == origin)
+
+  has_own_row = not mapping.steps_from(subject).is_empty()
+  member: Subject? = if inner == subject { none } else { inner }
+  prove every step in mapping.steps_from(inner) {
+    links.is_empty() or links.has(Link {
+      from: subject,
+      has_own_row,
+      category: none,
+      member,
+      relation: step.relation,
+      to: step.to,
+    })
+  }
 }
 
 spec fn Link.step(self) -> Step { Step { relation: @relation, to: @to } }

@@ -181,6 +181,20 @@ pub proof fn lineage_is_the_offices(
   }
 }
 
+pub proof fn a_placed_subject_is_loaded(
+  editions: Editions,
+  sources: [EditionSource],
+  subject: Subject,
+  categories: List<Text>,
+) {
+  require editions.is_loaded_from(sources) and is_placed(sources, subject, categories)
+
+  claim editions.has(subject) and editions.has_edition(subject.edition, subject.level)
+  claim every code in categories {
+    editions.lineage_of(subject).has(Subject { ..subject, code })
+  }
+}
+
 pub proof fn members_are_the_offices(
   editions: Editions,
   sources: [EditionSource],

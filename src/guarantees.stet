@@ -45,6 +45,8 @@ pub proof fn an_excluded_major_is_never_accepted(
   require majors.excluded.has(excluded) and catalog.editions.lineage_of(end).has(excluded)
 
   claim assess(catalog, majors, degree).verdict != :eligible
+
+  prove not majors.accepts_all_of(catalog.editions, end)
 }
 
 // It isn't enough that no exclusion was found. The degree has to be shown to be clear of them all.

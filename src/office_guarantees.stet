@@ -1,13 +1,18 @@
 // What the office can rely on, stated about its own editions, rows and lists.
 import ./catalog {
   Catalog, CatalogSource, a_direct_mapping_is_the_route, are_mappings, every_route_is_real,
-  no_route_is_missed, the_mappings_are_the_offices,
+  going_back_never_circles, no_route_is_missed, the_mappings_are_the_offices,
 }
-import ./chains { Link, gets_lost, has_own_rows, is_chain, leads_to, links_of }
+import ./chains {
+  Link, a_members_origin_is_followed, gets_lost, has_own_rows, is_chain, leads_to, links_of,
+}
 import ./degrees {
   a_major_arrives_in_the_lists_edition, assess, became, is_also_followed, is_way_to, routes_to,
 }
-import ./editions { is_nested_in, is_placed, lineage_is_the_offices, members_are_the_offices }
+import ./editions {
+  a_placed_subject_is_loaded, is_nested_in, is_placed, lineage_is_the_offices,
+  members_are_the_offices,
+}
 import ./majors { Majors, MajorsSource }
 import ./mappings { Direction, Mapping, MappingSource }
 import ./network { Way, connects }
@@ -55,20 +60,42 @@ pub proof fn a_majors_own_rows_decide(
   a_direct_mapping_is_the_route(source, catalog, mapping, degree.level, direction)
   prove catalog.editions.has(degree)
   prove every route in routes_to(catalog, majors, degree) {
-    not gets_lost(catalog.editions, route, degree) and every end: Subject {
-      leads_to(catalog.editions, route, degree, end)
-        == mapping.joins(degree.level, direction, degree, end)
+    every end: Subject {
+      if mapping.joins(degree.level, direction, degree, end) {
+        leads_to(catalog.editions, route, degree, end)
+      }
     }
   } by {
-    one_mapping_leads_by_its_rows(catalog, route, mapping, direction, degree, one)
+    one_mapping_leads_by_its_rows(catalog, route, mapping, direction, degree, end)
   }
 
-  // So no longer route is followed.
-  prove every route in routes_to(catalog, majors, degree) {
-    has_own_rows(catalog.editions, route, degree)
-  } by {
-    one_mapping_leads_by_its_rows(catalog, route, mapping, direction, degree, one)
+  if direction is :forward {
+    prove every route in routes_to(catalog, majors, degree) {
+      leads_by_rows_alone(catalog, route, mapping, degree)
+    } by {
+      one_mapping_leads_by_its_rows(catalog, route, mapping, direction, degree, one)
+    }
+
+    // So no longer route is followed.
+    journey = Journey { level: degree.level, from: mapping.from, to: mapping.to }
+    prove every way: Way { not is_also_followed(catalog, majors, degree, way) } by {
+      going_back_never_circles(source, catalog, journey, way)
+    }
   }
+}
+
+spec fn leads_by_rows_alone(
+  catalog: Catalog,
+  route: [Frozen<Mapping>],
+  mapping: MappingSource,
+  degree: Subject,
+) -> Bool {
+  has_own_rows(catalog.editions, route, degree)
+    and not gets_lost(catalog.editions, route, degree)
+    and every end: Subject {
+      leads_to(catalog.editions, route, degree, end)
+        == mapping.joins(degree.level, :forward, degree, end)
+    }
 }
 
 proof fn one_mapping_leads_by_its_rows(
@@ -82,17 +109,17 @@ proof fn one_mapping_leads_by_its_rows(
   require route.size == 1 and route[0].is_loaded_from(mapping, degree.level, direction)
   require mapping.joins(degree.level, direction, degree, one)
 
-  claim has_own_rows(catalog.editions, route, degree)
-  claim not gets_lost(catalog.editions, route, degree)
-  claim every end: Subject {
-    leads_to(catalog.editions, route, degree, end)
-      == mapping.joins(degree.level, direction, degree, end)
-  }
+  claim leads_to(catalog.editions, route, degree, one)
+  claim if direction is :forward { leads_by_rows_alone(catalog, route, mapping, degree) }
 
   prove route[0].leads(degree, one)
-  prove every end: Subject {
-    links_of(catalog.editions, route[0], degree).any(link => link.to == end)
-      == route[0].leads(degree, end)
+
+  links = links_of(catalog.editions, route[0], degree)
+  prove links.any(link => link.to == one)
+  prove if direction is :forward {
+    every end: Subject {
+      links.any(link => link.to == end) == route[0].leads(degree, end)
+    }
   }
 }
 
@@ -255,13 +282,17 @@ proof fn rows_make_a_route(
   }
 }
 
+// Whether `inner` is `subject`, or the office nested it there.
+spec fn is_part_of(source: CatalogSource, inner: Subject, subject: Subject) -> Bool {
+  inner.edition == subject.edition
+    and inner.level == subject.level
+    and (inner == subject or is_nested_in(source.editions, inner, subject.code))
+}
+
 // Whether a row leads from `origin` to `subject`, or to anything that the office nested in it.
 spec fn came_from(source: CatalogSource, subject: Subject, origin: Subject) -> Bool {
   any holder: Subject {
-    has_row(source, :backward, holder, origin)
-      and holder.edition == subject.edition
-      and holder.level == subject.level
-      and (holder == subject or is_nested_in(source.editions, holder, subject.code))
+    has_row(source, :backward, holder, origin) and is_part_of(source, holder, subject)
   }
 }
 
@@ -293,6 +324,85 @@ pub proof fn no_recorded_origin_is_overlooked(
   spec verdict = assess(catalog, majors, degree).verdict
   claim if verdict == :eligible { majors.accepts_all_of(catalog.editions, origin) }
   claim if verdict == :ineligible { majors.rejects(catalog.editions, origin) }
+
+  origins_make_a_route(source, catalog, degree, later, origin)
+}
+
+// Whether the route leads back from `start` to `origin`, unless it loses a branch on the way.
+spec fn traces_back(catalog: Catalog, start: Subject, way: Way, origin: Subject) -> Bool {
+  connects(catalog.mappings_for(start.level, :backward), start.edition, way.route, origin.edition)
+    and (leads_to(catalog.editions, way.route, start, origin)
+      or gets_lost(catalog.editions, way.route, start))
+}
+
+spec fn can_trace_back(catalog: Catalog, start: Subject, origin: Subject) -> Bool {
+  any way: Way { traces_back(catalog, start, way, origin) }
+}
+
+proof fn origins_make_a_route(
+  source: CatalogSource,
+  catalog: Catalog,
+  start: Subject,
+  later: [Subject],
+  origin: Subject,
+) {
+  spec mappings = catalog.mappings_for(start.level, :backward)
+
+  require catalog.editions.is_loaded_from(source.editions)
+  require are_mappings(source.mappings, start.level, :backward, mappings)
+  require descends_from(source, start, later, origin)
+
+  claim origin.level == start.level and can_trace_back(catalog, start, origin)
+
+  if later.last() is some(last) {
+    origins_make_a_route(source, catalog, start, later[..later.size - 1], last)
+    a_mapping_crosses_to_each_origin(source, catalog, last, origin)
+    prove every way: Way {
+      every mapping in mappings {
+        if traces_back(catalog, start, way, last) and crosses(catalog, mapping, last, origin) {
+          can_trace_back(catalog, start, origin)
+        }
+      }
+    } by {
+      prove traces_back(catalog, start, Way { route: way.route + [mapping] }, origin)
+    }
+  } else {
+    prove traces_back(catalog, start, Way { route: [] }, origin)
+  }
+}
+
+// Whether the mapping takes `subject` to `origin`, or else loses it.
+spec fn crosses(catalog: Catalog, mapping: Mapping, subject: Subject, origin: Subject) -> Bool {
+  links = links_of(catalog.editions, mapping, subject)
+  mapping.from == subject.edition
+    and mapping.to == origin.edition
+    and (links.is_empty() or links.any(link => link.to == origin))
+}
+
+proof fn a_mapping_crosses_to_each_origin(
+  source: CatalogSource,
+  catalog: Catalog,
+  subject: Subject,
+  origin: Subject,
+) {
+  spec mappings = catalog.mappings_for(subject.level, :backward)
+
+  require catalog.editions.is_loaded_from(source.editions)
+  require are_mappings(source.mappings, subject.level, :backward, mappings)
+  require came_from(source, subject, origin)
+
+  claim any mapping in mappings { crosses(catalog, mapping, subject, origin) }
+
+  prove every mapping in mappings {
+    every holder: Subject {
+      if mapping.leads(holder, origin) and is_part_of(source, holder, subject) {
+        crosses(catalog, mapping, subject, origin)
+      }
+    }
+  } by {
+    members_are_the_offices(catalog.editions, source.editions, holder)
+    a_members_origin_is_followed(catalog.editions, mapping, subject, holder, origin)
+  }
 }
 
 // In the list's own edition, a major is eligible if the posting accepts it or one of its
@@ -314,10 +424,16 @@ pub proof fn a_listed_major_is_eligible(
 
   claim assess(catalog, majors, degree).verdict == :eligible
 
+  a_placed_subject_is_loaded(catalog.editions, source.editions, degree, categories)
   prove catalog.editions.lineage_of(degree).has(Subject { ..degree, code })
 
   journey = Journey { level: list.level, from: list.edition, to: list.edition }
   no_route_is_missed(source, catalog, journey, :forward, [])
+  prove every way: Way {
+    if is_also_followed(catalog, majors, degree, way) { way.route.is_empty() }
+  } by {
+    going_back_never_circles(source, catalog, journey, way)
+  }
 }
 
 // A degree is never eligible if a branch ends at a code that the posting excludes, or at one that

@@ -51,6 +51,26 @@ spec fn are_paths(sources: [MappingSource], journey: Journey, paths: [Legs]) -> 
   }
 }
 
+// No mappings lead from `start` back to it, however many are taken.
+pub spec fn has_no_circle(sources: [MappingSource], level: Level, start: Text) -> Bool {
+  opaque
+  any onward: List<Text> { are_onward(sources, level, start, onward) }
+}
+
+// The editions include `start`, and a mapping from one of them leads only to those besides `start`.
+pub spec fn are_onward(
+  sources: [MappingSource],
+  level: Level,
+  start: Text,
+  editions: [Text],
+) -> Bool {
+  editions.has(start) and every source in sources {
+    if source.levels.has(level) and editions.has(source.from) {
+      editions.has(source.to) and source.to != start
+    }
+  }
+}
+
 // Returns all of the shortest paths from `start` to itself and to each later edition.
 pub fn shortest_paths(sources: [MappingSource], level: Level, start: Str) -> Paths {
   claim if succeeds {
@@ -69,6 +89,7 @@ pub fn shortest_paths(sources: [MappingSource], level: Level, start: Str) -> Pat
   }
 
   // None of them leads back to `start`.
+  claim if succeeds { has_no_circle(sources, level, start) }
   claim if succeeds {
     every from, _ in result {
       every legs: Legs {
@@ -117,6 +138,13 @@ pub fn shortest_paths(sources: [MappingSource], level: Level, start: Str) -> Pat
     never_returns(sources, level, start, found, from, legs, start)
   }
 
+  prove every source in sources {
+    if source.levels.has(level) {
+      is_explored(found, start, Journey { level, from: source.from, to: source.to })
+    }
+  }
+
+  prove are_onward(sources, level, start, found.keys())
   found
 }
 
