@@ -159,10 +159,12 @@ A subject is *accepted* if the list takes it by name, through a category or by `
 - The order of questions that have equally many students.
 - The subjects' names, and the kind of change that a link is called, such as "was merged into".
 - The order of the branches, and that a longer route's branch is left out if its end and its finding were already shown.
-- That a posting without `any_major` gets the same output as before there was such a field. The rules above that give its verdicts are proved.
+- That `"any_major": false` gives the same output as leaving it out.
 - The printed text and JSON, the messages and the command.
 - That the program finishes, and doesn't panic. Overflows and indexes that the compiler hasn't proved safe are checked at run time.
 
 The verdicts, the branches' ends, the kinds of change, the rulings and the questions are also compared with an independent model, on random catalogs whose editions and mappings are shared among all four levels. The built program is run on 300,000 students, on 20,000 postings, and on 12 and 30 editions of 1,000 majors with a mapping between every two, which each take a few seconds at most. It also lists the questions for 2,000 students, 3,000 postings and 51,000 rulings.
 
 At that size, where graduates share their majors, `--questions` takes a quarter to a half of the time that printing every decision does. If every student has a degree that nobody else holds and that needs a ruling for every posting, its 6 million questions take up to a fifth longer than the decisions, and with three such degrees each, up to twice as long.
+
+test/speed.py times both kinds of list, for a major and a category, both ways across twelve editions of 700 majors with a mapping between every two. One pairing there takes about a second at most. On such a catalog, many pairings take several times as long going backward as going forward by a subject's own rows, since every route is followed. With only one route, a major takes as long either way.
