@@ -63,23 +63,18 @@ pub fn Catalog.new(source: CatalogSource) -> Catalog {
   bridges = build_bridges(editions, source.mappings)
   var routes = Routes()
   for at, edition in source.editions {
-    invariant are_made_of(bridges, routes)
     invariant every earlier in source.editions[..at] {
       every level in earlier.levels {
         has_routes_from(source.mappings, routes, level, earlier.edition)
       }
     }
 
-    for done, level in edition.levels {
+    for level in edition.levels {
       invariant are_made_of(bridges, routes)
       invariant every earlier in source.editions[..at] {
         every other in earlier.levels {
           has_routes_from(source.mappings, routes, other, earlier.edition)
         }
-      }
-
-      invariant every other in edition.levels[..done] {
-        has_routes_from(source.mappings, routes, other, edition.edition)
       }
 
       add_routes(edit routes, source.mappings, bridges, level, edition.edition)
@@ -476,7 +471,6 @@ pub proof fn going_back_never_circles(
   claim if is_mapped(source.mappings, journey) { journey.from != journey.to }
 
   Journey { level, from, to } = journey
-  the_mappings_are_the_offices(source, catalog, level)
   prove has_routes_from(source.mappings, catalog.routes, level, from)
   prove every onward: List<Text> {
     if are_onward(source.mappings, level, from, onward)

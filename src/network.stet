@@ -75,7 +75,6 @@ pub fn mappings_toward(mappings: [Frozen<Mapping>], to: Text) -> List<Frozen<Map
 
   on_the_way = editions_leading_to(mappings, to)
   useful = mappings.filter(mapping => on_the_way.has(mapping.to))
-  prove are_useful(mappings, on_the_way, useful)
   prove every from: Text {
     every way: Way {
       if connects(mappings, from, way.route, to) { connects(useful, from, way.route, to) }

@@ -453,7 +453,6 @@ pub proof fn an_excluded_code_is_never_accepted(
 
   claim assess(catalog, majors, degree).verdict != :eligible
 
-  a_major_arrives_in_the_lists_edition(catalog, majors, degree, end)
   prove not majors.accepts_all_of(catalog.editions, end)
 }
 

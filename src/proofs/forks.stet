@@ -86,6 +86,8 @@ pub proof fn another_route_would_turn_off(
     }
   } by {
     the_exits_lead_along_the_route(mappings, exits, journey, route, count, way.route, journey.to)
+
+    // The route doesn't meet the journey's end early, so this one can't stop short.
     prove way.route.size == route.size
   }
 }
@@ -109,6 +111,8 @@ proof fn the_exits_lead_along_the_route(
   if taken.last() is some(last) {
     before = taken[..taken.size - 1]
     the_exits_lead_along_the_route(mappings, exits, journey, route, count, before, last.from)
+
+    // There's still an exit here, so it's the route's next mapping.
     prove before.size < count and is_same_leg(last, route[before.size])
   }
 }
