@@ -167,4 +167,4 @@ The verdicts, the branches' ends, the kinds of change, the rulings and the quest
 
 At that size, where graduates share their majors, `--questions` takes a quarter to a half of the time that printing every decision does. If every student has a degree that nobody else holds and that needs a ruling for every posting, its 6 million questions take up to a fifth longer than the decisions, and with three such degrees each, up to twice as long.
 
-test/speed.py times both kinds of list, for a major and a category, both ways across twelve editions of 700 majors with a mapping between every two. One pairing there takes about a second at most. On such a catalog, many pairings take several times as long going backward as going forward by a subject's own rows, since every route is followed. With only one route, a major takes as long either way.
+test/speed.py times both kinds of list, for a major and a category, both ways across twelve editions of 700 majors with a mapping between every two. One pairing there takes about a second at most. On such a catalog, many pairings take about ten times as long going backward as going forward by a subject's own rows, since every route is followed. With only one route, a major takes as long either way.

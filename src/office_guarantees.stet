@@ -6,9 +6,7 @@ import ./catalog {
 import ./chains {
   Link, a_members_origin_is_followed, gets_lost, has_own_rows, is_chain, leads_to, links_of,
 }
-import ./degrees {
-  a_major_arrives_in_the_lists_edition, assess, became, is_also_followed, is_way_to, routes_to,
-}
+import ./degrees { assess, became, is_also_followed, is_way_to, routes_to }
 import ./editions {
   a_placed_subject_is_loaded, is_nested_in, is_placed, lineage_is_the_offices,
   members_are_the_offices,
