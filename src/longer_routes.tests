@@ -1,11 +1,11 @@
 // A degree that lacks a row of its own on a shortest route is followed along every route.
 import json
-import ./catalog { Catalog, CatalogSource }
-import ./degrees { Branch, assess }
+import ./catalog { CatalogSource }
+import ./degrees { Branch, assess_sources }
 import ./editions { EditionSource, SubjectSource }
-import ./majors { Majors, MajorsSource }
+import ./majors { MajorsSource }
 import ./mappings { MappingSource, Row }
-import ./samples { bachelor, codes, edition, example_catalog, mapping }
+import ./samples { accepting, bachelor, edition, example_catalog, mapping }
 import ./subjects { Subject }
 
 // The example's catalog, with the major 自动化 and a mapping straight from 1998 to 2020.
@@ -25,23 +25,17 @@ fn catalog_with_shortcut() -> CatalogSource {
   source
 }
 
-// Returns the verdict, and then a line for each branch.
-fn outline(
-  source: CatalogSource,
-  degree: Str,
-  to: Str,
-  accept: Str,
-  exclude: Str = "",
-) -> List<Text> {
-  catalog = Catalog(source)
-  list = MajorsSource {
-    level: :bachelor,
-    edition: to,
-    accept: codes(accept),
-    exclude: codes(exclude),
-  }
+fn small_catalog(mappings: List<MappingSource>) -> CatalogSource {
+  editions = ["1", "2", "3", "4", "5"].map(name => {
+    EditionSource { ..edition(name, "K K.a K.b L L.c"), levels: [:bachelor, :master] }
+  })
 
-  found = assess(catalog, Majors(catalog.editions, list), bachelor(degree))
+  CatalogSource { editions, mappings }
+}
+
+// Returns the verdict, and then a line for each branch.
+fn outline(source: CatalogSource, degree: Str, list: MajorsSource) -> List<Text> {
+  found = assess_sources(source, list, bachelor(degree))
   [copy found.verdict.name] + found.branches.map(branch => branch_outline(branch))
 }
 
@@ -67,48 +61,40 @@ fn branch_outline(branch: Branch) -> Text {
 }
 
 test "a category's row doesn't let in a major that a longer route excludes" {
-  expect outline(catalog_with_shortcut(), "1998/080602", "2020", accept: "08", exclude: "080801")
+  expect outline(catalog_with_shortcut(), "1998/080602", accepting("2020", "08", exclude: "080801"))
     == ["needs_ruling", "(0806) 2020/0809 accepted", "2012/080801 2020/080801 excluded"]
 }
 
 test "a category's row doesn't turn away a major that a longer route accepts" {
-  expect outline(catalog_with_shortcut(), "1998/080602", "2020", accept: "080801")
+  expect outline(catalog_with_shortcut(), "1998/080602", accepting("2020", "080801"))
     == ["needs_ruling", "(0806) 2020/0809 not listed", "2012/080801 2020/080801 accepted"]
 }
 
 test "routes of different lengths settle a degree if they agree" {
-  expect outline(catalog_with_shortcut(), "1998/080602", "2020", accept: "08")
+  expect outline(catalog_with_shortcut(), "1998/080602", accepting("2020", "08"))
     == ["eligible", "(0806) 2020/0809 accepted", "2012/080801 2020/080801 accepted"]
-  expect outline(catalog_with_shortcut(), "1998/080602", "2020", accept: "07")
+  expect outline(catalog_with_shortcut(), "1998/080602", accepting("2020", "07"))
     == ["ineligible", "(0806) 2020/0809 not listed", "2012/080801 2020/080801 not listed"]
 }
 
 test "a longer route is followed backward too" {
-  expect outline(catalog_with_shortcut(), "2020/080903", "1998", accept: "0806")
+  expect outline(catalog_with_shortcut(), "2020/080903", accepting("1998", "0806"))
     == ["eligible", "(0809) 1998/0806 accepted", "2012/080903 1998/080613W accepted"]
 }
 
 test "a branch that's lost on a longer route needs a ruling" {
-  expect outline(catalog_with_shortcut(), "2020/080910T", "1998", accept: "0806")
+  expect outline(catalog_with_shortcut(), "2020/080910T", accepting("1998", "0806"))
     == ["needs_ruling", "(0809) 1998/0806 accepted", "(0809) 2012/0809 no row to 1998"]
 }
 
 test "a major's own row on the shortest route overrules a longer route" {
-  expect outline(catalog_with_shortcut(), "1998/070702", "2020", accept: "070503")
+  expect outline(catalog_with_shortcut(), "1998/070702", accepting("2020", "070503"))
     == ["eligible", "2020/070503 accepted"]
 }
 
 test "a major that's lost on the shortest route is still followed along a longer one" {
-  expect outline(catalog_with_shortcut(), "1998/080901", "2020", accept: "081201")
+  expect outline(catalog_with_shortcut(), "1998/080901", accepting("2020", "081201"))
     == ["needs_ruling", "no row to 2020", "2012/081201 2020/081201 accepted"]
-}
-
-fn small_catalog(mappings: List<MappingSource>) -> CatalogSource {
-  editions = ["1", "2", "3", "4", "5"].map(name => {
-    EditionSource { ..edition(name, "K K.a K.b L L.c"), levels: [:bachelor, :master] }
-  })
-
-  CatalogSource { editions, mappings }
 }
 
 test "a category's row counts on a chain that merged into another, and isn't shown" {
@@ -118,7 +104,7 @@ test "a category's row counts on a chain that merged into another, and isn't sho
     mapping("2", "3", ["a > a", "b > c"]),
     mapping("3", "4", ["a > a", "c > c"]),
   ])
-  expect outline(source, "1/a", "4", accept: "a")
+  expect outline(source, "1/a", accepting("4", "a"))
     == ["needs_ruling", "2/a 4/a accepted", "2/b 3/c 4/c not listed"]
 }
 
@@ -130,7 +116,7 @@ test "one shortest route without a row is enough, and each keeps its own branche
     mapping("3", "4", ["a > a", "c > c"]),
     mapping("2", "3", ["a > c"]),
   ])
-  expect outline(source, "1/a", "4", accept: "a")
+  expect outline(source, "1/a", accepting("4", "a"))
     == ["needs_ruling", "2/a 4/a accepted", "(K) 3/a 4/a accepted", "2/a 3/c 4/c not listed"]
 }
 
@@ -145,7 +131,7 @@ test "a longer route's branch is left out only if both its end and its finding w
     mapping("3", "5", ["b > c"]),
     mapping("4", "5", ["b > c"]),
   ])
-  expect outline(source, "1/a", "5", accept: "c")
+  expect outline(source, "1/a", accepting("5", "c"))
     == ["needs_ruling", "no row to 5", "3/b 5/c accepted", "no row to 2"]
 }
 
@@ -159,5 +145,5 @@ test "a mapping that's on no route to the posting's edition is ignored" {
     mapping("2", "3", []),  // leads on only for masters
     MappingSource { ..mapping("3", "4", []), levels: [:master] },
   ])
-  expect outline(source, "2/a", "4", accept: "K") == ["eligible", "(K) 4/K accepted"]
+  expect outline(source, "2/a", accepting("4", "K")) == ["eligible", "(K) 4/K accepted"]
 }

@@ -5,7 +5,9 @@ import ./catalog { CatalogSource }
 import ./majors { MajorsSource }
 import ./postings { PostingSource }
 import ./rulings { Ruling }
-import ./samples { bachelor, codes, example_catalog, example_postings, example_students, mapping }
+import ./samples {
+  accepting, any_major_but, bachelor, example_catalog, example_postings, example_students, mapping,
+}
 import ./subjects { Subject }
 import ./verdicts { Verdict }
 
@@ -668,10 +670,6 @@ fn findings(degree: Str, list: MajorsSource) -> List<Text> {
   report(degree, list).map(part => copy (part.cut_last('\n').1 else part))
 }
 
-fn any_major_but(edition: Str, exclude: Str) -> MajorsSource {
-  MajorsSource { level: :bachelor, edition, exclude: codes(exclude), any_major: true }
-}
-
 test "beside an exclusion, a degree that isn't in the catalog goes to the employer" with scenarios {
   degree = each("2020/80903", "2024/080903", "foreign/CS")
   with_example(() => {
@@ -724,10 +722,6 @@ test "any major will do if exclude is empty or left out" with scenarios {
         == ["  bachelor {label}: eligible", "    - {label} is accepted, as any major will do"]
     }
   })
-}
-
-fn accepting(edition: Str, accept: Str, exclude: Str = "") -> MajorsSource {
-  MajorsSource { level: :bachelor, edition, accept: codes(accept), exclude: codes(exclude) }
 }
 
 // The mapping straight from 1998 to 2020 names only one of the majors that were merged into 080902.

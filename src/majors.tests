@@ -1,4 +1,4 @@
-import ./samples { bachelor, codes, edition }
+import ./samples { accepting, any_major_but, bachelor, edition, open_list }
 
 fn sample_editions() -> Editions {
   var source = edition("new", "T T.K T.K.a T.K.b T.L T.L.c")
@@ -6,20 +6,12 @@ fn sample_editions() -> Editions {
   Editions([source, edition("old", "T T.a z")])
 }
 
-fn majors(accept: Str, exclude: Str, any_major: Bool = false) -> Majors {
-  Majors(sample_editions(), MajorsSource {
-    level: :bachelor,
-    edition: "new",
-    accept: codes(accept),
-    exclude: codes(exclude),
-    any_major,
-  })
-}
+fn load(list: MajorsSource) -> Majors { Majors(sample_editions(), list) }
 
 fn subject(code: Str) -> Subject { bachelor("new/{code}") }
 
 fn standing_of(code: Str, accept: Str, exclude: Str = "") -> Standing {
-  majors(accept, exclude).standing(sample_editions(), subject(code))
+  load(accepting("new", accept, exclude)).standing(sample_editions(), subject(code))
 }
 
 test "a major is accepted by name, or through any of its categories" {
@@ -46,30 +38,38 @@ test "a category is in doubt if the list covers only part of it" {
 }
 
 test "the same code in another edition or at another level isn't listed" {
-  list = majors("T a", "")
+  list = load(accepting("new", "T a"))
   for other in [bachelor("old/a"), bachelor("old/T"), Subject { ..subject("a"), level: :master }] {
     expect list.standing(sample_editions(), other) == :not_listed
   }
 }
 
 test "a list that's empty, mistyped or at odds with itself is refused" {
-  expect majors("", "a") fails MajorsError.nothing_accepted(:bachelor)
-  expect majors("z", "") fails MajorsError.unknown_subject(Subject { code: "z", .. })
-  expect majors("T", "z") fails MajorsError.unknown_subject(Subject { code: "z", .. })
-  expect majors("a b", "b") fails MajorsError.listed_both_ways(Subject { code: "b", .. })
+  expect load(accepting("new", "", "a")) fails MajorsError.nothing_accepted(:bachelor)
+  expect load(accepting("new", "z")) fails MajorsError.unknown_subject(Subject { code: "z", .. })
+  expect load(accepting("new", "T", "z")) fails MajorsError.unknown_subject(Subject {
+    code: "z",
+    ..,
+  })
+
+  expect load(accepting("new", "a b", "b")) fails MajorsError.listed_both_ways(Subject {
+    code: "b",
+    ..,
+  })
 }
 
 test "a list that takes any major has no code to accept, and no mistyped exclusion" {
-  expect majors("", "", any_major: true).any_major
-  expect majors("a", "", any_major: true) fails MajorsError.codes_with_any_major(:bachelor)
-  expect majors("", "z", any_major: true) fails MajorsError.unknown_subject(Subject {
+  expect load(open_list("new")).any_major
+  both = MajorsSource { ..accepting("new", "a"), any_major: true }
+  expect load(both) fails MajorsError.codes_with_any_major(:bachelor)
+  expect load(any_major_but("new", "z")) fails MajorsError.unknown_subject(Subject {
     code: "z",
     ..,
   })
 }
 
 test "an exclusion beats any_major" {
-  list = majors("", "K", any_major: true)
+  list = load(any_major_but("new", "K"))
   expect list.standing(sample_editions(), subject("c")) == :not_excluded
   expect list.standing(sample_editions(), subject(each("K", "a"))) == :excluded(subject("K"))
   expect list.standing(sample_editions(), subject("T")) == :partly_excluded(subject("K"))

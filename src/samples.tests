@@ -1,12 +1,20 @@
-// The example files, and short ways to write test data for bachelor's degrees.
+// The example files, and short ways to write test data. It's for bachelors unless it says
+// otherwise.
 import ./editions { EditionSource, SubjectSource }
+import ./majors { MajorsSource }
 import ./mappings { MappingSource, Row }
-import ./subjects { Subject }
+import ./subjects { Level, Subject }
 
 // Reads "2012/a".
 pub fn bachelor(text: Str) -> Subject {
   (edition, some(code)) = text.cut('/') else panic("a sample subject has a slash")
   Subject { edition, level: :bachelor, code }
+}
+
+// Reads "master:2022/a". Without a level, it's a bachelor's.
+pub fn sample_degree(text: Str) -> Subject {
+  (level, some(rest)) = text.cut(':') else return bachelor(text)
+  Subject { ..bachelor(rest), level: Level.from_name(level) else panic("it's a level") }
 }
 
 pub fn codes(text: Str) -> List<Text> { text.words().map(word => copy word) }
@@ -36,6 +44,21 @@ fn row(text: Str) -> Row {
   (from, some(to)) = text.cut('>') else panic("a sample row has a >")
   Row { from: codes(from), to: codes(to) }
 }
+
+pub fn accepting(edition_name: Str, accept: Str, exclude: Str = "") -> MajorsSource {
+  MajorsSource {
+    level: :bachelor,
+    edition: edition_name,
+    accept: codes(accept),
+    exclude: codes(exclude),
+  }
+}
+
+pub fn any_major_but(edition_name: Str, exclude: Str) -> MajorsSource {
+  MajorsSource { ..accepting(edition_name, "", exclude), any_major: true }
+}
+
+pub fn open_list(edition_name: Str) -> MajorsSource { any_major_but(edition_name, "") }
 
 pub const example_catalog: [u8] = embed "../example/catalog.json"
 pub const example_postings: [u8] = embed "../example/postings.json"
