@@ -5,8 +5,7 @@ import ./degrees { Branch, assess_sources }
 import ./editions { EditionSource, SubjectSource }
 import ./majors { MajorsSource }
 import ./mappings { MappingSource, Row }
-import ./samples { accepting, bachelor, edition, example_catalog, mapping }
-import ./subjects { Subject }
+import ./samples { accepting, bachelor, degree_text, edition, example_catalog, mapping }
 
 // The example's catalog, with the major 自动化 and a mapping straight from 1998 to 2020.
 fn catalog_with_shortcut() -> CatalogSource {
@@ -39,14 +38,12 @@ fn outline(source: CatalogSource, degree: Str, list: MajorsSource) -> List<Text>
   [copy found.verdict.name] + found.branches.map(branch => branch_outline(branch))
 }
 
-fn short(subject: Subject) -> Text { "{subject.edition}/{subject.code}" }
-
 // Lists where each link leads, after the code whose row it borrowed, and then the finding.
 fn branch_outline(branch: Branch) -> Text {
   var words = List<Text>()
   for link in branch.chain {
     if (link.category else link.member) is some(holder) { words.push("({holder.code})") }
-    words.push(short(link.to))
+    words.push(degree_text(link.to))
   }
 
   words.push(match branch.finding {

@@ -6,9 +6,9 @@ import ./majors { MajorsSource }
 import ./postings { PostingSource }
 import ./rulings { Ruling }
 import ./samples {
-  accepting, any_major_but, bachelor, example_catalog, example_postings, example_students, mapping,
+  accepting, any_major_but, bachelor, example_catalog, example_postings, example_students, grant,
+  mapping, refuse,
 }
-import ./subjects { Subject }
 import ./verdicts { Verdict }
 
 fn with_example(scene: fn()) {
@@ -281,18 +281,6 @@ fn with_ten_students(scene: fn()) {
   })
 }
 
-fn grant(posting: Str, degree: Str) -> Ruling {
-  Ruling { posting, degree: bachelor(degree), answer: :granted }
-}
-
-fn refuse(posting: Str, degree: Str) -> Ruling {
-  Ruling { ..grant(posting, degree), answer: :refused }
-}
-
-fn for_master(ruling: Ruling) -> Ruling {
-  Ruling { ..ruling, degree: Subject { ..ruling.degree, level: :master } }
-}
-
 fn run_with_rulings(rulings: List<Ruling>, options: Str) -> CommandResult {
   write_file("r", json.encode(rulings))
   run_command("c p s --rulings r {options}")
@@ -374,9 +362,8 @@ test "a ruling is for one posting and one level" with scenarios {
     expect outcome(rulings, "S8", "P2") == ["needs the employer's ruling"]
     expect outcome(rulings, "S8", "P3")[0] == "ineligible"
     expect outcome(rulings, "S10", "P3")[0] == "needs the employer's ruling"
-    expect outcome(rulings + [for_master(grant("P3", "foreign/CS"))], "S10", "P3")[0] == "eligible"
-    expect outcome(rulings + [for_master(refuse("P3", "foreign/CS"))], "S10", "P3")[0]
-      == "ineligible"
+    expect outcome(rulings + [grant("P3", "master:foreign/CS")], "S10", "P3")[0] == "eligible"
+    expect outcome(rulings + [refuse("P3", "master:foreign/CS")], "S10", "P3")[0] == "ineligible"
   })
 }
 
@@ -403,7 +390,7 @@ test "a mistake in the rulings stops the run, whichever pairing is chosen" with 
       (first, "an earlier entry is for the same posting, degree and student, if any"),
       (Ruling { ..first, posting: "P9" }, "no posting has the id P9"),
       (Ruling { ..first, student: "S99" }, "no student has the id S99"),
-      (for_master(grant("P1", "foreign/CS")), "posting P1 lists no master majors"),
+      (grant("P1", "master:foreign/CS"), "posting P1 lists no master majors"),
       (Ruling { ..first, student: "S1" }, "student S1 doesn't hold bachelor 1998/070702"),
     ] {
       expect run_with_rulings([first, second], "--student S1 --posting P1")
@@ -585,7 +572,7 @@ test "nobody waits on a degree if any major will do, and its ruling isn't applie
       Waiting: S7 吴婷
         - foreign/CS isn't in the catalog
     """
-  rulings: List<Ruling> = [refuse("P4", "foreign/CS"), for_master(grant("P6", "foreign/CS"))]
+  rulings: List<Ruling> = [refuse("P4", "foreign/CS"), grant("P6", "master:foreign/CS")]
   with_open_postings(() => {
     expect run_command("c p s --questions") == CommandResult { stdout: "{stdout}\n" }
     expect outcome(rulings, "S6", "P4")

@@ -1,8 +1,11 @@
 // The example files, and short ways to write test data. It's for bachelors unless it says
 // otherwise.
+import ./catalog { Catalog, CatalogSource }
 import ./editions { EditionSource, SubjectSource }
 import ./majors { MajorsSource }
 import ./mappings { MappingSource, Row }
+import ./postings { DegreeRule, Posting, PostingSource }
+import ./rulings { Ruling }
 import ./subjects { Level, Subject }
 
 // Reads "2012/a".
@@ -15,6 +18,14 @@ pub fn bachelor(text: Str) -> Subject {
 pub fn sample_degree(text: Str) -> Subject {
   (level, some(rest)) = text.cut(':') else return bachelor(text)
   Subject { ..bachelor(rest), level: Level.from_name(level) else panic("it's a level") }
+}
+
+pub fn sample_degrees(text: Str) -> List<Subject> { text.words().map(word => sample_degree(word)) }
+
+// The reverse of `sample_degree`.
+pub fn degree_text(degree: Subject) -> Text {
+  text = "{degree.edition}/{degree.code}"
+  if degree.level == :bachelor { text } else { "{degree.level.name}:{text}" }
 }
 
 pub fn codes(text: Str) -> List<Text> { text.words().map(word => copy word) }
@@ -59,6 +70,27 @@ pub fn any_major_but(edition_name: Str, exclude: Str) -> MajorsSource {
 }
 
 pub fn open_list(edition_name: Str) -> MajorsSource { any_major_but(edition_name, "") }
+
+pub fn grant(posting: Str, degree: Str) -> Ruling {
+  Ruling { posting, degree: sample_degree(degree), answer: :granted }
+}
+
+pub fn refuse(posting: Str, degree: Str) -> Ruling {
+  Ruling { ..grant(posting, degree), answer: :refused }
+}
+
+// It has only the majors 1/yes and 1/no, at every level, so any other degree needs a ruling.
+pub fn yes_no_catalog() -> Catalog {
+  Catalog(CatalogSource {
+    editions: [EditionSource { ..edition("1", "yes no"), levels: copy Level.all }],
+  })
+}
+
+// The posting P, which accepts 1/yes at each of the levels.
+pub fn yes_posting(rule: DegreeRule, levels: [Level] = [:bachelor, :master]) -> Posting {
+  majors = levels.map(level => MajorsSource { ..accepting("1", "yes"), level })
+  Posting(yes_no_catalog().editions, PostingSource { id: "P", title: "Clerk", rule, majors })
+}
 
 pub const example_catalog: [u8] = embed "../example/catalog.json"
 pub const example_postings: [u8] = embed "../example/postings.json"
