@@ -7,7 +7,7 @@ import ./postings { PostingSource }
 import ./rulings { Ruling }
 import ./samples {
   accepting, any_major_but, bachelor, example_catalog, example_postings, example_students, grant,
-  mapping, refuse,
+  mapping, refuse, sample_degree, sample_degrees,
 }
 import ./verdicts { Verdict }
 
@@ -20,6 +20,41 @@ fn with_example(scene: fn()) {
   })
 }
 
+// Whom a test may add to the example's five students: each one's id, name and degrees.
+const more_students = [
+  ("S6", "赵磊", "1998/070702"),
+  ("S7", "孙悦", "1998/070702 2012/081201"),
+  ("S8", "周杰", "foreign/CS"),
+  ("S9", "郑华", "foreign/CS"),
+  ("S10", "吴婷", "foreign/CS 2012/080901 master:foreign/CS"),
+  ("S11", "冯雪", "foreign/CS master:foreign/CS"),
+  ("S12", "韩梅", "master:2022/0812"),
+  ("S13", "杨帆", "associate:2021/510201"),
+]
+
+fn add_students(ids: Str) {
+  var students = json.decode<List<Student>>(example_students)
+  for (id, name, degrees) in more_students {
+    if ids.words().has(id) {
+      students.push(Student { id, name, degrees: sample_degrees(degrees) })
+    }
+  }
+
+  write_file("s", json.encode(students))
+}
+
+fn with_ten_students(scene: fn()) {
+  with_example(() => {
+    add_students("S6 S7 S8 S9 S10")
+    scene()
+  })
+}
+
+fn run_with_rulings(rulings: List<Ruling>, options: Str) -> CommandResult {
+  write_file("r", json.encode(rulings))
+  run_command("c p s --rulings r {options}")
+}
+
 fn verdict_lines(arguments: Str) -> List<Text> {
   run_command(arguments).stdout
     .lines()
@@ -27,8 +62,59 @@ fn verdict_lines(arguments: Str) -> List<Text> {
     .map(line => copy line)
 }
 
+// The text of one decision, without its indentation. Each branch is a list of lines.
+data Report { verdict: Text, branches: List<List<Text>> = [], rulings: List<Text> = [] }
+
+fn Report.new(printed: CommandResult) -> Report {
+  expect printed is CommandResult { exit_code: 0, stderr: "", .. }
+  lines = printed.stdout.lines()
+  verdict = lines[0].split_text(": ").last() else panic("a split has a last part")
+  var report = Report { verdict }
+  for line in lines {
+    if line.strip_prefix("    - ") is some(first) {
+      report.branches.push([first])
+    } else if line.strip_prefix("      ") is some(next) {
+      report.branches[report.branches.size - 1].push(next)
+    } else if line.strip_prefix("    ") is some(ruling) {
+      report.rulings.push(ruling)
+    }
+  }
+
+  report
+}
+
+// Returns the verdict, and then the last line of each branch.
+fn Report.findings(self) -> List<Text> {
+  [@verdict] + @branches.map(lines => lines[lines.size - 1])
+}
+
+// Returns the pairing's verdict, and then each of its lines about a ruling.
+fn outcome(rulings: List<Ruling>, student: Str, posting: Str) -> List<Text> {
+  report = Report(run_with_rulings(rulings, "--student {student} --posting {posting}"))
+  [report.verdict] + report.rulings
+}
+
+// Replaces the students with S, who has one degree, and the postings with P, which has one list.
+fn run_pairing(degree: Str, list: MajorsSource) -> Report {
+  posting = PostingSource { id: "P", title: "岗位", rule: :any_degree, majors: [list] }
+  write_file("p", json.encode([posting]))
+  write_file("s", json.encode([
+    Student { id: "S", name: "学生", degrees: [sample_degree(degree)] },
+  ]))
+  Report(run_command("c p s"))
+}
+
 fn refusal(message: Str) -> CommandResult {
   CommandResult { exit_code: 2, stderr: "eligibility: {message}\n" }
+}
+
+// Runs the command after replacing some text in one of the example's files.
+fn run_with_change(file: Str, before: Str, after: Str) -> CommandResult {
+  original = scenarios.read_file(file) else panic("it's one of the example's files")
+  write_file(file, original.replace(before, after))
+  result = run_command("c p s")
+  write_file(file, original)
+  result
 }
 
 test "every student is paired with every posting, unless one is chosen" with scenarios {
@@ -80,15 +166,6 @@ test "a mistake is reported with its file, and nothing is decided" with scenario
     expect run_command("c p s")
       == refusal("c: a mapping names bachelor 1998/80605, which isn't in the catalog")
   })
-}
-
-// Runs the command after replacing some text in one of the example's files.
-fn run_with_change(file: Str, before: Str, after: Str) -> CommandResult {
-  original = scenarios.read_file(file) else panic("it's one of the example's files")
-  write_file(file, original.replace(before, after))
-  result = run_command("c p s")
-  write_file(file, original)
-  result
 }
 
 test "a mistake in the catalog or a posting is explained" with scenarios {
@@ -258,42 +335,6 @@ test "every degree, list, branch and link gets from the files to the report" wit
   })
 }
 
-const more_students = """
-  \{"id": "S6", "name": "赵磊", "degrees": [\{"level": "bachelor", "edition": "1998", "code": "070702"}]},
-  \{"id": "S7", "name": "孙悦", "degrees": [
-    \{"level": "bachelor", "edition": "1998", "code": "070702"},
-    \{"level": "bachelor", "edition": "2012", "code": "081201"}]},
-  \{"id": "S8", "name": "周杰", "degrees": [\{"level": "bachelor", "edition": "foreign", "code": "CS"}]},
-  \{"id": "S9", "name": "郑华", "degrees": [\{"level": "bachelor", "edition": "foreign", "code": "CS"}]},
-  \{"id": "S10", "name": "吴婷", "degrees": [
-    \{"level": "bachelor", "edition": "foreign", "code": "CS"},
-    \{"level": "bachelor", "edition": "2012", "code": "080901"},
-    \{"level": "master", "edition": "foreign", "code": "CS"}]}
-  """
-
-// Adds entries at the end of a JSON list.
-fn appended(list: [u8], entries: Str) -> List<u8> { concat([list.cut_last(']').0, ",{entries}]"]) }
-
-fn with_ten_students(scene: fn()) {
-  with_example(() => {
-    write_file("s", appended(example_students, more_students))
-    scene()
-  })
-}
-
-fn run_with_rulings(rulings: List<Ruling>, options: Str) -> CommandResult {
-  write_file("r", json.encode(rulings))
-  run_command("c p s --rulings r {options}")
-}
-
-// Returns the pairing's verdict, and then each of its lines about a ruling.
-fn outcome(rulings: List<Ruling>, student: Str, posting: Str) -> List<Text> {
-  printed = run_with_rulings(rulings, "--student {student} --posting {posting}").stdout
-  verdict = printed.lines()[0].split_text(": ").last() else panic("a split has a last part")
-  [copy verdict]
-    + printed.lines().filter(line => line.starts_with("    Ruling")).map(line => copy line[4..])
-}
-
 test "a granted degree is eligible, and its ruling follows its branches" with scenarios {
   with_ten_students(() => {
     write_file(
@@ -368,10 +409,15 @@ test "a ruling is for one posting and one level" with scenarios {
 }
 
 test "only a ruling on the degree itself settles it, even with a branch excluded" with scenarios {
-  posting = `{"id": "P4", "title": "地理", "rule": "any_degree", "majors": [`
-    + `{"level": "bachelor", "edition": "2012", "accept": ["0705"], "exclude": ["070502"]}]}`
+  posting = PostingSource {
+    id: "P4",
+    title: "地理",
+    rule: :any_degree,
+    majors: [accepting("2012", "0705", exclude: "070502")],
+  }
+
   with_ten_students(() => {
-    write_file("p", appended(example_postings, posting))
+    write_file("p", json.encode(json.decode<List<PostingSource>>(example_postings) + [posting]))
     expect outcome([], "S2", "P4") == ["needs the employer's ruling"]
     expect outcome([grant("P4", "1998/0707"), grant("P4", "2012/070503")], "S2", "P4")
       == ["needs the employer's ruling"]
@@ -487,15 +533,6 @@ test "a name can't forge a question's line" with scenarios {
   })
 }
 
-const open_students = """
-  \{"id": "S6", "name": "周杰", "degrees": [\{"level": "bachelor", "edition": "foreign", "code": "CS"}]},
-  \{"id": "S7", "name": "吴婷", "degrees": [
-    \{"level": "bachelor", "edition": "foreign", "code": "CS"},
-    \{"level": "master", "edition": "foreign", "code": "CS"}]},
-  \{"id": "S8", "name": "郑华", "degrees": [\{"level": "master", "edition": "2022", "code": "0812"}]},
-  \{"id": "S9", "name": "赵磊", "degrees": [\{"level": "associate", "edition": "2021", "code": "510201"}]}
-  """
-
 const open_postings = """
   [\{"id": "P4", "title": "综合管理", "rule": "any_degree", "majors": [
     \{"level": "bachelor", "edition": "EDITION", FIELDS}]},
@@ -515,7 +552,7 @@ fn write_open_postings(fields: Str, edition: Str = "1998") {
 
 fn with_open_postings(scene: fn()) {
   with_example(() => {
-    write_file("s", appended(example_students, open_students))
+    add_students("S8 S11 S12 S13")
     write_open_postings(`"any_major": true`)
     scene()
   })
@@ -537,16 +574,16 @@ test "a degree has one branch if any major will do, in text and in JSON" with sc
       bachelor 1998/070702 资源环境与城乡规划管理: eligible
         - 1998/070702 资源环境与城乡规划管理 is accepted, as any major will do
     """
-  line = `{"student":"S6","posting":"P4","rule":"any_degree","decision":{"verdict":"eligible",`
+  line = `{"student":"S8","posting":"P4","rule":"any_degree","decision":{"verdict":"eligible",`
     + `"levels":[{"level":"bachelor","verdict":"eligible","degrees":[{"degree":DEGREE,`
     + `"verdict":"eligible","branches":[{"chain":[],"end":DEGREE,"finding":"any_major"}]}]}],`
     + `"ignored":[]}}`
   with_open_postings(() => {
     write_open_postings(fields)
     expect run_command("c p s --student S2 --posting P4") == CommandResult { stdout: "{stdout}\n" }
-    expect run_command("c p s --student S6 --posting P4").stdout.lines()[3..]
+    expect run_command("c p s --student S8 --posting P4").stdout.lines()[3..]
       == ["    - foreign/CS is accepted, as any major will do"]
-    expect run_command("c p s --student S6 --posting P4 --json").stdout
+    expect run_command("c p s --student S8 --posting P4 --json").stdout
       == line.replace("DEGREE", `{"edition":"foreign","level":"bachelor","code":"CS"}`) + "\n"
   })
 }
@@ -554,10 +591,10 @@ test "a degree has one branch if any major will do, in text and in JSON" with sc
 test "the posting's rule picks and combines the degrees for an any_major list" with scenarios {
   with_open_postings(() => {
     for (posting, eligible, in_doubt, ineligible) in [
-      ("P4", "S1 S2 S3 S4 S5 S6 S7", "", "S8 S9"),
-      ("P5", "S1 S2 S3 S4 S6", "", "S5 S7 S8 S9"),
-      ("P6", "S5", "S7", "S1 S2 S3 S4 S6 S8 S9"),
-      ("P7", "S9", "", "S1 S2 S3 S4 S5 S6 S7 S8"),
+      ("P4", "S1 S2 S3 S4 S5 S8 S11", "", "S12 S13"),
+      ("P5", "S1 S2 S3 S4 S8", "", "S5 S11 S12 S13"),
+      ("P6", "S5", "S11", "S1 S2 S3 S4 S8 S12 S13"),
+      ("P7", "S13", "", "S1 S2 S3 S4 S5 S8 S11 S12"),
     ] {
       expect students_with(:eligible, posting) == eligible
       expect students_with(:needs_ruling, posting) == in_doubt
@@ -569,15 +606,15 @@ test "the posting's rule picks and combines the degrees for an any_major list" w
 test "nobody waits on a degree if any major will do, and its ruling isn't applied" with scenarios {
   stdout = """
     P6 数据管理: master foreign/CS
-      Waiting: S7 吴婷
+      Waiting: S11 冯雪
         - foreign/CS isn't in the catalog
     """
   rulings: List<Ruling> = [refuse("P4", "foreign/CS"), grant("P6", "master:foreign/CS")]
   with_open_postings(() => {
     expect run_command("c p s --questions") == CommandResult { stdout: "{stdout}\n" }
-    expect outcome(rulings, "S6", "P4")
+    expect outcome(rulings, "S8", "P4")
       == ["eligible", "Ruling not applied: refused for this major"]
-    expect outcome(rulings, "S7", "P6") == ["eligible", "Ruling: granted for this major"]
+    expect outcome(rulings, "S11", "P6") == ["eligible", "Ruling: granted for this major"]
     expect run_with_rulings(rulings, "--questions") == CommandResult {}
   })
 }
@@ -610,14 +647,14 @@ test "an any_major that's false is the same as none" with scenarios {
     expect (run_command("c p s"), run_command("c p s --json")) == without
     expect outcome([], "S1", "P4") == ["eligible"]
     expect outcome([], "S2", "P4") == ["ineligible"]
-    expect outcome([], "S6", "P4") == ["needs the employer's ruling"]
+    expect outcome([], "S8", "P4") == ["needs the employer's ruling"]
   })
 }
 
 test "an exclusion beside any_major holds back all who aren't clear of it" with scenarios {
   stdout = """
     P4 综合管理: bachelor foreign/CS
-      Waiting: S6 周杰, S7 吴婷
+      Waiting: S8 周杰, S11 冯雪
         - foreign/CS isn't in the catalog
     P4 综合管理: bachelor 1998/070702 资源环境与城乡规划管理
       Waiting: S2 李强
@@ -629,7 +666,7 @@ test "an exclusion beside any_major holds back all who aren't clear of it" with 
   with_open_postings(() => {
     write_open_postings(`"any_major": true, "exclude": ["070502", "081201"]`, edition: "2012")
     expect students_with(:eligible, "P4") == "S1 S4 S5"
-    expect students_with(:ineligible, "P4") == "S3 S8 S9"
+    expect students_with(:ineligible, "P4") == "S3 S12 S13"
     expect run_command("c p s --questions --posting P4") == CommandResult { stdout: "{stdout}\n" }
     expect run_command("c p s --student S2 --posting P4 --json").stdout
       .contains(`"finding":{"arrived":"not_excluded"}`)
@@ -638,30 +675,14 @@ test "an exclusion beside any_major holds back all who aren't clear of it" with 
   })
 }
 
-// Writes a student S with one bachelor's degree, and a posting P with one bachelor's list.
-fn write_pairing(degree: Str, list: MajorsSource) {
-  posting = PostingSource { id: "P", title: "岗位", rule: :any_degree, majors: [list] }
-  write_file("p", json.encode([posting]))
-  write_file("s", json.encode([Student { id: "S", name: "学生", degrees: [bachelor(degree)] }]))
-}
-
-// Returns the pairing's verdict, and then each of its branches, without the indentation.
-fn report(degree: Str, list: MajorsSource) -> List<Text> {
-  write_pairing(degree, list)
-  parts = run_command("c p s").stdout.split_text("\n    - ").map(part => copy part.trim())
-  outcome([], "S", "P") + parts[1..].map(branch => branch.replace("\n      ", "\n"))
-}
-
-// The same, with only the last line of each branch.
-fn findings(degree: Str, list: MajorsSource) -> List<Text> {
-  report(degree, list).map(part => copy (part.cut_last('\n').1 else part))
-}
-
 test "beside an exclusion, a degree that isn't in the catalog goes to the employer" with scenarios {
   degree = each("2020/80903", "2024/080903", "foreign/CS")
   with_example(() => {
-    expect report(degree, any_major_but("2020", "080903"))
-      == ["needs the employer's ruling", "{degree} isn't in the catalog"]
+    expect run_pairing(degree, any_major_but("2020", "080903")) == Report {
+      verdict: "needs the employer's ruling",
+      branches: [["{degree} isn't in the catalog"]],
+    }
+
     expect run_command("c p s --questions").stdout.lines()
       == ["P 岗位: bachelor {degree}", "  Waiting: S 学生", "    - {degree} isn't in the catalog"]
     expect outcome([refuse("P", degree)], "S", "P")
@@ -672,37 +693,39 @@ test "beside an exclusion, a degree that isn't in the catalog goes to the employ
 
 test "beside an exclusion, a degree that loses a branch goes to the employer" with scenarios {
   with_example(() => {
-    expect findings("2020/080910T", any_major_but("1998", "070702")) == [
+    expect run_pairing("2020/080910T", any_major_but("1998", "070702")).findings() == [
       "needs the employer's ruling",
       "2012/0809 计算机类 has no row in the mapping that leads to 1998",
     ]
 
     list = any_major_but("2020", "080903")
-    expect findings("1998/080613W", list) == ["ineligible", "2020/080903 网络工程 is excluded"]
+    expect run_pairing("1998/080613W", list).findings()
+      == ["ineligible", "2020/080903 网络工程 is excluded"]
     write_file("c", example_catalog.replace(`{"from": ["080613W"], "to": ["080903"]},`, ""))
-    expect report("1998/080613W", list) == [
-      "needs the employer's ruling",
-      "1998/080613W 网络工程 has no row in the mapping that leads to 2012",
-    ]
+    expect run_pairing("1998/080613W", list) == Report {
+      verdict: "needs the employer's ruling",
+      branches: [["1998/080613W 网络工程 has no row in the mapping that leads to 2012"]],
+    }
   })
 }
 
 test "a degree that's clear of the exclusions shows its chain" with scenarios {
-  branch = """
-    1998/080619W 计算机软件 was merged into 2012/080902 软件工程
-    2012/080902 软件工程 is unchanged in 2020/080902 软件工程
-    2020/080902 软件工程 is accepted, as it isn't excluded
-    """
+  branch: List<Text> = [
+    "1998/080619W 计算机软件 was merged into 2012/080902 软件工程",
+    "2012/080902 软件工程 is unchanged in 2020/080902 软件工程",
+    "2020/080902 软件工程 is accepted, as it isn't excluded",
+  ]
   with_example(() => {
-    expect report("1998/080619W", any_major_but("2020", "080903")) == ["eligible", branch]
+    expect run_pairing("1998/080619W", any_major_but("2020", "080903"))
+      == Report { verdict: "eligible", branches: [branch] }
   })
 }
 
 test "any major will do if exclude is empty or left out" with scenarios {
   label = each("1998/080619W 计算机软件", "2020/80903", "2024/080903", "foreign/CS")
   with_example(() => {
-    expect report(label.cut(' ').0, any_major_but("2020", ""))
-      == ["eligible", "{label} is accepted, as any major will do"]
+    expect run_pairing(label.cut(' ').0, any_major_but("2020", ""))
+      == Report { verdict: "eligible", branches: [["{label} is accepted, as any major will do"]] }
     for fields in [`"any_major": true`, `"any_major": true, "exclude": []`] {
       write_open_postings(fields, edition: "2020")
       expect run_command("c p s --posting P4").stdout.lines()[2..]
@@ -723,27 +746,28 @@ fn with_direct_mapping(scene: fn()) {
 }
 
 test "a direct mapping doesn't hide a merger" with scenarios {
-  direct = """
-    2020/080902 软件工程 was renamed or renumbered from 1998/080611W 软件工程
-    1998/080611W 软件工程 is accepted through the category 1998/0806 电气信息类
-    """
-  longer = """
-    2020/080902 软件工程 is unchanged in 2012/080902 软件工程
-    2012/080902 软件工程 was merged from 1998/080619W 计算机软件
-    1998/080619W 计算机软件 is excluded
-    """
+  direct: List<Text> = [
+    "2020/080902 软件工程 was renamed or renumbered from 1998/080611W 软件工程",
+    "1998/080611W 软件工程 is accepted through the category 1998/0806 电气信息类",
+  ]
+  longer: List<Text> = [
+    "2020/080902 软件工程 is unchanged in 2012/080902 软件工程",
+    "2012/080902 软件工程 was merged from 1998/080619W 计算机软件",
+    "1998/080619W 计算机软件 is excluded",
+  ]
   with_direct_mapping(() => {
-    expect report("2020/080902", accepting("1998", "0806", exclude: "080619W"))
-      == ["needs the employer's ruling", direct, longer]
+    expect run_pairing("2020/080902", accepting("1998", "0806", exclude: "080619W"))
+      == Report { verdict: "needs the employer's ruling", branches: [direct, longer] }
     for (accept, expected) in [
       ("080619W", Verdict.needs_ruling),
       ("0806", :eligible),
       ("07", :ineligible),
     ] {
-      expect report("2020/080902", accepting("1998", accept)) is [verdict, first, second]
+      expect run_pairing("2020/080902", accepting("1998", accept))
+          is Report { verdict, branches: [first, second], rulings: [] }
         and verdict == expected.words
-        and first.starts_with(direct.cut_last('\n').0)
-        and second.starts_with(longer.cut_last('\n').0)
+        and first[..1] == direct[..1]
+        and second[..2] == longer[..2]
     }
   })
 }
@@ -752,15 +776,14 @@ test "a direct row stands alone going forward, or if the longer route agrees" wi
   (degree, list) =
     each(("1998/070702", accepting("2020", "070503")), ("2020/081201", accepting("1998", "080901")))
   with_direct_mapping(() => {
-    expect report(degree, list) is ["eligible", branch] and branch.lines().size == 2
+    expect run_pairing(degree, list)
+      is Report { verdict: "eligible", branches: [[_, _]], rulings: [] }
   })
 }
 
-// Returns the pairing's verdict, and then the subjects that its branches end at, sorted.
-fn ends(degree: Str, list: MajorsSource) -> Text {
-  found = findings(degree, list)
-  subjects = found[1..].map(line => copy line.cut(' ').0).sorted().join(" ")
-  "{found[0]}: {subjects}"
+// Returns the subjects that the branches end at, sorted.
+fn ends(report: Report) -> Text {
+  report.branches.map(lines => copy lines[lines.size - 1].cut(' ').0).sorted().join(" ")
 }
 
 test "a category is traced back to its members' origins too" with scenarios {
@@ -772,33 +795,37 @@ test "a category is traced back to its members' origins too" with scenarios {
       ("2012/0809", accepting("1998", "0806"), Verdict.eligible),
       ("2020/080910T", accepting("1998", "080605"), Verdict.needs_ruling),
     ] {
-      expect ends(degree, list)
-        == "{verdict.words}: 1998/080605 1998/080611W 1998/080613W 1998/080619W"
+      report = run_pairing(degree, list)
+      expect report.verdict == verdict.words
+      expect ends(report) == "1998/080605 1998/080611W 1998/080613W 1998/080619W"
     }
   })
 }
 
 test "a major that moved into a category is one of its origins" with scenarios {
   origins = "2012/0809 2012/080901 2012/080902 2012/080903"
-  branch = """
-    2020/0809 计算机类 includes 2020/080910T 数据科学与大数据技术
-    2020/080910T 数据科学与大数据技术 was renamed or renumbered from 2012/081201 测绘工程
-    2012/081201 测绘工程 is excluded
-    """
+  branch: List<Text> = [
+    "2020/0809 计算机类 includes 2020/080910T 数据科学与大数据技术",
+    "2020/080910T 数据科学与大数据技术 was renamed or renumbered from 2012/081201 测绘工程",
+    "2012/081201 测绘工程 is excluded",
+  ]
   link = `{"from":{"edition":"2020","level":"bachelor","code":"0809"},`
     + `"member":{"edition":"2020","level":"bachelor","code":"080910T"},`
     + `"relation":"renamed_from","to":{"edition":"2012","level":"bachelor","code":"081201"}}`
   with_example(() => {
-    expect ends("2020/0809", accepting("2012", "0809")) == "eligible: {origins}"
-    expect ends("2020/080910T", accepting("2012", "0809")) == "eligible: 2012/0809"
+    for (degree, expected) in [("2020/0809", origins), ("2020/080910T", "2012/0809")] {
+      unmoved = run_pairing(degree, accepting("2012", "0809"))
+      expect unmoved.verdict == "eligible" and ends(unmoved) == expected
+    }
 
     write_file(
       "c",
       example_catalog.replace(`1201"], "to": ["081201"]`, `1201"], "to": ["080910T"]`),
     )
-    list = accepting("2012", "08", exclude: "081201")
-    expect ends("2020/0809", list) == "needs the employer's ruling: {origins} 2012/081201"
-    expect report("2020/0809", list).last() == branch
+    report = run_pairing("2020/0809", accepting("2012", "08", exclude: "081201"))
+    expect report.verdict == "needs the employer's ruling"
+    expect ends(report) == "{origins} 2012/081201"
+    expect report.branches.last() == branch
     expect run_command("c p s --json").stdout.contains(link)
   })
 }
