@@ -128,27 +128,20 @@ test "every student is paired with every posting, unless one is chosen" with sce
   })
 }
 
-test "a decision is one line of JSON" with scenarios {
-  from = `{"edition":"1998","level":"bachelor","code":"080901"}`
-  to = `{"edition":"2012","level":"bachelor","code":"081201"}`
-  stdout = `{"student":"S3","posting":"P2","rule":"highest_degree",`
-    + `"decision":{"verdict":"eligible","levels":[{"level":"bachelor","verdict":"eligible",`
-    + `"degrees":[{"degree":`
-    + from
-    + `,"verdict":"eligible","branches":[`
-    + `{"chain":[{"from":`
-    + from
-    + `,"relation":"renamed_to","to":`
-    + to
-    + `}],`
-    + `"end":`
-    + to
-    + `,"finding":{"arrived":{"accepted":`
-    + to
-    + `}}}]}]}],"ignored":[]}}`
-    + "\n"
+test "with no students or no postings, nothing is printed" with scenarios {
+  (file, arguments) = each(("s", "c p s"), ("p", "c p s --questions"))
   with_example(() => {
-    expect run_command("c p s --student S3 --posting P2 --json") == CommandResult { stdout }
+    write_file(file, "[]")
+    expect run_command(arguments) == CommandResult {}
+  })
+}
+
+test "an empty list of rulings, or a byte-order mark, changes nothing" with scenarios {
+  with_example(() => {
+    without = CommandResult { stdout: run_command("c p s").stdout }
+    expect run_with_rulings([], "") == without
+    write_file("s", concat(["\u{feff}", example_students]))
+    expect run_command("c p s") == without
   })
 }
 

@@ -184,6 +184,40 @@ test "beside an exclusion, a degree that loses a branch goes to the employer" wi
   })
 }
 
+test "a degree that follows a category with an exclusion inside goes to the employer"
+    with scenarios {
+  branch: List<Text> = [
+    "2020/080910T 数据科学与大数据技术 has no row of its own, so follows its category 2020/0809 计算机类",
+    "2020/0809 计算机类 is unchanged in 2012/0809 计算机类",
+    "2012/0809 计算机类 is accepted, but includes the excluded 2012/080903 网络工程",
+  ]
+  ruling = Ruling { ..grant("P", "2020/080910T"), student: "S", note: "成绩单" }
+  with_example(() => {
+    expect run_pairing("2020/080910T", any_major_but("2012", "080903"))
+      == Report { verdict: "needs the employer's ruling", branches: [branch] }
+    expect Report(run_with_rulings([ruling], "")) == Report {
+      verdict: "eligible",
+      branches: [branch],
+      rulings: ["Ruling: granted for this student (成绩单)"],
+    }
+  })
+}
+
+test "an older list's exclusions apply to what a major came from" with scenarios {
+  with_example(() => {
+    list = any_major_but("1998", "0809")
+    expect run_pairing("2020/080901", list).findings()
+      == ["eligible", "1998/080605 计算机科学与技术 is accepted, as it isn't excluded"]
+    expect run_pairing("2020/081201", list).findings()
+      == ["ineligible", "1998/080901 测绘工程 is excluded through the category 1998/0809 测绘类"]
+    expect run_pairing("2020/080902", any_major_but("1998", "080619W")).findings() == [
+      "needs the employer's ruling",
+      "1998/080611W 软件工程 is accepted, as it isn't excluded",
+      "1998/080619W 计算机软件 is excluded",
+    ]
+  })
+}
+
 test "a degree that's clear of the exclusions shows its chain" with scenarios {
   branch: List<Text> = [
     "1998/080619W 计算机软件 was merged into 2012/080902 软件工程",

@@ -3,6 +3,7 @@ import json
 import server/scenarios { CommandResult, run_command, write_file }
 import ../catalog { CatalogSource }
 import ../main { Report, run_pairing, with_example }
+import ../majors { MajorsSource }
 import ../samples { accepting, example_catalog, example_students, mapping }
 import ../verdicts { Verdict }
 
@@ -36,28 +37,27 @@ fn ends(report: Report) -> Text {
   report.branches.map(lines => copy lines[lines.size - 1].cut(' ').0).sorted().join(" ")
 }
 
-test "a longer route's branch comes after the shortest's, in text and in JSON" with scenarios {
-  shortcut = `{"from": "1998", "to": "2020", "levels": ["bachelor"], `
-    + `"rows": [{"from": ["0806"], "to": ["080901"]}]},`
+test "a decision is one line of JSON" with scenarios {
+  from = `{"edition":"1998","level":"bachelor","code":"080901"}`
+  to = `{"edition":"2012","level":"bachelor","code":"081201"}`
+  stdout = `{"student":"S3","posting":"P2","rule":"highest_degree",`
+    + `"decision":{"verdict":"eligible","levels":[{"level":"bachelor","verdict":"eligible",`
+    + `"degrees":[{"degree":`
+    + from
+    + `,"verdict":"eligible","branches":[`
+    + `{"chain":[{"from":`
+    + from
+    + `,"relation":"renamed_to","to":`
+    + to
+    + `}],`
+    + `"end":`
+    + to
+    + `,"finding":{"arrived":{"accepted":`
+    + to
+    + `}}}]}]}],"ignored":[]}}`
+    + "\n"
   with_example(() => {
-    write_file("c", example_catalog.replace(`"mappings": [`, `"mappings": [` + shortcut))
-    write_file("s", example_students.replace("080619W", "080613W"))
-    stdout = """
-      S1 王芳 for P1 软件开发: needs the employer's ruling
-        Rule: any one degree may match
-        bachelor 1998/080613W 网络工程: needs the employer's ruling
-          - 1998/080613W 网络工程 has no row of its own, so follows its category 1998/0806 电气信息类
-            1998/0806 电气信息类 was renamed or renumbered to 2020/080901 计算机科学与技术
-            2020/080901 计算机科学与技术 is accepted through the category 2020/0809 计算机类
-          - 1998/080613W 网络工程 was renamed or renumbered to 2012/080903 网络工程
-            2012/080903 网络工程 is unchanged in 2020/080903 网络工程
-            2020/080903 网络工程 is excluded
-      """
-    expect run_command("c p s --student S1 --posting P1") == CommandResult { stdout: "{stdout}\n" }
-    line = run_command("c p s --student S1 --posting P1 --json").stdout
-    expect line.split_text(`"finding":{"arrived":`).list() is [_, first, second]
-      and first.starts_with(`{"accepted":`)
-      and second.starts_with(`{"excluded":`)
+    expect run_command("c p s --student S3 --posting P2 --json") == CommandResult { stdout }
   })
 }
 
@@ -101,6 +101,73 @@ test "every degree, list, branch and link gets from the files to the report" wit
             4/z Z isn't listed
       """
     expect run_command("c p s") == CommandResult { stdout: "{stdout}\n" }
+  })
+}
+
+test "a major that's accepted inside an excluded category needs a ruling" with scenarios {
+  branch: List<Text> = [
+    "1998/080619W 计算机软件 was merged into 2012/080902 软件工程",
+    "2012/080902 软件工程 is unchanged in 2020/080902 软件工程",
+    "2020/080902 软件工程 is accepted as 2020/080902 软件工程, but excluded as 2020/0809 计算机类",
+  ]
+  with_example(() => {
+    expect run_pairing("1998/080619W", accepting("2020", "080902", exclude: "0809"))
+      == Report { verdict: "needs the employer's ruling", branches: [branch] }
+  })
+}
+
+test "an excluded category is ineligible, even if its member is accepted" with scenarios {
+  list = MajorsSource { ..accepting("2011", "081201", exclude: "0812"), level: :master }
+  with_example(() => {
+    expect run_pairing("master:2022/0812", list).findings()
+      == ["ineligible", "2011/0812 计算机科学与技术 is excluded"]
+  })
+}
+
+test "a degree with no route needs a ruling, though its number is accepted" with scenarios {
+  var source = json.decode<CatalogSource>(example_catalog)
+  source.mappings.retain(each => each.from != "1998")
+  with_example(() => {
+    write_file("c", json.encode_deep(source))
+    expect run_pairing("1998/080901", accepting("2020", "0809")) == Report {
+      verdict: "needs the employer's ruling",
+      branches: [["1998/080901 测绘工程 can't be followed, as no mappings lead to 2020"]],
+    }
+  })
+}
+
+test "a code whose suffix is missing or in lower case isn't in the catalog" with scenarios {
+  degree = each("2020/080910", "2020/080910t")
+  with_example(() => {
+    expect run_pairing(degree, accepting("2020", "0809")) == Report {
+      verdict: "needs the employer's ruling",
+      branches: [["{degree} isn't in the catalog"]],
+    }
+  })
+}
+
+test "a longer route's branch comes after the shortest's, in text and in JSON" with scenarios {
+  shortcut = `{"from": "1998", "to": "2020", "levels": ["bachelor"], `
+    + `"rows": [{"from": ["0806"], "to": ["080901"]}]},`
+  with_example(() => {
+    write_file("c", example_catalog.replace(`"mappings": [`, `"mappings": [` + shortcut))
+    write_file("s", example_students.replace("080619W", "080613W"))
+    stdout = """
+      S1 王芳 for P1 软件开发: needs the employer's ruling
+        Rule: any one degree may match
+        bachelor 1998/080613W 网络工程: needs the employer's ruling
+          - 1998/080613W 网络工程 has no row of its own, so follows its category 1998/0806 电气信息类
+            1998/0806 电气信息类 was renamed or renumbered to 2020/080901 计算机科学与技术
+            2020/080901 计算机科学与技术 is accepted through the category 2020/0809 计算机类
+          - 1998/080613W 网络工程 was renamed or renumbered to 2012/080903 网络工程
+            2012/080903 网络工程 is unchanged in 2020/080903 网络工程
+            2020/080903 网络工程 is excluded
+      """
+    expect run_command("c p s --student S1 --posting P1") == CommandResult { stdout: "{stdout}\n" }
+    line = run_command("c p s --student S1 --posting P1 --json").stdout
+    expect line.split_text(`"finding":{"arrived":`).list() is [_, first, second]
+      and first.starts_with(`{"accepted":`)
+      and second.starts_with(`{"excluded":`)
   })
 }
 
@@ -153,6 +220,23 @@ test "a category is traced back to its members' origins too" with scenarios {
       expect report.verdict == verdict.words
       expect ends(report) == "1998/080605 1998/080611W 1998/080613W 1998/080619W"
     }
+  })
+}
+
+test "a category that's lost on the way back needs a ruling, though its members arrive"
+    with scenarios {
+  accepted = "is accepted through the category 1998/0806 电气信息类"
+  with_example(() => {
+    report = run_pairing("2020/0809", accepting("1998", "0806"))
+    expect report.findings() == [
+      "needs the employer's ruling",
+      "1998/080605 计算机科学与技术 {accepted}",
+      "1998/080611W 软件工程 {accepted}",
+      "1998/080619W 计算机软件 {accepted}",
+      "1998/080613W 网络工程 {accepted}",
+      "2012/0809 计算机类 has no row in the mapping that leads to 1998",
+    ]
+    expect report.branches[..4].all(lines => lines[0].starts_with("2020/0809 计算机类 includes "))
   })
 }
 
