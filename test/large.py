@@ -1,10 +1,11 @@
 #!/usr/bin/env python3
 """Runs the built program, $PROGRAM, on a province's worth of data, and checks its answers."""
-import collections
 import json
 import os
 import subprocess
 import time
+
+from office import NEEDS_RULING, count_verdicts, save
 
 MAJORS = 1000
 EDITIONS = 6
@@ -45,20 +46,11 @@ def open_posting(number, edition, exclude=()):
     return result
 
 
-def save(files):
-    names = ["catalog.json", "postings.json", "students.json", "rulings.json"][:len(files)]
-    for name, contents in zip(names, files):
-        with open(name, "w", encoding="utf-8") as file:
-            file.write(json.dumps(contents, ensure_ascii=False))
-    return names
-
-
 def check(title, files, expected):
-    names = save(files)
+    arguments = save(*files)
     started = time.monotonic()
-    with subprocess.Popen([os.environ["PROGRAM"], *names], stdout=subprocess.PIPE) as process:
-        found = collections.Counter(
-            line.decode().split(": ")[1].strip() for line in process.stdout if line[:1] != b" ")
+    with subprocess.Popen([os.environ["PROGRAM"], *arguments], stdout=subprocess.PIPE) as process:
+        found = count_verdicts(process.stdout)
     assert process.returncode == 0, f"{title}: exit code {process.returncode}"
     assert found == expected, f"{title}: {found}"
     print(f"{title}: {time.monotonic() - started:.1f} s")
@@ -86,7 +78,7 @@ check("20,000 postings",
 # There are 2^39 paths here, which end at 40 majors.
 check("40 editions that divide every major",
       [catalog(40, lambda number: [number, number + 1]), [posting(0, 39, ["C0"])], [student(0)]],
-      {"needs the employer's ruling": 1})
+      {NEEDS_RULING: 1})
 
 
 def with_every_mapping(editions):
@@ -109,7 +101,7 @@ for editions in [12, 30]:
           [with_every_mapping(editions),
            [posting(0, editions - 1, ["C0"]), posting(1, editions - 1, every_category)],
            [student(0)]],
-          {"needs the employer's ruling": 1, "eligible": 1})
+          {NEEDS_RULING: 1, "eligible": 1})
 
 
 def check_questions():
@@ -128,12 +120,11 @@ def check_questions():
                      for major in sorted(unanswered)]
         expected += [(f"P{n}", code(major), [f"S{major + MAJORS}"]) for major in sorted(half_answered)]
 
-    *names, rulings_name = save(
-        [catalog(2, lambda number: [number, number + 1]), postings,
-         [student(n) for n in range(2000)], rulings])
+    arguments = save(catalog(2, lambda number: [number, number + 1]), postings,
+                     [student(n) for n in range(2000)], rulings)
     started = time.monotonic()
     printed = subprocess.run(
-        [os.environ["PROGRAM"], *names, "--rulings", rulings_name, "--questions", "--json"],
+        [os.environ["PROGRAM"], *arguments, "--questions", "--json"],
         stdout=subprocess.PIPE, check=True).stdout
     print(f"2,000 students, 3,000 postings and {len(rulings):,} rulings: {time.monotonic() - started:.1f} s")
     found = [(each["posting"], each["degree"]["code"], each["students"])

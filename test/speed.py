@@ -5,13 +5,13 @@ Times are the processor's, since other scripts run beside this one. The limits l
 machine, and are meant to catch work that multiplies."""
 import collections
 import itertools
-import json
 import os
 import resource
 import subprocess
 
+from office import NEEDS_RULING, count_verdicts, save
+
 LIMIT_SECONDS = 30
-NEEDS_RULING = "needs the employer's ruling"
 
 
 def catalog(editions, majors, mappings):
@@ -40,16 +40,12 @@ def run(title, source, degree, majors, students, postings):
     """Returns the seconds that were used, and leaves the decisions in the file out."""
     edition, code = degree.split("/")
     degrees = [{"level": "bachelor", "edition": edition, "code": code}]
-    files = {
-        "catalog.json": source,
-        "postings.json": [{"id": f"P{n}", "title": "", "rule": "any_degree", "majors": [majors]}
-                          for n in range(postings)],
-        "students.json": [{"id": f"S{n}", "name": "", "degrees": degrees} for n in range(students)]}
-    for name, contents in files.items():
-        with open(name, "w", encoding="utf-8") as file:
-            file.write(json.dumps(contents))
+    arguments = save(
+        source,
+        [{"id": f"P{n}", "title": "", "rule": "any_degree", "majors": [majors]} for n in range(postings)],
+        [{"id": f"S{n}", "name": "", "degrees": degrees} for n in range(students)])
     with open("out", "wb") as out:
-        process = subprocess.Popen([os.environ["PROGRAM"], *files], stdout=out, preexec_fn=limit_time)
+        process = subprocess.Popen([os.environ["PROGRAM"], *arguments], stdout=out, preexec_fn=limit_time)
         _, status, usage = os.wait4(process.pid, 0)
     seconds = usage.ru_utime + usage.ru_stime
     assert status == 0, f"{title}: ended with status {status} after {seconds:.0f} s"
@@ -64,8 +60,8 @@ def check(title, source, degree, edition, verdict, students=1, postings=1):
         majors = {"level": "bachelor", "edition": edition, **fields}
         times.append(run(f"{title} with {fields}", source, degree, majors, students, postings))
         with open("out", "rb") as out:
-            found = collections.Counter(line.split(b": ")[1] for line in out if line[:1] != b" ")
-        assert found == {f"{verdict}\n".encode(): students * postings}, f"{title}: {found}"
+            found = count_verdicts(out)
+        assert found == {verdict: students * postings}, f"{title}: {found}"
     named, any_major = times
     print(f"{title}: {named:.1f} s, and {any_major:.1f} s with any_major")
     assert any_major < 3 * named + 2, f"{title}: any_major is much slower"
