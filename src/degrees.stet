@@ -54,7 +54,7 @@ pub fn assess(catalog: Catalog, majors: Majors, degree: Subject) -> Assessment {
   claim has_real_chains(catalog, majors, degree, result.branches)
   claim has_every_branch(catalog, majors, degree, result.branches)
 
-  if takes_as_any_major(majors, degree) { return unfollowed(degree, :any_major) }
+  if is_open_to_degree(majors, degree) { return unfollowed(degree, :any_major) }
   if not catalog.editions.has(degree) { return unfollowed(degree, :not_in_catalog) }
   branches = all_branches(catalog, majors, degree)
   if branches.is_empty() { return unfollowed(degree, :no_route(majors.edition)) }
@@ -65,11 +65,10 @@ pub fn assess(catalog: Catalog, majors: Majors, degree: Subject) -> Assessment {
   }
 }
 
-// A list that excludes anything isn't open to every major, so its degrees have to be followed.
-fn takes_as_any_major(majors: Majors, degree: Subject) -> Bool {
+fn is_open_to_degree(majors: Majors, degree: Subject) -> Bool {
   claim result == any_major_will_do(majors, degree)
 
-  majors.any_major and majors.excluded.is_empty() and degree.level == majors.level
+  majors.is_open_to_all() and degree.level == majors.level
 }
 
 // Returns the branches of all the routes that are followed.

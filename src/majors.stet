@@ -72,6 +72,10 @@ pub fn Majors.new(editions: Editions, source: MajorsSource) -> Majors {
   }
 }
 
+// `any_major` alone doesn't make a list open. If it excludes anything, each degree has to be
+// followed to its edition, and shown to be clear of that.
+pub fn Majors.is_open_to_all(self) -> Bool { @any_major and @excluded.is_empty() }
+
 fn MajorsSource.subject(self, code: Str) -> Subject {
   Subject { edition: @edition, level: @level, code }
 }
@@ -125,7 +129,7 @@ pub fn Majors.standing(self, editions: Editions, subject: Subject) -> Standing {
     return :excluded(lineage[excluded_at])
   }
 
-  if accepted_at is not none or @is_open_to(subject) {
+  if accepted_at is not none or @is_under_any_major(subject) {
     if @excluded.first_where(each => editions.is_within(each, subject)) is some(part) {
       return :partly_excluded(part)
     }
@@ -137,8 +141,9 @@ pub fn Majors.standing(self, editions: Editions, subject: Subject) -> Standing {
   :partly_accepted(part)
 }
 
-// `any_major` is like accepting a category that has the whole edition inside it.
-fn Majors.is_open_to(self, subject: Subject) -> Bool {
+// `any_major` is like accepting a category that has the whole edition inside it. A subject that's
+// under it may still be excluded.
+fn Majors.is_under_any_major(self, subject: Subject) -> Bool {
   @any_major and subject.edition == @edition and subject.level == @level
 }
 
@@ -151,7 +156,7 @@ pub spec fn Majors.is_reason(
 ) -> Bool {
   opaque
   lineage = editions.lineage_of(subject)
-  is_under_accepted = @is_open_to(subject) or @accepted.any(listed => lineage.has(listed))
+  is_under_accepted = @is_under_any_major(subject) or @accepted.any(listed => lineage.has(listed))
   is_under_excluded = @excluded.any(listed => lineage.has(listed))
   match standing {
     :accepted(listed) =>
@@ -179,7 +184,8 @@ pub spec fn Majors.is_reason(
 // The list accepts the subject, one of its categories or any major, and no exclusion touches it.
 pub spec fn Majors.accepts_all_of(self, editions: Editions, subject: Subject) -> Bool {
   opaque
-  (@is_open_to(subject) or @accepted.any(listed => editions.lineage_of(subject).has(listed)))
+  (@is_under_any_major(subject)
+      or @accepted.any(listed => editions.lineage_of(subject).has(listed)))
     and not @excludes_any_of(editions, subject)
 }
 
@@ -198,7 +204,7 @@ pub spec fn Majors.rejects(self, editions: Editions, subject: Subject) -> Bool {
   (any at in 0..lineage.size {
     @excluded.has(lineage[at]) and every nearer in 0..at { not @accepted.has(lineage[nearer]) }
   })
-    or (not @is_open_to(subject) and every listed in @accepted {
+    or (not @is_under_any_major(subject) and every listed in @accepted {
       not lineage.has(listed) and not editions.lineage_of(listed).has(subject)
     })
 }

@@ -84,7 +84,7 @@ fn random_posting(edit rng: random.Rng) -> PostingSource {
 }
 
 // Makes one of the posting's lists take any major, and maybe others. They keep their exclusions.
-fn open_some_lists(edit rng: random.Rng, edit posting: PostingSource) {
+fn add_any_major(edit rng: random.Rng, edit posting: PostingSource) {
   for at, edit list in posting.majors {
     if at == 0 or rng.below(3) == 0 { list = MajorsSource { ..list, accept: [], any_major: true } }
   }
@@ -211,11 +211,11 @@ fn model_endings(source: CatalogSource, list: MajorsSource, degree: Subject) -> 
   endings
 }
 
-fn model_is_open(list: MajorsSource) -> Bool { list.any_major and list.exclude.is_empty() }
+fn model_is_open_to_all(list: MajorsSource) -> Bool { list.any_major and list.exclude.is_empty() }
 
 // Scores are 0 for ineligible, 1 for a ruling and 2 for eligible.
 fn model_score(source: CatalogSource, list: MajorsSource, degree: Subject) -> Int {
-  if model_is_open(list) { return 2 }
+  if model_is_open_to_all(list) { return 2 }
   endings = model_endings(source, list, degree) else return 1
   outcomes = (endings.shortest.join([]) + endings.longer).map(ending => {
     if ending.lost_to is none {
@@ -334,13 +334,13 @@ fn compare_branches(endings: Endings, branches: [Branch]) {
 }
 
 // Compares some pairings in one random catalog, and returns their verdicts.
-fn compare(seed: u64, has_open_lists: Bool = false) -> List<Verdict> {
+fn compare(seed: u64, uses_any_major: Bool = false) -> List<Verdict> {
   var rng = random.new(seed), verdicts = List<Verdict>()
   source = random_catalog(edit rng)
   catalog = Catalog(source)
   for _ in 0..20 {
     var posting = random_posting(edit rng)
-    if has_open_lists { open_some_lists(edit rng, edit posting) }
+    if uses_any_major { add_any_major(edit rng, edit posting) }
     degrees = random_degrees(edit rng)
     scored = model_degrees(source, posting, Student { id: "S", name: "", degrees }, [])
     decision = decide(catalog, Posting(catalog.editions, posting), degrees)
@@ -351,7 +351,7 @@ fn compare(seed: u64, has_open_lists: Bool = false) -> List<Verdict> {
       for shown in level.degrees {
         score = model_score(source, posting.majors[at], shown.degree)
         expect shown.verdict == [Verdict.ineligible, :needs_ruling, :eligible][score]
-        if model_is_open(posting.majors[at]) {
+        if model_is_open_to_all(posting.majors[at]) {
           expect shown.branches == [Branch { chain: [], end: shown.degree, finding: :any_major }]
         } else if model_endings(source, posting.majors[at], shown.degree) is some(endings) {
           compare_branches(endings, shown.branches)
@@ -370,7 +370,7 @@ fn compare(seed: u64, has_open_lists: Bool = false) -> List<Verdict> {
 }
 
 test "decisions agree with the model" (seed: u64) {
-  _ = compare(seed, has_open_lists: each(false, true))
+  _ = compare(seed, uses_any_major: each(false, true))
 }
 
 test "the random pairings often reach each verdict" {
@@ -386,7 +386,7 @@ test "the random degrees often reach each verdict for a list that takes any majo
     source = random_catalog(edit rng)
     for _ in 0..20 {
       var posting = random_posting(edit rng)
-      open_some_lists(edit rng, edit posting)
+      add_any_major(edit rng, edit posting)
       list = posting.majors[0]
       for degree in random_degrees(edit rng) {
         if degree.level == list.level { scores.push(model_score(source, list, degree)) }
@@ -405,10 +405,10 @@ data Office {
   entries: List<Ruling>,
 }
 
-fn random_office(edit rng: random.Rng, has_open_lists: Bool = false) -> Office {
+fn random_office(edit rng: random.Rng, uses_any_major: Bool = false) -> Office {
   source = random_catalog(edit rng)
   var postings = ["P", "Q"].map(id => PostingSource { ..random_posting(edit rng), id })
-  if has_open_lists { open_some_lists(edit rng, edit postings[0]) }
+  if uses_any_major { add_any_major(edit rng, edit postings[0]) }
   pool = random_degrees(edit rng) + random_degrees(edit rng)
   students = List.filled_by(8, at => {
     count = if pool.is_empty() { 0 } else { rng.below(7) }
@@ -448,7 +448,7 @@ fn Office.load(self, more: List<Ruling> = []) -> (Catalog, Posting, Rulings) {
 
 test "decisions after the rulings agree with the model" (seed: u64) {
   var rng = random.new(seed)
-  office = random_office(edit rng, has_open_lists: each(false, true))
+  office = random_office(edit rng, uses_any_major: each(false, true))
   (catalog, posting, rulings) = office.load()
   for student in office.students {
     scored = model_degrees(office.source, office.postings[0], student, office.entries)
@@ -502,7 +502,7 @@ fn model_questions(office: Office) -> List<(Subject, List<Size>)> {
 
 test "the open questions agree with the model" (seed: u64) {
   var rng = random.new(seed)
-  office = random_office(edit rng, has_open_lists: each(false, true))
+  office = random_office(edit rng, uses_any_major: each(false, true))
   (catalog, posting, rulings) = office.load()
   questions = open_questions(catalog, posting, office.students, rulings)
   expect questions.map(question => (question.degree, question.waiting)) == model_questions(office)
@@ -514,7 +514,7 @@ test "the open questions agree with the model" (seed: u64) {
 
 test "answers to the listed questions are accepted, and settle every pairing" (seed: u64) {
   var rng = random.new(seed)
-  office = random_office(edit rng, has_open_lists: each(false, true))
+  office = random_office(edit rng, uses_any_major: each(false, true))
   (catalog, posting, rulings) = office.load()
   answers = open_questions(catalog, posting, office.students, rulings).map(question => {
     Ruling { posting: posting.id, degree: question.degree, answer: pick(edit rng, Answer.all) }
@@ -540,7 +540,7 @@ test "the random offices often have tied questions, and ones that several studen
 
 test "each student who waits has a verdict that some answers leave to that question" (seed: u64) {
   var rng = random.new(seed)
-  office = random_office(edit rng, has_open_lists: each(false, true))
+  office = random_office(edit rng, uses_any_major: each(false, true))
   (catalog, posting, rulings) = office.load()
   questions = open_questions(catalog, posting, office.students, rulings)
   asked = questions.get(rng.below(questions.size + 1)) else return

@@ -69,6 +69,7 @@ pub fn any_major_but(edition_name: Str, exclude: Str) -> MajorsSource {
   MajorsSource { ..accepting(edition_name, "", exclude), any_major: true }
 }
 
+// A list is open only if it takes any major and excludes none.
 pub fn open_list(edition_name: Str) -> MajorsSource { any_major_but(edition_name, "") }
 
 pub fn grant(posting: Str, degree: Str) -> Ruling {

@@ -40,7 +40,7 @@ def posting(number, edition, accept, exclude=()):
     return {"id": f"P{number}", "title": "岗位", "rule": "any_degree", "majors": [majors]}
 
 
-def open_posting(number, edition, exclude=()):
+def any_major_posting(number, edition, exclude=()):
     result = posting(number, edition, [], exclude)
     result["majors"][0]["any_major"] = True
     return result
@@ -65,7 +65,7 @@ check("300,000 students",
       {"eligible": 2700, "ineligible": 297_300})
 
 check("300,000 students, for any major and for any but one",
-      [renumbered, [open_posting(0, "unknown"), open_posting(1, last, [code(71)])],
+      [renumbered, [any_major_posting(0, "unknown"), any_major_posting(1, last, [code(71)])],
        [student(n) for n in range(300_000)]],
       {"eligible": 599_700, "ineligible": 300})
 

@@ -8,7 +8,7 @@ import ../rulings { Ruling }
 import ../samples { any_major_but, example_catalog, grant, open_list, refuse }
 import ../verdicts { Verdict }
 
-const open_postings = """
+const any_major_postings = """
   [\{"id": "P4", "title": "综合管理", "rule": "any_degree", "majors": [
     \{"level": "bachelor", "edition": "EDITION", FIELDS}]},
   \{"id": "P5", "title": "基层服务", "rule": "highest_degree", "majors": [
@@ -21,14 +21,14 @@ const open_postings = """
   """
 
 // Writes the postings above, with these fields and this edition in P4's list.
-fn write_open_postings(fields: Str, edition: Str = "1998") {
-  write_file("p", open_postings.replace("FIELDS", fields).replace("EDITION", edition))
+fn write_postings(fields: Str, edition: Str = "1998") {
+  write_file("p", any_major_postings.replace("FIELDS", fields).replace("EDITION", edition))
 }
 
-fn with_open_postings(scene: fn()) {
+fn with_any_major_postings(scene: fn()) {
   with_example(() => {
     add_students("S8 S11 S12 S13")
-    write_open_postings(`"any_major": true`)
+    write_postings(`"any_major": true`)
     scene()
   })
 }
@@ -53,8 +53,8 @@ test "a degree has one branch if any major will do, in text and in JSON" with sc
     + `"levels":[{"level":"bachelor","verdict":"eligible","degrees":[{"degree":DEGREE,`
     + `"verdict":"eligible","branches":[{"chain":[],"end":DEGREE,"finding":"any_major"}]}]}],`
     + `"ignored":[]}}`
-  with_open_postings(() => {
-    write_open_postings(fields)
+  with_any_major_postings(() => {
+    write_postings(fields)
     expect run_command("c p s --student S2 --posting P4") == CommandResult { stdout: "{stdout}\n" }
     expect run_command("c p s --student S8 --posting P4").stdout.lines()[3..]
       == ["    - foreign/CS is accepted, as any major will do"]
@@ -64,7 +64,7 @@ test "a degree has one branch if any major will do, in text and in JSON" with sc
 }
 
 test "the posting's rule picks and combines the degrees for an any_major list" with scenarios {
-  with_open_postings(() => {
+  with_any_major_postings(() => {
     for (posting, eligible, in_doubt, ineligible) in [
       ("P4", "S1 S2 S3 S4 S5 S8 S11", "", "S12 S13"),
       ("P5", "S1 S2 S3 S4 S8", "", "S5 S11 S12 S13"),
@@ -85,7 +85,7 @@ test "nobody waits on a degree if any major will do, and its ruling isn't applie
         - foreign/CS isn't in the catalog
     """
   rulings: List<Ruling> = [refuse("P4", "foreign/CS"), grant("P6", "master:foreign/CS")]
-  with_open_postings(() => {
+  with_any_major_postings(() => {
     expect run_command("c p s --questions") == CommandResult { stdout: "{stdout}\n" }
     expect outcome(rulings, "S8", "P4")
       == ["eligible", "Ruling not applied: refused for this major"]
@@ -95,7 +95,7 @@ test "nobody waits on a degree if any major will do, and its ruling isn't applie
 }
 
 test "a mistake about any_major stops the run, whichever posting is chosen" with scenarios {
-  with_open_postings(() => {
+  with_any_major_postings(() => {
     for (fields, message) in [
       (
         `true, "accept": ["08"]`,
@@ -107,7 +107,7 @@ test "a mistake about any_major stops the run, whichever posting is chosen" with
       ("null", `"[0].majors[0].any_major": is null`),
       (`true, "accept": null`, `"[0].majors[0].accept": is null`),
     ] {
-      write_open_postings(`"any_major": ` + fields)
+      write_postings(`"any_major": ` + fields)
       expect run_command("c p s") == refusal("p: {message}")
       expect run_command("c p s --posting P5") == refusal("p: {message}")
     }
@@ -115,10 +115,10 @@ test "a mistake about any_major stops the run, whichever posting is chosen" with
 }
 
 test "an any_major that's false is the same as none" with scenarios {
-  with_open_postings(() => {
-    write_open_postings(`"accept": ["08"]`)
+  with_any_major_postings(() => {
+    write_postings(`"accept": ["08"]`)
     without = (run_command("c p s"), run_command("c p s --json"))
-    write_open_postings(`"any_major": false, "accept": ["08"]`)
+    write_postings(`"any_major": false, "accept": ["08"]`)
     expect (run_command("c p s"), run_command("c p s --json")) == without
     expect outcome([], "S1", "P4") == ["eligible"]
     expect outcome([], "S2", "P4") == ["ineligible"]
@@ -138,8 +138,8 @@ test "an exclusion beside any_major holds back all who aren't clear of it" with 
         - 1998/070702 资源环境与城乡规划管理 was divided into 2012/070503 人文地理与城乡规划
           2012/070503 人文地理与城乡规划 is accepted, as it isn't excluded
     """
-  with_open_postings(() => {
-    write_open_postings(`"any_major": true, "exclude": ["070502", "081201"]`, edition: "2012")
+  with_any_major_postings(() => {
+    write_postings(`"any_major": true, "exclude": ["070502", "081201"]`, edition: "2012")
     expect students_with(:eligible, "P4") == "S1 S4 S5"
     expect students_with(:ineligible, "P4") == "S3 S12 S13"
     expect run_command("c p s --questions --posting P4") == CommandResult { stdout: "{stdout}\n" }
@@ -236,7 +236,7 @@ test "any major will do if exclude is empty or left out" with scenarios {
     expect run_pairing(label.cut(' ').0, open_list("2020"))
       == Report { verdict: "eligible", branches: [["{label} is accepted, as any major will do"]] }
     for fields in [`"any_major": true`, `"any_major": true, "exclude": []`] {
-      write_open_postings(fields, edition: "2020")
+      write_postings(fields, edition: "2020")
       expect run_command("c p s --posting P4").stdout.lines()[2..]
         == ["  bachelor {label}: eligible", "    - {label} is accepted, as any major will do"]
     }
