@@ -1,4 +1,6 @@
 // The editions of the catalog: which subjects each one has, and the categories that they're in.
+part proofs/editions
+
 import json { Json }
 import ./subjects { Level, Subject }
 
@@ -165,48 +167,6 @@ pub spec fn is_placed(sources: [EditionSource], subject: Subject, categories: [T
 pub spec fn is_nested_in(sources: [EditionSource], subject: Subject, code: Text) -> Bool {
   any categories: List<Text> {
     is_placed(sources, subject, categories) and categories.has(code)
-  }
-}
-
-pub proof fn lineage_is_the_offices(
-  editions: Editions,
-  sources: [EditionSource],
-  subject: Subject,
-) {
-  require editions.is_loaded_from(sources)
-
-  claim every code: Text {
-    editions.lineage_of(subject).has(Subject { ..subject, code })
-      == (code == subject.code or is_nested_in(sources, subject, code))
-  }
-}
-
-pub proof fn a_placed_subject_is_loaded(
-  editions: Editions,
-  sources: [EditionSource],
-  subject: Subject,
-  categories: List<Text>,
-) {
-  require editions.is_loaded_from(sources) and is_placed(sources, subject, categories)
-
-  claim editions.has(subject) and editions.has_edition(subject.edition, subject.level)
-  claim every code in categories {
-    editions.lineage_of(subject).has(Subject { ..subject, code })
-  }
-}
-
-pub proof fn members_are_the_offices(
-  editions: Editions,
-  sources: [EditionSource],
-  member: Subject,
-) {
-  require editions.is_loaded_from(sources)
-
-  claim every category: Subject {
-    editions.lineage_of(member)[1..].has(category)
-      == (category.edition == member.edition
-        and category.level == member.level
-        and is_nested_in(sources, member, category.code))
   }
 }
 

@@ -1,4 +1,6 @@
 // What the office can rely on, stated about its own editions, rows and lists.
+part proofs/office_guarantees
+
 import ./catalog {
   Catalog, CatalogSource, a_direct_mapping_is_the_route, are_mappings, every_route_is_real,
   going_back_never_circles, no_route_is_missed, the_mappings_are_the_offices,
@@ -82,45 +84,6 @@ pub proof fn a_majors_own_rows_decide(
   }
 }
 
-spec fn leads_by_rows_alone(
-  catalog: Catalog,
-  route: [Frozen<Mapping>],
-  mapping: MappingSource,
-  degree: Subject,
-) -> Bool {
-  has_own_rows(catalog.editions, route, degree)
-    and not gets_lost(catalog.editions, route, degree)
-    and every end: Subject {
-      leads_to(catalog.editions, route, degree, end)
-        == mapping.joins(degree.level, :forward, degree, end)
-    }
-}
-
-proof fn one_mapping_leads_by_its_rows(
-  catalog: Catalog,
-  route: [Frozen<Mapping>],
-  mapping: MappingSource,
-  direction: Direction,
-  degree: Subject,
-  one: Subject,
-) {
-  require route.size == 1 and route[0].is_loaded_from(mapping, degree.level, direction)
-  require mapping.joins(degree.level, direction, degree, one)
-
-  claim leads_to(catalog.editions, route, degree, one)
-  claim if direction is :forward { leads_by_rows_alone(catalog, route, mapping, degree) }
-
-  prove route[0].leads(degree, one)
-
-  links = links_of(catalog.editions, route[0], degree)
-  prove links.any(link => link.to == one)
-  prove if direction is :forward {
-    every end: Subject {
-      links.any(link => link.to == end) == route[0].leads(degree, end)
-    }
-  }
-}
-
 // If the office gave a category no row, its verdict never goes against what the rows say became of
 // a subject inside it.
 pub proof fn a_categorys_members_are_not_overlooked(
@@ -149,38 +112,6 @@ pub proof fn a_categorys_members_are_not_overlooked(
     gets_lost(catalog.editions, route, degree) or leads_to(catalog.editions, route, degree, end)
   } by {
     one_mapping_leads_by_a_members_row(catalog, route, mapping, direction, degree, member, end)
-  }
-}
-
-proof fn one_mapping_leads_by_a_members_row(
-  catalog: Catalog,
-  route: [Frozen<Mapping>],
-  mapping: MappingSource,
-  direction: Direction,
-  degree: Subject,
-  member: Subject,
-  end: Subject,
-) {
-  require route.size == 1 and route[0].is_loaded_from(mapping, degree.level, direction)
-  require every other: Subject { not mapping.joins(degree.level, direction, degree, other) }
-  require catalog.editions.lineage_of(member)[1..].has(degree)
-  require mapping.joins(degree.level, direction, member, end)
-
-  claim gets_lost(catalog.editions, route, degree) or leads_to(catalog.editions, route, degree, end)
-
-  prove route[0].steps_from(degree).is_empty()
-  prove route[0].leads(member, end)
-
-  links = links_of(catalog.editions, route[0], degree)
-  prove every step in route[0].steps_from(member) {
-    links.is_empty() or links.has(Link {
-      from: degree,
-      has_own_row: false,
-      category: none,
-      member,
-      relation: step.relation,
-      to: step.to,
-    })
   }
 }
 
@@ -231,55 +162,6 @@ pub proof fn a_shortcut_never_overrules_a_majors_own_rows(
   }
 }
 
-spec fn can_reach(catalog: Catalog, direction: Direction, start: Subject, end: Subject) -> Bool {
-  any way: Way { reaches(catalog, direction, start, way, end) }
-}
-
-spec fn reaches(
-  catalog: Catalog,
-  direction: Direction,
-  start: Subject,
-  way: Way,
-  end: Subject,
-) -> Bool {
-  connects(catalog.mappings_for(start.level, direction), start.edition, way.route, end.edition)
-    and leads_to(catalog.editions, way.route, start, end)
-}
-
-proof fn rows_make_a_route(
-  source: CatalogSource,
-  catalog: Catalog,
-  direction: Direction,
-  start: Subject,
-  earlier: [Subject],
-  end: Subject,
-) {
-  spec mappings = catalog.mappings_for(start.level, direction)
-
-  require are_mappings(source.mappings, start.level, direction, mappings)
-  require rows_lead(source, direction, start, earlier, end)
-
-  claim can_reach(catalog, direction, start, end)
-
-  if earlier.last() is some(last) {
-    rows_make_a_route(source, catalog, direction, start, earlier[..earlier.size - 1], last)
-    prove every way: Way {
-      every mapping in mappings {
-        if reaches(catalog, direction, start, way, last)
-            and mapping.from == last.edition
-            and mapping.leads(last, end) {
-          can_reach(catalog, direction, start, end)
-        }
-      }
-    } by {
-      prove links_of(catalog.editions, mapping, last).any(link => link.to == end)
-      prove reaches(catalog, direction, start, Way { route: way.route + [mapping] }, end)
-    }
-  } else {
-    prove reaches(catalog, direction, start, Way { route: [] }, end)
-  }
-}
-
 // Whether `inner` is `subject`, or the office nested it there.
 spec fn is_part_of(source: CatalogSource, inner: Subject, subject: Subject) -> Bool {
   inner.edition == subject.edition
@@ -324,83 +206,6 @@ pub proof fn no_recorded_origin_is_overlooked(
   claim if verdict == :ineligible { majors.rejects(catalog.editions, origin) }
 
   origins_make_a_route(source, catalog, degree, later, origin)
-}
-
-// Whether the route leads back from `start` to `origin`, unless it loses a branch on the way.
-spec fn traces_back(catalog: Catalog, start: Subject, way: Way, origin: Subject) -> Bool {
-  connects(catalog.mappings_for(start.level, :backward), start.edition, way.route, origin.edition)
-    and (leads_to(catalog.editions, way.route, start, origin)
-      or gets_lost(catalog.editions, way.route, start))
-}
-
-spec fn can_trace_back(catalog: Catalog, start: Subject, origin: Subject) -> Bool {
-  any way: Way { traces_back(catalog, start, way, origin) }
-}
-
-proof fn origins_make_a_route(
-  source: CatalogSource,
-  catalog: Catalog,
-  start: Subject,
-  later: [Subject],
-  origin: Subject,
-) {
-  spec mappings = catalog.mappings_for(start.level, :backward)
-
-  require catalog.editions.is_loaded_from(source.editions)
-  require are_mappings(source.mappings, start.level, :backward, mappings)
-  require descends_from(source, start, later, origin)
-
-  claim origin.level == start.level and can_trace_back(catalog, start, origin)
-
-  if later.last() is some(last) {
-    origins_make_a_route(source, catalog, start, later[..later.size - 1], last)
-    a_mapping_crosses_to_each_origin(source, catalog, last, origin)
-    prove every way: Way {
-      every mapping in mappings {
-        if traces_back(catalog, start, way, last) and crosses(catalog, mapping, last, origin) {
-          can_trace_back(catalog, start, origin)
-        }
-      }
-    } by {
-      prove traces_back(catalog, start, Way { route: way.route + [mapping] }, origin)
-    }
-  } else {
-    prove traces_back(catalog, start, Way { route: [] }, origin)
-  }
-}
-
-// Whether the mapping takes `subject` to `origin`, or else loses it.
-spec fn crosses(catalog: Catalog, mapping: Mapping, subject: Subject, origin: Subject) -> Bool {
-  links = links_of(catalog.editions, mapping, subject)
-  mapping.from == subject.edition
-    and mapping.to == origin.edition
-    and (links.is_empty() or links.any(link => link.to == origin))
-}
-
-proof fn a_mapping_crosses_to_each_origin(
-  source: CatalogSource,
-  catalog: Catalog,
-  subject: Subject,
-  origin: Subject,
-) {
-  spec mappings = catalog.mappings_for(subject.level, :backward)
-
-  require catalog.editions.is_loaded_from(source.editions)
-  require are_mappings(source.mappings, subject.level, :backward, mappings)
-  require came_from(source, subject, origin)
-
-  claim any mapping in mappings { crosses(catalog, mapping, subject, origin) }
-
-  prove every mapping in mappings {
-    every holder: Subject {
-      if mapping.leads(holder, origin) and is_part_of(source, holder, subject) {
-        crosses(catalog, mapping, subject, origin)
-      }
-    }
-  } by {
-    members_are_the_offices(catalog.editions, source.editions, holder)
-    a_members_origin_is_followed(catalog.editions, mapping, subject, holder, origin)
-  }
 }
 
 // In the list's own edition, a major is eligible if the posting accepts it or one of its
@@ -519,48 +324,6 @@ pub proof fn every_link_is_in_the_offices_rows(
         }
       }
     }
-  }
-}
-
-proof fn links_are_the_offices(
-  source: CatalogSource,
-  catalog: Catalog,
-  mapping: Mapping,
-  subject: Subject,
-) {
-  require catalog.editions.is_loaded_from(source.editions)
-  require any given in source.mappings {
-    any level in given.levels {
-      any direction: Direction { mapping.is_loaded_from(given, level, direction) }
-    }
-  }
-
-  claim every link in links_of(catalog.editions, mapping, subject) { is_offices(source, link) }
-
-  lineage_is_the_offices(catalog.editions, source.editions, subject)
-  links = links_of(catalog.editions, mapping, subject)
-  prove every link in links {
-    mapping.leads(link.member else link.category else subject, link.to)
-  }
-
-  prove every link in links {
-    if link.member is none {
-      catalog.editions.lineage_of(subject).has(link.category else subject)
-    }
-  }
-
-  prove every link in links {
-    if link.member is some(member) { catalog.editions.lineage_of(member)[1..].has(subject) }
-  }
-
-  prove every member: Subject {
-    if catalog.editions.lineage_of(member)[1..].has(subject) {
-      member.edition == subject.edition
-        and member.level == subject.level
-        and is_nested_in(source.editions, member, subject.code)
-    }
-  } by {
-    members_are_the_offices(catalog.editions, source.editions, member)
   }
 }
 

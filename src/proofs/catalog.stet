@@ -1,4 +1,4 @@
-// Terms and lemmas for the proofs in catalog.stet.
+// Terms and lemmas for the proofs in catalog.stet, and for the guarantees about a loaded catalog.
 part of catalog
 
 spec fn are_bridges(sources: [MappingSource], bridges: Map<Journey, Bridge>) -> Bool {
@@ -150,4 +150,94 @@ spec fn has_every_fork(routes: Routes, networks: Networks, forked: Forks) -> Boo
 
 spec fn all_have_routes(routes: Routes, forked: Forks) -> Bool {
   every fork in forked { routes.get(fork.0) is some(found) and not found.is_empty() }
+}
+
+pub proof fn the_mappings_are_the_offices(source: CatalogSource, catalog: Catalog, level: Level) {
+  require catalog.is_loaded_from(source)
+
+  claim every direction: Direction {
+    are_mappings(source.mappings, level, direction, catalog.mappings_for(level, direction))
+  }
+}
+
+pub proof fn every_route_is_real(source: CatalogSource, catalog: Catalog, journey: Journey) {
+  require catalog.is_loaded_from(source)
+
+  claim every route in catalog.routes_for(journey) {
+    is_route(source.mappings, journey, :forward, route)
+      or is_route(source.mappings, journey, :backward, route)
+  }
+
+  routes_are_real(source.mappings, journey, catalog.routes_for(journey))
+}
+
+// If the office's mappings lead from one edition to the other, either way, then the catalog has a
+// route that way along each of the shortest paths, and no other.
+pub proof fn no_route_is_missed(
+  source: CatalogSource,
+  catalog: Catalog,
+  journey: Journey,
+  direction: Direction,
+  legs: Legs,
+) {
+  require catalog.is_loaded_from(source)
+  require catalog.editions.has_edition(journey.from, journey.level)
+  require is_path(source.mappings, in_order_of_time(journey, direction), legs)
+
+  claim any paths: List<Legs> {
+    follow_paths(source.mappings, journey, direction, paths, catalog.routes_for(journey))
+  }
+
+  earlier = in_order_of_time(journey, direction).from
+  prove catalog.editions.has_edition(earlier, journey.level)
+  prove has_routes_from(source.mappings, catalog.routes, journey.level, earlier)
+  prove are_routes(source.mappings, journey, catalog.routes_for(journey))
+}
+
+// If the office maps one edition straight to another, that mapping is the whole route.
+pub proof fn a_direct_mapping_is_the_route(
+  source: CatalogSource,
+  catalog: Catalog,
+  mapping: MappingSource,
+  level: Level,
+  direction: Direction,
+) {
+  require catalog.is_loaded_from(source)
+  require source.mappings.has(mapping) and mapping.levels.has(level)
+
+  spec journey = Journey { level, from: mapping.start(direction), to: mapping.end(direction) }
+  claim not catalog.routes_for(journey).is_empty() and every route in catalog.routes_for(journey) {
+    route.size == 1 and route[0].is_loaded_from(mapping, level, direction)
+  }
+
+  leg = Journey { level, from: mapping.from, to: mapping.to }
+  prove has_routes_from(source.mappings, catalog.routes, level, mapping.from)
+  no_route_is_missed(source, catalog, journey, direction, [leg])
+}
+
+// No mappings lead backward from an edition to itself, or to one that the office maps it to.
+pub proof fn going_back_never_circles(
+  source: CatalogSource,
+  catalog: Catalog,
+  journey: Journey,
+  way: Way,
+) {
+  require catalog.is_loaded_from(source)
+  require catalog.editions.has_edition(journey.from, journey.level)
+  require journey.from == journey.to or is_mapped(source.mappings, journey)
+
+  spec backward = catalog.mappings_for(journey.level, :backward)
+  claim if connects(backward, journey.from, way.route, journey.to) { way.route.is_empty() }
+  claim if is_mapped(source.mappings, journey) { journey.from != journey.to }
+
+  Journey { level, from, to } = journey
+  prove has_routes_from(source.mappings, catalog.routes, level, from)
+  prove every onward: List<Text> {
+    if are_onward(source.mappings, level, from, onward)
+        and connects(backward, from, way.route, to) {
+      way.route.is_empty()
+    }
+  } by {
+    no_route_back_leads_onward(source.mappings, level, backward, onward, from, way.route, to)
+  }
 }
