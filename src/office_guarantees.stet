@@ -6,7 +6,7 @@ import ./catalog {
   going_back_never_circles, no_route_is_missed, the_mappings_are_the_offices,
 }
 import ./chains {
-  Link, a_members_origin_is_followed, gets_lost, has_own_rows, is_chain, leads_to, links_of,
+  Link, a_row_that_applies_is_followed, gets_lost, has_own_rows, is_chain, leads_to, links_of,
 }
 import ./degrees { assess, became, is_also_followed, is_way_to, routes_to }
 import ./editions {
@@ -111,7 +111,9 @@ pub proof fn a_categorys_members_are_not_overlooked(
   prove every route in routes_to(catalog, majors, degree) {
     gets_lost(catalog.editions, route, degree) or leads_to(catalog.editions, route, degree, end)
   } by {
-    one_mapping_leads_by_a_members_row(catalog, route, mapping, direction, degree, member, end)
+    prove route[0].steps_from(degree).is_empty()
+    prove route[0].leads(member, end)
+    a_row_that_applies_is_followed(catalog.editions, route[0], degree, member, end)
   }
 }
 
@@ -157,8 +159,7 @@ pub proof fn a_shortcut_never_overrules_a_majors_own_rows(
   prove leads_to(catalog.editions, route[..0], degree, degree)
   rows_make_a_route(source, catalog, direction, degree, earlier, end)
   prove any way: Way {
-    is_also_followed(catalog, majors, degree, way)
-      and leads_to(catalog.editions, way.route, degree, end)
+    is_also_followed(catalog, majors, degree, way) and reaches(catalog, direction, degree, way, end)
   }
 }
 
@@ -205,7 +206,7 @@ pub proof fn no_recorded_origin_is_overlooked(
   claim if verdict == :eligible { majors.accepts_all_of(catalog.editions, origin) }
   claim if verdict == :ineligible { majors.rejects(catalog.editions, origin) }
 
-  origins_make_a_route(source, catalog, degree, later, origin)
+  rows_make_a_route(source, catalog, :backward, degree, later, origin)
 }
 
 // In the list's own edition, a major is eligible if the posting accepts it or one of its

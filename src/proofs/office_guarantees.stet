@@ -40,42 +40,7 @@ proof fn one_mapping_leads_by_its_rows(
   }
 }
 
-proof fn one_mapping_leads_by_a_members_row(
-  catalog: Catalog,
-  route: [Frozen<Mapping>],
-  mapping: MappingSource,
-  direction: Direction,
-  degree: Subject,
-  member: Subject,
-  end: Subject,
-) {
-  require route.size == 1 and route[0].is_loaded_from(mapping, degree.level, direction)
-  require every other: Subject { not mapping.joins(degree.level, direction, degree, other) }
-  require catalog.editions.lineage_of(member)[1..].has(degree)
-  require mapping.joins(degree.level, direction, member, end)
-
-  claim gets_lost(catalog.editions, route, degree) or leads_to(catalog.editions, route, degree, end)
-
-  prove route[0].steps_from(degree).is_empty()
-  prove route[0].leads(member, end)
-
-  links = links_of(catalog.editions, route[0], degree)
-  prove every step in route[0].steps_from(member) {
-    links.is_empty() or links.has(Link {
-      from: degree,
-      has_own_row: false,
-      category: none,
-      member,
-      relation: step.relation,
-      to: step.to,
-    })
-  }
-}
-
-spec fn can_reach(catalog: Catalog, direction: Direction, start: Subject, end: Subject) -> Bool {
-  any way: Way { reaches(catalog, direction, start, way, end) }
-}
-
+// Whether the route leads from `start` to `end`, unless it loses a branch on the way.
 spec fn reaches(
   catalog: Catalog,
   direction: Direction,
@@ -84,7 +49,12 @@ spec fn reaches(
   end: Subject,
 ) -> Bool {
   connects(catalog.mappings_for(start.level, direction), start.edition, way.route, end.edition)
-    and leads_to(catalog.editions, way.route, start, end)
+    and (leads_to(catalog.editions, way.route, start, end)
+      or gets_lost(catalog.editions, way.route, start))
+}
+
+spec fn can_reach(catalog: Catalog, direction: Direction, start: Subject, end: Subject) -> Bool {
+  any way: Way { reaches(catalog, direction, start, way, end) }
 }
 
 proof fn rows_make_a_route(
@@ -92,28 +62,28 @@ proof fn rows_make_a_route(
   catalog: Catalog,
   direction: Direction,
   start: Subject,
-  earlier: [Subject],
+  passed: [Subject],
   end: Subject,
 ) {
   spec mappings = catalog.mappings_for(start.level, direction)
 
+  require catalog.editions.is_loaded_from(source.editions)
   require are_mappings(source.mappings, start.level, direction, mappings)
-  require rows_lead(source, direction, start, earlier, end)
+  require rows_lead(source, direction, start, passed, end)
+    or (direction is :backward and descends_from(source, start, passed, end))
 
-  claim can_reach(catalog, direction, start, end)
+  claim end.level == start.level and can_reach(catalog, direction, start, end)
 
-  if earlier.last() is some(last) {
-    rows_make_a_route(source, catalog, direction, start, earlier[..earlier.size - 1], last)
+  if passed.last() is some(last) {
+    rows_make_a_route(source, catalog, direction, start, passed[..passed.size - 1], last)
+    a_mapping_crosses_by_each_row(source, catalog, direction, last, end)
     prove every way: Way {
       every mapping in mappings {
-        if reaches(catalog, direction, start, way, last)
-            and mapping.from == last.edition
-            and mapping.leads(last, end) {
+        if reaches(catalog, direction, start, way, last) and crosses(catalog, mapping, last, end) {
           can_reach(catalog, direction, start, end)
         }
       }
     } by {
-      prove links_of(catalog.editions, mapping, last).any(link => link.to == end)
       prove reaches(catalog, direction, start, Way { route: way.route + [mapping] }, end)
     }
   } else {
@@ -121,80 +91,41 @@ proof fn rows_make_a_route(
   }
 }
 
-// Whether the route leads back from `start` to `origin`, unless it loses a branch on the way.
-spec fn traces_back(catalog: Catalog, start: Subject, way: Way, origin: Subject) -> Bool {
-  connects(catalog.mappings_for(start.level, :backward), start.edition, way.route, origin.edition)
-    and (leads_to(catalog.editions, way.route, start, origin)
-      or gets_lost(catalog.editions, way.route, start))
-}
-
-spec fn can_trace_back(catalog: Catalog, start: Subject, origin: Subject) -> Bool {
-  any way: Way { traces_back(catalog, start, way, origin) }
-}
-
-proof fn origins_make_a_route(
-  source: CatalogSource,
-  catalog: Catalog,
-  start: Subject,
-  later: [Subject],
-  origin: Subject,
-) {
-  spec mappings = catalog.mappings_for(start.level, :backward)
-
-  require catalog.editions.is_loaded_from(source.editions)
-  require are_mappings(source.mappings, start.level, :backward, mappings)
-  require descends_from(source, start, later, origin)
-
-  claim origin.level == start.level and can_trace_back(catalog, start, origin)
-
-  if later.last() is some(last) {
-    origins_make_a_route(source, catalog, start, later[..later.size - 1], last)
-    a_mapping_crosses_to_each_origin(source, catalog, last, origin)
-    prove every way: Way {
-      every mapping in mappings {
-        if traces_back(catalog, start, way, last) and crosses(catalog, mapping, last, origin) {
-          can_trace_back(catalog, start, origin)
-        }
-      }
-    } by {
-      prove traces_back(catalog, start, Way { route: way.route + [mapping] }, origin)
-    }
-  } else {
-    prove traces_back(catalog, start, Way { route: [] }, origin)
-  }
-}
-
-// Whether the mapping takes `subject` to `origin`, or else loses it.
-spec fn crosses(catalog: Catalog, mapping: Mapping, subject: Subject, origin: Subject) -> Bool {
+// Whether the mapping takes `subject` to `end`, or else loses it.
+spec fn crosses(catalog: Catalog, mapping: Mapping, subject: Subject, end: Subject) -> Bool {
   links = links_of(catalog.editions, mapping, subject)
   mapping.from == subject.edition
-    and mapping.to == origin.edition
-    and (links.is_empty() or links.any(link => link.to == origin))
+    and mapping.to == end.edition
+    and (links.is_empty() or links.any(link => link.to == end))
 }
 
-proof fn a_mapping_crosses_to_each_origin(
+proof fn a_mapping_crosses_by_each_row(
   source: CatalogSource,
   catalog: Catalog,
+  direction: Direction,
   subject: Subject,
-  origin: Subject,
+  end: Subject,
 ) {
-  spec mappings = catalog.mappings_for(subject.level, :backward)
+  spec mappings = catalog.mappings_for(subject.level, direction)
 
   require catalog.editions.is_loaded_from(source.editions)
-  require are_mappings(source.mappings, subject.level, :backward, mappings)
-  require came_from(source, subject, origin)
+  require are_mappings(source.mappings, subject.level, direction, mappings)
+  require has_row(source, direction, subject, end)
+    or (direction is :backward and came_from(source, subject, end))
 
-  claim any mapping in mappings { crosses(catalog, mapping, subject, origin) }
+  claim any mapping in mappings { crosses(catalog, mapping, subject, end) }
 
   prove every mapping in mappings {
     every holder: Subject {
-      if mapping.leads(holder, origin) and is_part_of(source, holder, subject) {
-        crosses(catalog, mapping, subject, origin)
+      if mapping.leads(holder, end)
+          and (holder == subject
+            or (direction is :backward and is_part_of(source, holder, subject))) {
+        crosses(catalog, mapping, subject, end)
       }
     }
   } by {
     members_are_the_offices(catalog.editions, source.editions, holder)
-    a_members_origin_is_followed(catalog.editions, mapping, subject, holder, origin)
+    a_row_that_applies_is_followed(catalog.editions, mapping, subject, holder, end)
   }
 }
 
