@@ -6,18 +6,52 @@ import ./editions { Editions }
 import ./mappings { Mapping, Relation, Step }
 import ./subjects { Subject }
 
-// One use of a mapping. The row that was used is that of `from` itself, of `category`, which it's
-// in, or of `member`, which is in it.
-pub data Link {
+// One use of a mapping.
+pub data Link { from: Subject, row: RowUsed, relation: Relation, to: Subject }
+
+// Whose row takes a subject across a mapping.
+pub type RowUsed =
+  | own
+  | category(Subject)                   // one that it's in, since it has no row of its own
+  | member(Subject, has_own_row: Bool)  // one that's in it, whether or not it has a row too
+
+pub fn RowUsed.holder(self, subject: Subject) -> read Subject {
+  match self {
+    :own => subject
+    :category(holder) | :member(holder, _) => holder
+  }
+}
+
+// In JSON, a link names the category or the member whose row it uses, if any. It doesn't say
+// whether a member's category has a row too.
+pub data JsonLink {
   from: Subject,
-  has_own_row: Bool = false,  // whether `from` has one, even if this link uses a member's
   category: Subject?,
   member: Subject?,
   relation: Relation,
   to: Subject,
 }
 
-pub Link is Json { skip has_own_row }
+pub JsonLink is Json
+
+pub Link is StandIn {
+  fn stand_in(self) -> JsonLink {
+    category: Subject? = if @row is :category(holder) { holder } else { none }
+    member: Subject? = if @row is :member(holder, _) { holder } else { none }
+    JsonLink { from: @from, category, member, relation: @relation, to: @to }
+  }
+
+  fn from_stand_in(take link: JsonLink) -> Link? {
+    row: RowUsed = match (link.category, link.member) {
+      (none, none) => :own
+      (some(category), none) => :category(category)
+      (none, some(member)) => :member(member, has_own_row: false)
+      (some(_), some(_)) => return none
+    }
+
+    Link { from: link.from, row, relation: link.relation, to: link.to }
+  }
+}
 
 // A branch that ends at `subject`, since the mapping to `edition` has no row for it.
 pub data DeadEnd { chain: List<Link>, subject: Subject, edition: Text }
@@ -224,61 +258,52 @@ pub fn new_links(
 ) -> List<Link>? {
   spec all_links = links_of(editions, mapping, subject)
   claim (result is none) == all_links.is_empty()
-  claim if result is some(found) {
-    every link: Link {
-      found.has(link) == (all_links.has(link) and not reached.has(link.to))
-    }
-  }
+  claim if result is some(found) { found == unreached(all_links, reached) }
 
   has_own_row = not mapping.steps_from(subject).is_empty()
-  category: Subject? = if has_own_row {
-    none
+  row: RowUsed = if has_own_row {
+    :own
   } else {
-    try editions.lineage(subject).first_where(each => not mapping.steps_from(each).is_empty())
+    :category(
+      try editions.lineage(subject).first_where(each => not mapping.steps_from(each).is_empty())
+    )
   }
 
-  links = new_links_by_row(mapping, subject, has_own_row, category, none, reached)
+  var links = new_links_by_row(mapping, subject, row, reached)
   if has_own_row and mapping.direction is :forward { return links }
-  member_links = editions.members_of(subject).flat_map(member => {
-    new_links_by_row(mapping, subject, has_own_row, none, member, reached)
-  })
+  members = editions.members_of(subject)
+  for at, member in members {
+    invariant links == unreached(
+      links_by_row(mapping, subject, row) + member_links_of(mapping, subject, members[..at]),
+      reached,
+    )
 
-  prove every link in all_links {
-    if link.member is not none and not reached.has(link.to) { member_links.has(link) }
-  } by {
-    prove is_member_link(editions, mapping, subject, link)
-    prove link.member is some(inner) and editions.members_of(subject).has(inner)
-  }
-
-  links + member_links
-}
-
-// Applies the member's row if one is given, or else the category's, or else the subject's own.
-fn new_links_by_row(
-  mapping: Mapping,
-  from: Subject,
-  has_own_row: Bool,
-  category: Subject?,
-  member: Subject?,
-  reached: Map<Subject, List<Link>>,
-) -> List<Link> {
-  claim every link: Link {
-    result.has(link)
-      == (link.from == from
-        and link.has_own_row == has_own_row
-        and link.category == category
-        and link.member == member
-        and mapping.steps_from(member else category else from).has(link.step())
-        and not reached.has(link.to))
-  }
-
-  var links = List<Link>()
-  for Step { relation, to } in mapping.steps_from(member else category else from) {
-    if reached.has(to) { continue }
-    links.push(Link { from, has_own_row, category, member, relation, to })
+    links.append(new_links_by_row(mapping, subject, :member(member, has_own_row), reached))
   }
 
   links
+}
+
+fn new_links_by_row(
+  mapping: Mapping,
+  from: Subject,
+  row: RowUsed,
+  reached: Map<Subject, List<Link>>,
+) -> List<Link> {
+  claim result == unreached(links_by_row(mapping, from, row), reached)
+
+  var links = List<Link>()
+  for at, Step { relation, to } in mapping.steps_from(row.holder(from)) {
+    invariant links == unreached(links_by_row(mapping, from, row)[..at], reached)
+
+    if not reached.has(to) { links.push(Link { from, row, relation, to }) }
+  }
+
+  links
+}
+
+spec fn unreached(links: [Link], reached: Map<Subject, List<Link>>) -> [Link] {
+  links.filter(link => not reached.has(link.to))
 }
 
 // The same rule, for claims. A proof can't suppose that the code above returns.
@@ -295,17 +320,14 @@ pub spec fn links_of(editions: Editions, mapping: Mapping, subject: Subject) -> 
   claim every at, each in above {
     steps = mapping.steps_from(each)
     if not steps.is_empty() and above[..at].all(nearer => mapping.steps_from(nearer).is_empty()) {
-      category: Subject? = if each == subject { none } else { each }
+      row: RowUsed = if each == subject { :own } else { :category(each) }
       every link: Link {
         result.has(link)
-          == if link.member is none {
-            link.from == subject
-              and link.has_own_row == (each == subject)
-              and link.category == category
-              and steps.has(link.step())
+          == if link.row is not :member(_, _) {
+            link.from == subject and link.row == row and steps.has(link.step())
           } else {
             (each != subject or mapping.direction is :backward)
-              and is_member_link(editions, mapping, subject, link)
+              and is_member_link(mapping, subject, editions.members_of(subject), link)
           }
       }
     }
@@ -313,50 +335,31 @@ pub spec fn links_of(editions: Editions, mapping: Mapping, subject: Subject) -> 
 
   lineage = editions.lineage_of(subject)
   holder = lineage.first_where(each => not mapping.steps_from(each).is_empty()) else return []
-  has_own_row = holder == subject
-  category: Subject? = if has_own_row { none } else { holder }
-  links = mapping.steps_from(holder).map(step => {
-    Link {
-      from: subject,
-      has_own_row,
-      category,
-      member: none,
-      relation: step.relation,
-      to: step.to,
-    }
-  })
-
-  if has_own_row and mapping.direction is :forward { return links }
-  links + member_links_of(editions, mapping, subject)
+  links = links_by_row(mapping, subject, if holder == subject { :own } else { :category(holder) })
+  if holder == subject and mapping.direction is :forward { return links }
+  links + member_links_of(mapping, subject, editions.members_of(subject))
 }
 
-spec fn member_links_of(editions: Editions, mapping: Mapping, subject: Subject) -> [Link] {
+spec fn links_by_row(mapping: Mapping, from: Subject, row: RowUsed) -> [Link] {
+  holder = if row is :category(other) | :member(other, _) { other } else { from }
+  mapping.steps_from(holder).map(step => Link { from, row, relation: step.relation, to: step.to })
+}
+
+spec fn member_links_of(mapping: Mapping, subject: Subject, members: [Subject]) -> [Link] {
   claim every link: Link {
-    result.has(link) == is_member_link(editions, mapping, subject, link)
+    result.has(link) == is_member_link(mapping, subject, members, link)
   }
 
   has_own_row = not mapping.steps_from(subject).is_empty()
-  editions.members_of(subject).flat_map(member => {
-    mapping.steps_from(member).map(step => {
-      Link {
-        from: subject,
-        has_own_row,
-        category: none,
-        member,
-        relation: step.relation,
-        to: step.to,
-      }
-    })
-  })
+  members.flat_map(member => links_by_row(mapping, subject, :member(member, has_own_row)))
 }
 
-// Whether the link is a step in the row of a subject that's inside `subject`.
-spec fn is_member_link(editions: Editions, mapping: Mapping, subject: Subject, link: Link) -> Bool {
-  member = link.member else return false
+// Whether the link is a step in the row of one of the subject's members.
+spec fn is_member_link(mapping: Mapping, subject: Subject, members: [Subject], link: Link) -> Bool {
+  :member(member, has_own_row) = link.row else return false
   link.from == subject
-    and link.has_own_row == not mapping.steps_from(subject).is_empty()
-    and link.category is none
-    and editions.lineage_of(member)[1..].has(subject)
+    and has_own_row == not mapping.steps_from(subject).is_empty()
+    and members.has(member)
     and mapping.steps_from(member).has(link.step())
 }
 

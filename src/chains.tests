@@ -42,14 +42,15 @@ test "a subject follows its nearest category's row only if it has none of its ow
   expect trace_of(rows, ["T > T"], "1/c").paths() == ["T T"]
   trace = trace_of(rows, ["L > K"], "1/b")
   expect trace.paths() == ["L K"]
-  expect trace.reached[bachelor("3/K")].map(link => link.category) == [bachelor("1/K"), none]
+  expect trace.reached[bachelor("3/K")].map(link => link.row) == [:category(bachelor("1/K")), :own]
 }
 
 test "a category follows its members' rows only along with a broader category's" {
   same = ["T > T", "K > K", "c > c"]
   trace = trace_of(["T > T", "a > c"], same, "1/K")
   expect trace.paths() == ["T T", "c c"]
-  expect trace.reached[bachelor("3/c")].map(link => link.member) == [bachelor("1/a"), none]
+  expect trace.reached[bachelor("3/c")].map(link => link.row)
+    == [:member(bachelor("1/a"), has_own_row: false), :own]
   expect trace_of(["T > T", "K > K", "a > c"], same, "1/K").paths() == ["K K"]
   expect trace_of(["a > c"], same, "1/K").dead_ends is [DeadEnd { chain: [], edition: "2", .. }]
 }
@@ -63,4 +64,21 @@ test "going backward, a category with a row also follows its members' rows, at a
   // A major with no row takes only its category's own, and so does a category going forward.
   expect trace_of(same, ["c > K", "T > a"], "3/b").paths() == ["c c"]
   expect trace_of(["K > c", "a > T"], same, "1/K").paths() == ["c c"]
+}
+
+test "a link's JSON names the holder of a borrowed row, and reads back" {
+  (from, holder, to) = (bachelor("1/K"), bachelor("1/x"), bachelor("2/y"))
+  for (row, field) in [
+    (RowUsed.own, ""),
+    (RowUsed.category(holder), `"category":HOLDER,`),
+    (RowUsed.member(holder, has_own_row: false), `"member":HOLDER,`),
+  ] {
+    link = Link { from, row, relation: :renamed_to, to }
+    written = (`{"from":FROM,` + field + `"relation":"renamed_to","to":TO}`)
+      .replace("FROM", json.encode(from))
+      .replace("HOLDER", json.encode(holder))
+      .replace("TO", json.encode(to))
+    expect json.encode(link) == written
+    expect json.decode<Link>(written) == link
+  }
 }

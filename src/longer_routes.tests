@@ -42,7 +42,7 @@ fn outline(source: CatalogSource, degree: Str, list: MajorsSource) -> List<Text>
 fn branch_outline(branch: Branch) -> Text {
   var words = List<Text>()
   for link in branch.chain {
-    if (link.category else link.member) is some(holder) { words.push("({holder.code})") }
+    if link.row is not :own { words.push("({link.row.holder(link.from).code})") }
     words.push(degree_text(link.to))
   }
 

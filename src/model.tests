@@ -276,7 +276,8 @@ fn model_verdict(posting: PostingSource, scored: [Scored]) -> Verdict {
 
 // Names a link's kind of change from the rows. In these catalogs, a subject's name is its code.
 fn model_relation(source: CatalogSource, link: Link) -> Relation {
-  (start, end) = (link.member else link.category else link.from, link.to)
+  start = if link.row is :category(other) | :member(other, _) { other } else { link.from }
+  end = link.to
   is_forward = is_earlier(start.edition, end.edition)
   (earlier, later) = if is_forward { (start, end) } else { (end, start) }
   mapping = source.mappings.first_where(each => {

@@ -163,17 +163,18 @@ pub proof fn a_shortcut_never_overrules_a_majors_own_rows(
   }
 }
 
-// Whether `inner` is `subject`, or the office nested it there.
-spec fn is_part_of(source: CatalogSource, inner: Subject, subject: Subject) -> Bool {
-  inner.edition == subject.edition
-    and inner.level == subject.level
-    and (inner == subject or is_nested_in(source.editions, inner, subject.code))
+// Whether the office nested `inner` in `category`, at any depth.
+spec fn is_inside(source: CatalogSource, inner: Subject, category: Subject) -> Bool {
+  inner.edition == category.edition
+    and inner.level == category.level
+    and is_nested_in(source.editions, inner, category.code)
 }
 
 // Whether a row leads from `origin` to `subject`, or to anything that the office nested in it.
 spec fn came_from(source: CatalogSource, subject: Subject, origin: Subject) -> Bool {
   any holder: Subject {
-    has_row(source, :backward, holder, origin) and is_part_of(source, holder, subject)
+    has_row(source, :backward, holder, origin)
+      and (holder == subject or is_inside(source, holder, subject))
   }
 }
 
@@ -260,18 +261,20 @@ pub proof fn an_excluded_code_is_never_accepted(
   prove not majors.accepts_all_of(catalog.editions, end)
 }
 
+spec fn has_row_either_way(source: CatalogSource, from: Subject, to: Subject) -> Bool {
+  has_row(source, :forward, from, to) or has_row(source, :backward, from, to)
+}
+
 // Whether the link is in a row of the subject's own, of a category that it's nested in, or of a
 // member that's nested in it.
 spec fn is_offices(source: CatalogSource, link: Link) -> Bool {
-  holder = link.member else link.category else link.from
-  (has_row(source, :forward, holder, link.to) or has_row(source, :backward, holder, link.to))
-    and holder.edition == link.from.edition
-    and holder.level == link.from.level
-    and if link.member is some(member) {
-      is_nested_in(source.editions, member, link.from.code)
-    } else {
-      holder == link.from or is_nested_in(source.editions, link.from, holder.code)
-    }
+  match link.row {
+    :own => has_row_either_way(source, link.from, link.to)
+    :category(category) =>
+      has_row_either_way(source, category, link.to) and is_inside(source, link.from, category)
+    :member(member, _) =>
+      has_row_either_way(source, member, link.to) and is_inside(source, member, link.from)
+  }
 }
 
 // Each link that's shown is in one of the office's rows, for the link's own degree level.

@@ -100,16 +100,19 @@ fn branch_lines(editions: Editions, branch: Branch) -> List<Text> {
 }
 
 fn link_lines(editions: Editions, link: Link) -> List<Text> {
-  from = label(editions, link.from)
-  change = "{link.relation.words} {label(editions, link.to)}"
-  if link.member is some(inside) {
-    member = label(editions, inside)
-    includes = if link.has_own_row { "includes" } else { "has no row of its own, and includes" }
-    return ["{from} {includes} {member}", "{member} {change}"]
+  holder = label(editions, link.row.holder(link.from))
+  change = "{holder} {link.relation.words} {label(editions, link.to)}"
+  why = match link.row {
+    :own => return [change]
+    :category(_) => "has no row of its own, so follows its category"
+    :member(_, has_own_row) => if has_own_row {
+      "includes"
+    } else {
+      "has no row of its own, and includes"
+    }
   }
 
-  category = label(editions, link.category else return ["{from} {change}"])
-  ["{from} has no row of its own, so follows its category {category}", "{category} {change}"]
+  ["{label(editions, link.from)} {why} {holder}", change]
 }
 
 fn finding_words(editions: Editions, subject: Subject, finding: Finding) -> Text {

@@ -112,16 +112,14 @@ test "each degree has its own verdict and its whole chain, which may go backward
 test "a step through a member's row names the member, in text and in JSON" {
   link = Link {
     from: bachelor("1/K"),
-    has_own_row: false,
-    category: none,
-    member: bachelor("1/a"),
+    row: :member(bachelor("1/a"), has_own_row: false),
     relation: :renamed_to,
     to: bachelor("2/x"),
   }
 
   expect link_lines(Editions([]), link)
     == ["1/K has no row of its own, and includes 1/a", "1/a was renamed or renumbered to 2/x"]
-  expect link_lines(Editions([]), Link { ..link, has_own_row: true })
+  expect link_lines(Editions([]), Link { ..link, row: :member(bachelor("1/a"), has_own_row: true) })
     == ["1/K includes 1/a", "1/a was renamed or renumbered to 2/x"]
   expect json.encode(link).contains(`"member":{"edition":"1","level":"bachelor","code":"a"}`)
 }

@@ -19,15 +19,8 @@ pub proof fn a_row_that_applies_is_followed(
   claim links.is_empty() or links.any(link => link.to == end)
 
   has_own_row = not mapping.steps_from(subject).is_empty()
-  member: Subject? = if inner == subject { none } else { inner }
+  row: RowUsed = if inner == subject { :own } else { :member(inner, has_own_row) }
   prove every step in mapping.steps_from(inner) {
-    links.is_empty() or links.has(Link {
-      from: subject,
-      has_own_row,
-      category: none,
-      member,
-      relation: step.relation,
-      to: step.to,
-    })
+    links.is_empty() or links.has(Link { from: subject, row, relation: step.relation, to: step.to })
   }
 }

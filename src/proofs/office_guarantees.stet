@@ -119,7 +119,7 @@ proof fn a_mapping_crosses_by_each_row(
     every holder: Subject {
       if mapping.leads(holder, end)
           and (holder == subject
-            or (direction is :backward and is_part_of(source, holder, subject))) {
+            or (direction is :backward and is_inside(source, holder, subject))) {
         crosses(catalog, mapping, subject, end)
       }
     }
@@ -146,26 +146,20 @@ proof fn links_are_the_offices(
 
   lineage_is_the_offices(catalog.editions, source.editions, subject)
   links = links_of(catalog.editions, mapping, subject)
-  prove every link in links {
-    mapping.leads(link.member else link.category else subject, link.to)
-  }
+  prove every link in links { mapping.leads(link.row.holder(subject), link.to) }
 
   prove every link in links {
-    if link.member is none {
-      catalog.editions.lineage_of(subject).has(link.category else subject)
+    if link.row is :category(category) {
+      category != subject and catalog.editions.lineage_of(subject).has(category)
     }
   }
 
   prove every link in links {
-    if link.member is some(member) { catalog.editions.lineage_of(member)[1..].has(subject) }
+    if link.row is :member(member, _) { catalog.editions.lineage_of(member)[1..].has(subject) }
   }
 
   prove every member: Subject {
-    if catalog.editions.lineage_of(member)[1..].has(subject) {
-      member.edition == subject.edition
-        and member.level == subject.level
-        and is_nested_in(source.editions, member, subject.code)
-    }
+    if catalog.editions.lineage_of(member)[1..].has(subject) { is_inside(source, member, subject) }
   } by {
     members_are_the_offices(catalog.editions, source.editions, member)
   }
