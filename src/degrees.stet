@@ -105,10 +105,15 @@ fn all_branches(catalog: Catalog, majors: Majors, degree: Subject) -> List<Branc
   branches
 }
 
+// The employer's answer, if there is one, settles only a degree that needs a ruling.
+pub fn Assessment.verdict_after(self, answer: Answer?) -> Verdict {
+  if @verdict == :needs_ruling and answer is some(given) { given.verdict } else { @verdict }
+}
+
 // The branches stay as they are, to show what the employer was asked.
 pub fn Assessment.apply(edit self, ruling: Ruling) {
   applied = @verdict == :needs_ruling
-  @verdict = ruling.settle(@verdict)
+  @verdict = @verdict_after(ruling.answer)
   @ruling = ShownRuling {
     answer: ruling.answer,
     applied,

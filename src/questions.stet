@@ -1,15 +1,16 @@
 // Gathers what an employer still has to be asked, so that each question is put only once.
+import arrays
 import ./catalog { Catalog }
-import ./degrees {
-  Assessment, Branch, assess, has_every_branch, has_real_chains, is_rejected, passes,
+import ./degrees { Assessment, Branch, assess, has_every_branch, has_real_chains, is_rejected }
+import ./eligibility {
+  DegreeVerdict, are_counted, is_asked_about, is_counted, level_verdict, list_for, meets,
+  pairing_verdict, qualifies, right_degrees_make_right_levels,
 }
-import ./eligibility { combine, counts, is_asked_about, meets, qualifies }
 import ./inputs { Student }
 import ./majors { Majors }
 import ./postings { Posting }
 import ./rulings { Answer, Rulings }
-import ./subjects { Subject }
-import ./verdicts { Verdict, best }
+import ./subjects { Level, Subject }
 
 // Whether a posting accepts this degree. `waiting` has the indexes of the students who wait on the
 // answer, in the list that `open_questions` was given.
@@ -40,12 +41,13 @@ pub fn open_questions(
   claim result.all_distinct(question => question.degree)
   claim every at in 1..result.size { result[at - 1].waiting.size >= result[at].waiting.size }
 
-  assessed = assess_each(catalog, posting, students)
-  var waiting = Waiting()
+  var assessed = Assessed(), waiting = Waiting()
   for place, student in students {
     invariant has_everyone(catalog, posting, students[..place], rulings, waiting)
+    invariant are_right(catalog, posting, assessed)
 
-    add_place(edit waiting, awaited_degrees(assessed, posting, student, rulings), place)
+    awaited = awaited_degrees(edit assessed, catalog, posting, student, rulings)
+    add_place(edit waiting, awaited, place)
   }
 
   var questions = take_questions(assessed, waiting)
@@ -55,7 +57,10 @@ pub fn open_questions(
   questions
 }
 
+// Following a degree through the mappings is most of the work, so it's done once for all who hold
+// it. These are from before any ruling.
 type Assessed = Map<Subject, Assessment>
+
 type Waiting = Map<Subject, List<Size>>
 
 fn take_questions(take assessed: Assessed, take waiting: Waiting) -> List<Question> {
@@ -92,24 +97,6 @@ fn take_questions(take assessed: Assessed, take waiting: Waiting) -> List<Questi
   questions
 }
 
-// Following a degree through the mappings is most of the work, so it's done once for all who hold
-// it.
-fn assess_each(catalog: Catalog, posting: Posting, students: [Student]) -> Assessed {
-  claim are_right(catalog, posting, result)
-  claim every student in students { has_degrees(result, posting, student) }
-
-  var assessed = Assessed()
-  for student in students {
-    for degree in student.degrees {
-      list = posting.lists.first_where(each => counts(posting.rule, each, student.degrees, degree))
-        else continue
-      _ = assessed.get_or_insert_by(degree, () => assess(catalog, list, degree))
-    }
-  }
-
-  assessed
-}
-
 // A student who lists a degree twice is added once.
 fn add_place(edit waiting: Waiting, degrees: [Subject], place: Size) {
   proved require every _, places in waiting { not places.has(place) }
@@ -126,49 +113,40 @@ fn add_place(edit waiting: Waiting, degrees: [Subject], place: Size) {
 
 // Returns the degrees that the student waits on, in the student's order.
 fn awaited_degrees(
-  assessed: Assessed,
+  edit assessed: Assessed,
+  catalog: Catalog,
   posting: Posting,
   student: Student,
   rulings: Rulings,
 ) -> List<Subject> {
-  proved require has_degrees(assessed, posting, student)
+  proved require are_right(catalog, posting, assessed)
 
-  claim every catalog: Catalog {
-    every degree: Subject {
-      if are_right(catalog, posting, assessed) {
-        result.has(degree) == waits(catalog, posting, student, rulings, degree)
-      }
-    }
+  claim are_right(catalog, posting, assessed)
+  claim every degree: Subject {
+    result.has(degree) == waits(catalog, posting, student, rulings, degree)
   }
 
-  levels = posting.lists.map(list => level_verdict(assessed, posting, list, student, rulings))
-  verdict = combine(posting.rule, levels)
-  prove every catalog: Catalog {
-    if are_right(catalog, posting, assessed) {
-      (verdict == :eligible)
-          == qualifies(catalog, posting, student.degrees, rulings, student.id, :refused)
-        and (verdict == :ineligible)
-          == not qualifies(catalog, posting, student.degrees, rulings, student.id, :granted)
-    }
+  counted = counted_degrees(edit assessed, catalog, posting, student, rulings)
+  proof right_degrees_make_right_levels(
+    catalog, posting, student.degrees, rulings, student.id, counted,
+  )
+  if pairing_verdict(posting, counted) != :needs_ruling { return [] }
+
+  levels = arrays.map(Level.all, level => level_verdict(level, counted))
+  prove every each in counted {
+    waits(catalog, posting, student, rulings, each.degree)
+      == (each.verdict == :needs_ruling and levels[Int(each.degree.level)] == :needs_ruling)
   }
 
-  if verdict != :needs_ruling { return [] }
   var awaited = List<Subject>()
-  for done, degree in student.degrees {
-    invariant every catalog: Catalog {
-      every other: Subject {
-        if are_right(catalog, posting, assessed) {
-          awaited.has(other)
-            == (student.degrees[..done].has(other)
-              and waits(catalog, posting, student, rulings, other))
-        }
-      }
+  for at, DegreeVerdict { degree, verdict } in counted {
+    invariant every other: Subject {
+      awaited.has(other)
+        == (counted[..at].any(each => each.degree == other)
+          and waits(catalog, posting, student, rulings, other))
     }
 
-    at = posting.lists.find_where(list => counts(posting.rule, list, student.degrees, degree))
-      else continue
-    if levels[at] == :needs_ruling
-        and degree_verdict(assessed, posting, degree, student, rulings) == :needs_ruling {
+    if verdict == :needs_ruling and levels[Int(degree.level)] == :needs_ruling {
       awaited.push(degree)
     }
   }
@@ -176,73 +154,34 @@ fn awaited_degrees(
   awaited
 }
 
-fn level_verdict(
-  assessed: Assessed,
+fn counted_degrees(
+  edit assessed: Assessed,
+  catalog: Catalog,
   posting: Posting,
-  list: Majors,
   student: Student,
   rulings: Rulings,
-) -> Verdict {
-  proved require posting.lists.has(list) and has_degrees(assessed, posting, student)
+) -> List<DegreeVerdict> {
+  from student
+  proved require are_right(catalog, posting, assessed)
 
-  claim every catalog: Catalog {
-    if are_right(catalog, posting, assessed) {
-      (result == :eligible)
-          == meets(catalog, posting, list, student.degrees, rulings, student.id, :refused)
-        and (result == :ineligible)
-          == not meets(catalog, posting, list, student.degrees, rulings, student.id, :granted)
+  claim are_right(catalog, posting, assessed)
+  claim are_counted(catalog, posting, student.degrees, rulings, student.id, result)
+
+  var counted = List<DegreeVerdict>()
+  for degree in student.degrees {
+    invariant are_right(catalog, posting, assessed)
+    invariant every each in counted { each.is_right(catalog, posting, rulings, student.id) }
+    invariant every each in counted {
+      student.degrees.has(each.degree) and is_counted(posting, student.degrees, each.degree)
     }
+
+    list = list_for(posting, student.degrees, degree) else continue
+    answer = rulings.find(posting.id, degree, student.id)?.answer
+    assessment = assessed.get_or_insert_by(degree, () => assess(catalog, list, degree))
+    counted.push(DegreeVerdict { degree, verdict: assessment.verdict_after(answer) })
   }
 
-  var verdict = Verdict.ineligible
-  for at, degree in student.degrees {
-    invariant every catalog: Catalog {
-      every assumed: Answer {
-        if are_right(catalog, posting, assessed) {
-          (verdict == :eligible or (verdict == :needs_ruling and assumed == :granted))
-            == any done in student.degrees[..at] {
-              is_asked_about(posting.rule, list, student.degrees, done)
-                and passes(
-                  catalog,
-                  list,
-                  done,
-                  rulings.find(posting.id, done, student.id)?.answer else assumed,
-                )
-            }
-        }
-      }
-    }
-
-    if counts(posting.rule, list, student.degrees, degree) {
-      verdict = best([verdict, degree_verdict(assessed, posting, degree, student, rulings)])
-    }
-  }
-
-  verdict
-}
-
-fn degree_verdict(
-  assessed: Assessed,
-  posting: Posting,
-  degree: Subject,
-  student: Student,
-  rulings: Rulings,
-) -> Verdict {
-  proved require assessed.has(degree)
-
-  spec answer = rulings.find(posting.id, degree, student.id)?.answer
-  claim every catalog: Catalog {
-    every list in posting.lists {
-      if are_right(catalog, posting, assessed) and list.level == degree.level {
-        (result == :eligible) == passes(catalog, list, degree, answer else :refused)
-          and (result == :ineligible) == not passes(catalog, list, degree, answer else :granted)
-      }
-    }
-  }
-
-  before = assessed[degree].verdict
-  ruling = rulings.find(posting.id, degree, student.id) else return before
-  ruling.settle(before)
+  counted
 }
 
 // After the rulings, the degree counts, and it, its level and the pairing all still need a ruling.
@@ -301,15 +240,6 @@ spec fn are_right(catalog: Catalog, posting: Posting, assessed: Assessed) -> Boo
   every degree, assessment in assessed {
     assessment.degree == degree and every list in posting.lists {
       if list.level == degree.level { assessment.is_right(catalog, list, none) }
-    }
-  }
-}
-
-// Each of the student's degrees that counts has been assessed.
-spec fn has_degrees(assessed: Assessed, posting: Posting, student: Student) -> Bool {
-  every degree in student.degrees {
-    every list in posting.lists {
-      if is_asked_about(posting.rule, list, student.degrees, degree) { assessed.has(degree) }
     }
   }
 }

@@ -23,11 +23,6 @@ pub data Ruling {
 pub Answer is Json
 pub Ruling is Json
 
-// Returns a degree's verdict after this ruling, given its verdict before.
-pub fn Ruling.settle(self, before: Verdict) -> Verdict {
-  if before == :needs_ruling { @answer.verdict } else { before }
-}
-
 // `entry` counts from 1.
 pub data RulingError { entry: Int, mistake: Mistake }
 
