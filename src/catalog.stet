@@ -11,7 +11,7 @@ import ./mappings { Direction, Mapping, MappingSource }
 import ./network { Way, connects }
 import ./paths {
   Journey, Legs, are_onward, are_shortest, has_no_circle, is_for, is_mapped, is_path,
-  shortest_paths,
+  no_path_leads_back, shortest_paths,
 }
 import ./subjects { Level }
 
@@ -314,10 +314,8 @@ spec fn has_routes_from(
   has_no_circle(sources, level, from) and every to: Text {
     every legs: Legs {
       if is_path(sources, Journey { level, from, to }, legs) {
-        back = Journey { level, from: to, to: from }
-        routes.has(Journey { level, from, to }) and routes.has(back) and every others: Legs {
-          if is_path(sources, back, others) { others.is_empty() }
-        }
+        routes.has(Journey { level, from, to })
+          and routes.has(Journey { level, from: to, to: from })
       }
     }
   }

@@ -90,13 +90,6 @@ pub fn shortest_paths(sources: [MappingSource], level: Level, start: Str) -> Pat
 
   // None of them leads back to `start`.
   claim if succeeds { has_no_circle(sources, level, start) }
-  claim if succeeds {
-    every from, _ in result {
-      every legs: Legs {
-        if is_path(sources, Journey { level, from, to: start }, legs) { legs.is_empty() }
-      }
-    }
-  }
 
   var found = Paths()
   found[start] = [[]]
@@ -128,14 +121,6 @@ pub fn shortest_paths(sources: [MappingSource], level: Level, start: Str) -> Pat
     }
   } by {
     finds_every_path(sources, level, start, found, legs, to)
-  }
-
-  prove every from, _ in found {
-    every legs: Legs {
-      if is_path(sources, Journey { level, from, to: start }, legs) { legs.is_empty() }
-    }
-  } by {
-    never_returns(sources, level, start, found, from, legs, start)
   }
 
   prove every source in sources {

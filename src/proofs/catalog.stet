@@ -191,6 +191,8 @@ pub proof fn no_route_is_missed(
   earlier = in_order_of_time(journey, direction).from
   prove catalog.editions.has_edition(earlier, journey.level)
   prove has_routes_from(source.mappings, catalog.routes, journey.level, earlier)
+  no_path_leads_back(source.mappings, in_order_of_time(journey, direction), legs)
+  prove catalog.routes.has(journey)
   prove are_routes(source.mappings, journey, catalog.routes_for(journey))
 }
 

@@ -1,4 +1,5 @@
-// Why the breadth-first search in paths.stet misses nothing.
+// Why the breadth-first search in paths.stet misses nothing, and what it means that it finds no
+// circle.
 part of paths
 
 // Whether `legs` is one of the frontier's paths with one more leg, which leads to `to`.
@@ -55,21 +56,41 @@ proof fn finds_every_path(
   }
 }
 
-proof fn never_returns(
-  sources: [MappingSource],
-  level: Level,
-  start: Text,
-  found: Paths,
-  from: Text,
-  legs: [Journey],
-  to: Text,
-) {
-  require is_finished(sources, level, start, found)
-  require found.has(from) and is_path(sources, Journey { level, from, to }, legs)
+pub proof fn no_path_leads_back(sources: [MappingSource], journey: Journey, legs: [Journey]) {
+  require has_no_circle(sources, journey.level, journey.from) and is_path(sources, journey, legs)
 
-  claim found.has(to) and (legs.is_empty() or to != start)
+  spec back = Journey { ..journey, from: journey.to, to: journey.from }
+  claim every others: Legs {
+    if is_path(sources, back, others) { others.is_empty() }
+  }
+
+  prove every onward: List<Text> {
+    every others: Legs {
+      if are_onward(sources, journey.level, journey.from, onward)
+          and is_path(sources, back, others) {
+        others.is_empty()
+      }
+    }
+  } by {
+    a_path_stays_onward(sources, journey.from, onward, journey, legs)
+    a_path_stays_onward(sources, journey.from, onward, back, others)
+  }
+}
+
+proof fn a_path_stays_onward(
+  sources: [MappingSource],
+  start: Text,
+  onward: [Text],
+  journey: Journey,
+  legs: [Journey],
+) {
+  require are_onward(sources, journey.level, start, onward)
+  require onward.has(journey.from) and is_path(sources, journey, legs)
+
+  claim onward.has(journey.to) and (legs.is_empty() or journey.to != start)
 
   if legs.last() is some(last) {
-    never_returns(sources, level, start, found, from, legs[..legs.size - 1], last.from)
+    before = Journey { ..journey, to: last.from }
+    a_path_stays_onward(sources, start, onward, before, legs[..legs.size - 1])
   }
 }
