@@ -4,11 +4,14 @@ part proofs/catalog
 import json { Json }
 import ./editions { EditionSource, Editions }
 import ./forks {
-  Exits, another_route_would_turn_off, are_exits, exits_toward, has_no_other, is_only_route,
-  shares_mappings,
+  Forks, are_all_on, find_forks, has_every_fork, has_no_other, goes_one_way, is_on, is_one_way,
+  lead_both_ways,
 }
-import ./mappings { Direction, Mapping, MappingSource }
-import ./network { Way, connects }
+import ./mappings { Direction, Mapping, MappingSource, goes }
+import ./network {
+  Networks, Route, Routes, Way, a_route_connects_if_it_has_no_gap, connects, edition_after,
+  is_among, network_of,
+}
 import ./paths {
   Journey, Legs, are_onward, are_shortest, has_no_circle, is_for, is_mapped, is_path,
   no_path_leads_back, shortest_paths,
@@ -32,9 +35,6 @@ pub CatalogError is Shown {
   }
 }
 
-// The mappings to apply, in order. They all go forward in time, or they all go backward.
-pub type Route = List<Frozen<Mapping>>
-
 pub type Catalog {
   pub readonly editions: Editions,
   routes: Routes,
@@ -44,14 +44,6 @@ pub type Catalog {
   // Each route ends in the edition that it's kept under.
   claim every journey, found in @routes { all_arrive(journey, found) }
   claim has_every_fork(@routes, @networks, @forks)
-
-type Routes = Map<Journey, List<Route>>
-
-// All of the mappings for each degree level, read in each direction.
-type Networks = Map<(Level, Direction), List<Frozen<Mapping>>>
-
-// The journeys that have more than one route, of any length, and the direction that those go in.
-type Forks = Set<(Journey, Direction)>
 
 // One of the office's mappings, for one degree level.
 type Bridge { forward: Frozen<Mapping>, backward: Frozen<Mapping> }
@@ -86,9 +78,9 @@ pub fn Catalog.new(source: CatalogSource) -> Catalog {
   }
 
   networks = build_networks(source.mappings, bridges)
-  proof routes_share_the_networks_mappings(bridges, routes, networks)
-  forked = find_forks(routes, networks)
-  Catalog { editions, routes, networks, forks: forked }
+  proof the_routes_are_on_the_networks(source.mappings, bridges, routes, networks)
+  proof the_networks_are_one_way(source.mappings, networks)
+  Catalog { editions, forks: find_forks(routes, networks), routes, networks }
 }
 
 // Adds the routes from an edition to itself and to each later one, and the routes back.
@@ -146,7 +138,10 @@ fn route_along(bridges: Map<Journey, Bridge>, legs: [Journey], direction: Direct
 }
 
 fn build_bridges(editions: Editions, sources: [MappingSource]) -> Map<Journey, Bridge> {
-  claim if succeeds { are_bridges(sources, result) and are_labeled(result) }
+  claim if succeeds {
+    are_bridges(sources, result) and are_all_mapped(sources, result)
+  }
+
   claim if succeeds {
     every source in sources {
       every level in source.levels { source.is_valid(editions, level) }
@@ -172,7 +167,7 @@ fn build_networks(sources: [MappingSource], bridges: Map<Journey, Bridge>) -> Ne
   proved require are_bridges(sources, bridges)
 
   claim are_networks(sources, result)
-  claim every key, mappings in result { are_from(bridges, key.0, mappings) }
+  claim every level: Level { has_bridges(sources, bridges, result, level) }
 
   var networks = Networks()
   for at, level in Level.all {
@@ -181,7 +176,7 @@ fn build_networks(sources: [MappingSource], bridges: Map<Journey, Bridge>) -> Ne
     }
 
     invariant every key, mappings in networks { are_mappings(sources, key.0, key.1, mappings) }
-    invariant every key, mappings in networks { are_from(bridges, key.0, mappings) }
+    invariant every done in Level.all[..at] { has_bridges(sources, bridges, networks, done) }
 
     found = sources
       .filter(source => source.levels.has(level))
@@ -195,56 +190,20 @@ fn build_networks(sources: [MappingSource], bridges: Map<Journey, Bridge>) -> Ne
   networks
 }
 
-fn find_forks(routes: Routes, networks: Networks) -> Forks {
-  proved require all_share_mappings(routes, networks)
-
-  claim has_every_fork(routes, networks, result)
-
-  var forked = Forks()
-  var toward = Map<(Level, Direction, Text), Exits>()
-  for journey, found in routes {
-    invariant are_all_exits(networks, toward) and all_have_routes(routes, forked)
-    invariant every done, its_routes in routes {
-      every direction: Direction {
-        _rest.has(done)
-          or forked.has((done, direction))
-          or is_unforked(networks, done, direction, its_routes)
-      }
-    }
-
-    spec before = forked
-    for at, direction in Direction.all {
-      invariant are_all_exits(networks, toward) and all_have_routes(routes, forked)
-      invariant every fork in before { forked.has(fork) }
-      invariant every done in Direction.all[..at] {
-        forked.has((journey, done)) or is_unforked(networks, journey, done, found)
-      }
-
-      mappings = networks[(journey.level, direction)]
-      exits = toward.get_or_insert_by((journey.level, direction, journey.to), () => {
-        exits_toward(mappings, journey.to)
-      })
-
-      if is_only_route(exits, journey, found[0]) {
-        proof another_route_would_turn_off(mappings, exits, journey, found[0])
-      } else {
-        forked.add((journey, direction))
-      }
+// If more than one route makes the journey, of any length, returns the direction that they go in.
+pub fn Catalog.fork_direction(self, journey: Journey) -> Direction? {
+  claim every direction: Direction {
+    if result != direction and @routes_for(journey).first() is some(route) {
+      has_no_other(@mappings_for(journey.level, direction), journey, route)
     }
   }
 
-  forked
-}
-
-// Whether more than one route, of any length, makes the journey in this direction.
-pub fn Catalog.has_fork(self, journey: Journey, direction: Direction) -> Bool {
-  claim if not result and @routes_for(journey).first() is some(route) {
-    has_no_other(@mappings_for(journey.level, direction), journey, route)
+  claim if result is some(direction) {
+    not @routes_for(journey).is_empty()
+      and every route in @routes_for(journey) { goes(route, direction) }
   }
 
-  claim if result { not @routes_for(journey).is_empty() }
-
-  @forks.has((journey, direction))
+  @forks.get(journey)
 }
 
 pub fn Catalog.mappings_for(self, level: Level, direction: Direction) -> [Frozen<Mapping>] {
@@ -384,8 +343,4 @@ pub spec fn is_route(
 
 spec fn all_arrive(journey: Journey, routes: [Route]) -> Bool {
   every route in routes { edition_after(journey, route, route.size) == journey.to }
-}
-
-pub spec fn edition_after(journey: Journey, route: [Frozen<Mapping>], count: Int) -> Text {
-  if 0 < count <= route.size { route[count - 1].to } else { journey.from }
 }

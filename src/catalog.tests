@@ -46,8 +46,8 @@ test "a journey has a fork exactly when it has several routes, whichever mapping
   for from in codes("A B C D") {
     for to in codes("A B C D") {
       journey = Journey { level: :bachelor, from, to }
-      expect catalog.has_fork(journey, :forward) == (route_count(pairs, from, to) > 1)
-      expect catalog.has_fork(journey, :backward) == (route_count(pairs, to, from) > 1)
+      expect (catalog.fork_direction(journey) == :forward) == (route_count(pairs, from, to) > 1)
+      expect (catalog.fork_direction(journey) == :backward) == (route_count(pairs, to, from) > 1)
     }
   }
 }

@@ -3,7 +3,7 @@ part proofs/chains
 
 import json { Json }
 import ./editions { Editions }
-import ./mappings { Mapping, Relation, Step }
+import ./mappings { Mapping, Relation, Step, goes }
 import ./subjects { Subject }
 
 // One use of a mapping.
@@ -123,32 +123,28 @@ pub fn follow(editions: Editions, route: [Frozen<Mapping>], start: Subject) -> T
   trace
 }
 
-// Whether each subject that `start` is followed from has a row of its own, going forward. A trace
-// can't tell, since it drops all but one of the chains that merge.
+// Whether `start` has a row of its own, and so does each subject that such rows lead to on the way.
+// A trace can't tell, since it drops all but one of the chains that merge.
 pub fn follows_own_rows(route: [Frozen<Mapping>], start: Subject) -> Bool {
-  claim every editions: Editions { result == has_own_rows(editions, route, start) }
+  // Going forward, those are all of its branches. Going backward, a category's members add more.
+  claim every editions: Editions {
+    if goes(route, :forward) { result == has_own_rows(editions, route, start) }
+  }
 
   var subjects = Set.of([start])
   for at, mapping in route {
     invariant every editions: Editions {
-      has_own_rows(editions, route[..at], start) and every end: Subject {
-        subjects.has(end) == leads_to(editions, route[..at], start, end)
-      }
+      if goes(route, :forward) { own_rows_lead_to(editions, route[..at], start, subjects) }
     }
 
-    if mapping.direction is :backward { return false }
-
-    // A subject that has a row of its own follows that row alone.
+    next = cross_by_own_rows(mapping, subjects) else return false
     prove every editions: Editions {
-      every subject in subjects {
-        mapping.steps_from(subject).is_empty() or every end: Subject {
-          links_of(editions, mapping, subject).any(link => link.to == end)
-            == mapping.leads(subject, end)
-        }
-      }
+      if goes(route, :forward) { own_rows_lead_to(editions, route[..at + 1], start, next) }
+    } by {
+      an_own_row_is_followed_alone(editions, route[..at + 1], start, subjects, next)
     }
 
-    subjects = cross_by_own_rows(mapping, subjects) else return false
+    subjects = next
   }
 
   true
@@ -390,11 +386,10 @@ pub spec fn gets_lost(editions: Editions, route: [Frozen<Mapping>], start: Subje
   }
 }
 
-// Whether each mapping goes forward, and has a row for each subject that a branch of `start` brings
-// to it.
+// Whether each mapping has a row for each subject that a branch of `start` brings to it.
 pub spec fn has_own_rows(editions: Editions, route: [Frozen<Mapping>], start: Subject) -> Bool {
   every at, mapping in route {
-    mapping.direction is :forward and every subject: Subject {
+    every subject: Subject {
       if leads_to(editions, route[..at], start, subject) {
         not mapping.steps_from(subject).is_empty()
       }

@@ -1,19 +1,25 @@
 import ./catalog { Catalog, CatalogSource }
+import ./network { Route }
 import ./paths { Journey }
 import ./samples { bachelor, edition, mapping }
 
-// Follows a subject between editions 1 and 3, given the rows from 1 to 2 and from 2 to 3.
-fn trace_of(first_rows: [Str], second_rows: [Str], start: Str) -> Trace {
+// Returns the route from edition 1 to 3, or back, given the rows from 1 to 2 and from 2 to 3.
+fn route_from(from: Str, first_rows: [Str], second_rows: [Str]) -> (Editions, Route) {
   catalog = Catalog(CatalogSource {
     editions: ["1", "2", "3"].map(name => edition(name, "T T.K T.K.a T.K.b T.L T.L.c")),
     mappings: [mapping("1", "2", first_rows), mapping("2", "3", second_rows)],
   })
 
+  to = if from == "1" { "3" } else { "1" }
+  [route] =
+    catalog.routes_for(Journey { level: :bachelor, from, to }) else panic("there's one route")
+  (catalog.editions, route)
+}
+
+fn trace_of(first_rows: [Str], second_rows: [Str], start: Str) -> Trace {
   subject = bachelor(start)
-  to = if subject.edition == "1" { "3" } else { "1" }
-  [route] = catalog.routes_for(Journey { level: :bachelor, from: subject.edition, to })
-    else panic("there's one route")
-  follow(catalog.editions, route, subject)
+  (editions, route) = route_from(subject.edition, first_rows, second_rows)
+  follow(editions, route, subject)
 }
 
 fn Trace.paths(self) -> List<Text> {
@@ -64,6 +70,13 @@ test "going backward, a category with a row also follows its members' rows, at a
   // A major with no row takes only its category's own, and so does a category going forward.
   expect trace_of(same, ["c > K", "T > a"], "3/b").paths() == ["c c"]
   expect trace_of(["K > c", "a > T"], same, "1/K").paths() == ["c c"]
+}
+
+test "a subject follows its own rows, either way, unless one on the way is missing" {
+  from = each("1", "3")
+  (_, route) = route_from(from, ["a > a", "b > b", "K > K"], ["a > a", "K > K"])
+  expect follows_own_rows(route, bachelor("{from}/a"))
+  expect not follows_own_rows(route, bachelor("{from}/b"))
 }
 
 test "a link's JSON names the holder of a borrowed row, and reads back" {

@@ -10,7 +10,7 @@ import ./chains {
 import ./editions { Editions }
 import ./majors { Majors, Standing }
 import ./mappings { Direction, Mapping }
-import ./network { Way, connects, follow_every_route }
+import ./network { Route, Way, connects, follow_every_route }
 import ./paths { Journey }
 import ./rulings { Answer, Ruling }
 import ./subjects { Subject }
@@ -84,16 +84,9 @@ fn all_branches(catalog: Catalog, majors: Majors, degree: Subject) -> List<Branc
   journey = journey_to(majors, degree)
   routes = catalog.routes_for(journey)
   var branches = branches_along_each(catalog.editions, routes, majors, degree)
-
-  // Only a subject's own row is exact enough to overrule a longer route.
-  if catalog.has_fork(journey, :forward)
-      and not routes.all(route => follows_own_rows(route, degree)) {
-    add_unshown(edit branches, branches_across(catalog, :forward, majors, degree))
-  }
-
-  // Going backward, not even that is, since a row needn't name all that was merged into a subject.
-  if catalog.has_fork(journey, :backward) {
-    add_unshown(edit branches, branches_across(catalog, :backward, majors, degree))
+  if catalog.fork_direction(journey) is some(direction)
+      and longer_routes_count(direction, routes, degree) {
+    add_unshown(edit branches, branches_across(catalog, direction, majors, degree))
   }
 
   prove every way: Way {
@@ -103,6 +96,12 @@ fn all_branches(catalog: Catalog, majors: Majors, degree: Subject) -> List<Branc
   }
 
   branches
+}
+
+// Only a subject's own row is exact enough to overrule a longer route. Going backward, not even
+// that is, since a row needn't name all that was merged into a subject.
+fn longer_routes_count(direction: Direction, shortest: [Route], degree: Subject) -> Bool {
+  direction is :backward or not shortest.all(route => follows_own_rows(route, degree))
 }
 
 // The employer's answer, if there is one, settles only a degree that needs a ruling.
@@ -159,7 +158,7 @@ fn unfollowed(degree: Subject, take finding: Finding) -> Assessment {
   }
 }
 
-pub fn routes_to(catalog: Catalog, majors: Majors, degree: Subject) -> [List<Frozen<Mapping>>] {
+pub fn routes_to(catalog: Catalog, majors: Majors, degree: Subject) -> [Route] {
   catalog.routes_for(journey_to(majors, degree))
 }
 
@@ -217,7 +216,7 @@ fn branches_across(
 
 fn branches_along_each(
   editions: Editions,
-  routes: [List<Frozen<Mapping>>],
+  routes: [Route],
   majors: Majors,
   degree: Subject,
 ) -> List<Branch> {

@@ -1,39 +1,83 @@
-// Tells whether a route is the only one between two editions. If it is, a decision can skip the
-// search for longer ones.
+// Finds the journeys that have more than one route. For the others, a decision can skip the search
+// for longer ones.
 part proofs/forks
 
-import ./catalog { edition_after }
-import ./mappings { Mapping }
-import ./network { Way, connects, is_among, mappings_toward }
+import ./mappings { Direction, Mapping, goes }
+import ./network {
+  Networks, Route, Routes, Way, a_route_connects_if_it_has_no_gap, connects, edition_after,
+  is_among, mappings_toward, network_of,
+}
 import ./paths { Journey }
+import ./subjects { Level }
+
+// The journeys that have more than one route, of any length, and the direction that those go in.
+pub type Forks = Map<Journey, Direction>
 
 // For each edition, the mappings that lead out of it on the way to one destination.
-pub type Exits = Map<Text, List<Frozen<Mapping>>>
+type Exits = Map<Text, List<Frozen<Mapping>>>
 
-pub fn exits_toward(mappings: [Frozen<Mapping>], to: Text) -> Exits {
+pub fn find_forks(routes: Routes, networks: Networks) -> Forks {
+  proved require are_all_on(networks, routes) and is_one_way(networks)
+
+  claim has_every_fork(routes, networks, result)
+
+  var forks = Forks(), toward = Map<(Level, Direction, Text), Exits>()
+  for journey, shortest in routes {
+    invariant are_all_exits(networks, toward) and all_have_routes(routes, forks)
+    invariant every done, its_routes in routes {
+      _rest.has(done) or is_recorded(networks, forks, done, its_routes)
+    }
+
+    route = shortest[0]
+    proof a_journey_has_one_direction(networks, journey, route)
+    direction = route.first()?.direction else continue
+    mappings = networks[(journey.level, direction)]
+    exits = toward.get_or_insert_by((journey.level, direction, journey.to), () => {
+      exits_toward(mappings, journey.to)
+    })
+
+    if is_only_route(exits, route) {
+      proof another_route_would_turn_off(mappings, exits, journey, route)
+    } else {
+      prove every other in shortest { goes(other, direction) } by {
+        a_journey_has_one_direction(networks, journey, other)
+        prove connects(
+          network_of(networks, journey.level, direction),
+          journey.from,
+          Way { route }.route,
+          journey.to,
+        )
+      }
+
+      forks[journey] = direction
+    }
+  }
+
+  forks
+}
+
+fn exits_toward(mappings: [Frozen<Mapping>], to: Text) -> Exits {
   claim are_exits(mappings, to, result)
 
   mappings_toward(mappings, to).group_by(mapping => mapping.from)
 }
 
-// Whether none of the exits toward the journey's end turns off the route.
-pub fn is_only_route(exits: Exits, journey: Journey, route: [Frozen<Mapping>]) -> Bool {
-  claim if result { never_turns_off(exits, journey, route) }
+// The exits lead toward the route's own end, so each of its mappings is one of them. Any other
+// route would have to turn off by a second exit.
+fn is_only_route(exits: Exits, route: [Frozen<Mapping>]) -> Bool {
+  claim result == never_turns_off(exits, route)
 
-  var edition: Str = journey.from
-  for at, mapping in route {
-    invariant edition == edition_after(journey, route, at)
-    invariant keeps_to(exits, journey, route, at)
-
-    if edition == journey.to { return false }
-    found = exits.get(edition) else return true
-    if not found.all(exit => is_same_leg(exit, mapping)) { return false }
-    edition = mapping.to
-  }
-
-  not exits.has(edition)
+  route.all(mapping => exits[mapping.from].size == 1)
 }
 
-fn is_same_leg(one: Mapping, other: Mapping) -> Bool {
-  one.from == other.from and one.to == other.to and one.direction == other.direction
+// The mappings make no route for the journey but this one.
+pub spec fn has_no_other(
+  mappings: [Frozen<Mapping>],
+  journey: Journey,
+  route: [Frozen<Mapping>],
+) -> Bool {
+  opaque
+  every way: Way {
+    if connects(mappings, journey.from, way.route, journey.to) { identical(way, Way { route }) }
+  }
 }

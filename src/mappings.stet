@@ -114,6 +114,10 @@ pub spec fn Mapping.is_loaded_from(
     }
 }
 
+pub spec fn goes(route: [Frozen<Mapping>], direction: Direction) -> Bool {
+  every mapping in route { mapping.direction == direction }
+}
+
 pub spec fn Mapping.leads(self, from: Subject, to: Subject) -> Bool {
   @steps_from(from).any(step => step.to == to)
 }

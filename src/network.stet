@@ -6,8 +6,18 @@ import ./chains {
   DeadEnd, Link, Trace, is_chain, is_dead_end, is_lost_at, leads_to, links_of, new_links,
 }
 import ./editions { Editions }
-import ./mappings { Mapping }
-import ./subjects { Subject }
+import ./mappings { Direction, Mapping }
+import ./paths { Journey }
+import ./subjects { Level, Subject }
+
+// The mappings to apply, in order. They all go forward in time, or they all go backward.
+pub type Route = List<Frozen<Mapping>>
+
+// The shortest routes for each journey.
+pub type Routes = Map<Journey, List<Route>>
+
+// All of the mappings for each degree level, read in each direction.
+pub type Networks = Map<(Level, Direction), List<Frozen<Mapping>>>
 
 // The mappings must all be read in the same direction. Each chain has the fewest links possible.
 pub fn follow_every_route(
@@ -215,6 +225,18 @@ pub spec fn connects(
   last.to == to
     and is_among(mappings, last)
     and connects(mappings, from, route[..route.size - 1], last.from)
+}
+
+pub spec fn edition_after(journey: Journey, route: [Frozen<Mapping>], count: Int) -> Text {
+  if 0 < count <= route.size { route[count - 1].to } else { journey.from }
+}
+
+pub spec fn network_of(
+  networks: Networks,
+  level: Level,
+  direction: Direction,
+) -> [Frozen<Mapping>] {
+  networks.get((level, direction)) else []
 }
 
 pub spec fn is_among(mappings: [Frozen<Mapping>], mapping: Frozen<Mapping>) -> Bool {

@@ -46,6 +46,26 @@ proof fn a_path_makes_a_route(
   claim is_route(sources, journey, direction, route)
 }
 
+proof fn a_route_forward_leads_onward(
+  sources: [MappingSource],
+  level: Level,
+  forward: [Frozen<Mapping>],
+  onward: [Text],
+  from: Text,
+  route: [Frozen<Mapping>],
+  to: Text,
+) {
+  require are_mappings(sources, level, :forward, forward)
+  require are_onward(sources, level, from, onward) and connects(forward, from, route, to)
+
+  claim onward.has(to) and (route.is_empty() or to != from)
+
+  if route.last() is some(last) {
+    before = route[..route.size - 1]
+    a_route_forward_leads_onward(sources, level, forward, onward, from, before, last.from)
+  }
+}
+
 proof fn no_route_back_leads_onward(
   sources: [MappingSource],
   level: Level,
@@ -73,14 +93,22 @@ proof fn no_route_back_leads_onward(
   }
 }
 
-// Each bridge's mappings are for the journey that it's kept under.
-spec fn are_labeled(bridges: Map<Journey, Bridge>) -> Bool {
+spec fn are_all_mapped(sources: [MappingSource], bridges: Map<Journey, Bridge>) -> Bool {
+  every journey, _ in bridges { is_mapped(sources, journey) }
+}
+
+// The level's networks have both halves of the bridge for each of the office's mappings.
+spec fn has_bridges(
+  sources: [MappingSource],
+  bridges: Map<Journey, Bridge>,
+  networks: Networks,
+  level: Level,
+) -> Bool {
   every journey, bridge in bridges {
-    (forward, backward) = (bridge.forward, bridge.backward)
-    (forward.direction is :forward and forward.from == journey.from and forward.to == journey.to)
-      and backward.direction is :backward
-      and backward.from == journey.to
-      and backward.to == journey.from
+    if journey.level == level and is_mapped(sources, journey) {
+      is_among(network_of(networks, level, :forward), bridge.forward)
+        and is_among(network_of(networks, level, :backward), bridge.backward)
+    }
   }
 }
 
@@ -100,56 +128,94 @@ spec fn are_made_of(bridges: Map<Journey, Bridge>, routes: Routes) -> Bool {
   }
 }
 
-spec fn all_share_mappings(routes: Routes, networks: Networks) -> Bool {
-  every journey, found in routes {
-    every key, mappings in networks {
-      every route in found {
-        if key.0 == journey.level { shares_mappings(mappings, route) }
-      }
-    }
-  }
-}
-
-proof fn routes_share_the_networks_mappings(
+proof fn the_routes_are_on_the_networks(
+  sources: [MappingSource],
   bridges: Map<Journey, Bridge>,
   routes: Routes,
   networks: Networks,
 ) {
-  require are_labeled(bridges) and are_made_of(bridges, routes)
-  require every key, mappings in networks { are_from(bridges, key.0, mappings) }
+  require are_bridges(sources, bridges) and are_all_mapped(sources, bridges)
+  require are_made_of(bridges, routes)
+  require every journey, found in routes { are_routes(sources, journey, found) }
+  require every level: Level { has_bridges(sources, bridges, networks, level) }
 
-  claim all_share_mappings(routes, networks)
-}
+  claim are_all_on(networks, routes)
 
-spec fn are_all_exits(networks: Networks, toward: Map<(Level, Direction, Text), Exits>) -> Bool {
-  every key, exits in toward {
-    networks.get((key.0, key.1)) is some(mappings) and are_exits(mappings, key.2, exits)
+  prove every _, bridge in bridges {
+    bridge.forward.direction is :forward and bridge.backward.direction is :backward
   }
-}
 
-spec fn is_unforked(
-  networks: Networks,
-  journey: Journey,
-  direction: Direction,
-  routes: [Route],
-) -> Bool {
-  routes.first() is some(route)
-    and networks.get((journey.level, direction)) is some(mappings)
-    and has_no_other(mappings, journey, route)
-}
-
-// Each fork is on a journey that has a route, and every other journey has only its first route.
-spec fn has_every_fork(routes: Routes, networks: Networks, forked: Forks) -> Bool {
-  opaque
-  all_have_routes(routes, forked) and every journey, found in routes {
-    every direction: Direction {
-      forked.has((journey, direction)) or is_unforked(networks, journey, direction, found)
+  prove every journey, found in routes {
+    every route in found {
+      every mapping in route {
+        is_among(network_of(networks, journey.level, mapping.direction), mapping)
+      }
     }
   }
+
+  prove every journey, found in routes {
+    every route in found {
+      every direction: Direction {
+        if is_route(sources, journey, direction, route) {
+          is_on(networks, journey, direction, route)
+        }
+      }
+    }
+  } by {
+    a_route_connects_if_it_has_no_gap(
+      network_of(networks, journey.level, direction),
+      journey,
+      route,
+    )
+  }
+
+  prove every journey, found in routes {
+    every route in found {
+      is_on(networks, journey, :forward, route) or is_on(networks, journey, :backward, route)
+    }
+  } by {
+    routes_are_real(sources, journey, found)
+  }
 }
 
-spec fn all_have_routes(routes: Routes, forked: Forks) -> Bool {
-  every fork in forked { routes.get(fork.0) is some(found) and not found.is_empty() }
+proof fn the_networks_are_one_way(sources: [MappingSource], networks: Networks) {
+  require are_networks(sources, networks)
+  require every source in sources {
+    every level in source.levels { has_no_circle(sources, level, source.from) }
+  }
+
+  claim is_one_way(networks)
+
+  // An edition that no mapping leaves is on no circle either.
+  prove every level: Level {
+    every from: Text { has_no_circle(sources, level, from) }
+  } by {
+    alone: List<Text> = [from]
+    prove has_no_circle(sources, level, from) or are_onward(sources, level, from, alone)
+  }
+
+  prove every journey: Journey {
+    every onward: List<Text> {
+      every out: Way {
+        every back: Way {
+          if are_onward(sources, journey.level, journey.from, onward)
+              and lead_both_ways(networks, journey, out, back) {
+            out.route.is_empty() and back.route.is_empty()
+          }
+        }
+      }
+    }
+  } by {
+    Journey { level, from, to } = journey
+    forward = network_of(networks, level, :forward)
+    backward = network_of(networks, level, :backward)
+    a_route_forward_leads_onward(sources, level, forward, onward, from, out.route, to)
+    no_route_back_leads_onward(sources, level, backward, onward, from, back.route, to)
+  }
+
+  prove every journey: Journey { goes_one_way(networks, journey) } by {
+    prove has_no_circle(sources, journey.level, journey.from)
+  }
 }
 
 pub proof fn the_mappings_are_the_offices(source: CatalogSource, catalog: Catalog, level: Level) {

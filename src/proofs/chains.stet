@@ -24,3 +24,41 @@ pub proof fn a_row_that_applies_is_followed(
     links.is_empty() or links.has(Link { from: subject, row, relation: step.relation, to: step.to })
   }
 }
+
+// Each subject on the way has a row of its own, and `ends` has just those that arrive.
+spec fn own_rows_lead_to(
+  editions: Editions,
+  route: [Frozen<Mapping>],
+  start: Subject,
+  ends: Set<Subject>,
+) -> Bool {
+  has_own_rows(editions, route, start)
+    and every end: Subject { ends.has(end) == leads_to(editions, route, start, end) }
+}
+
+proof fn an_own_row_is_followed_alone(
+  editions: Editions,
+  route: [Frozen<Mapping>],
+  start: Subject,
+  subjects: Set<Subject>,
+  next: Set<Subject>,
+) {
+  require not route.is_empty() and goes(route, :forward)
+
+  spec last = route[route.size - 1]
+
+  require own_rows_lead_to(editions, route[..route.size - 1], start, subjects)
+  require every subject in subjects { not last.steps_from(subject).is_empty() }
+  require every end: Subject {
+    next.has(end) == any subject in subjects { last.leads(subject, end) }
+  }
+
+  claim own_rows_lead_to(editions, route, start, next)
+
+  prove last.direction is :forward
+  prove every subject in subjects {
+    every end: Subject {
+      links_of(editions, last, subject).any(link => link.to == end) == last.leads(subject, end)
+    }
+  }
+}

@@ -116,6 +116,22 @@ proof fn advancing_makes_nothing_up(
   claim is_sound(editions, mappings, start, after)
 }
 
+pub proof fn a_route_connects_if_it_has_no_gap(
+  mappings: [Frozen<Mapping>],
+  journey: Journey,
+  route: [Frozen<Mapping>],
+) {
+  claim connects(mappings, journey.from, route, journey.to)
+    == (edition_after(journey, route, route.size) == journey.to and every at, mapping in route {
+      is_among(mappings, mapping) and mapping.from == edition_after(journey, route, at)
+    })
+
+  if route.last() is some(last) {
+    before = Journey { ..journey, to: last.from }
+    a_route_connects_if_it_has_no_gap(mappings, before, route[..route.size - 1])
+  }
+}
+
 proof fn routes_join(
   mappings: [Frozen<Mapping>],
   from: Text,
