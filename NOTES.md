@@ -33,7 +33,7 @@ These are the ones that neither SPEC.md nor README.md gives.
 - Of two degrees at one level, either may match. An exclusion rules out one degree, and not its holder, who may still qualify by another.
 
 ### The branches that are shown
-- If several chains on one route end at the same subject, one of them is shown.
+- A category's own or borrowed row is followed before its members' rows. If several chains on one route end at the same subject, one of them is shown.
 - The longer routes' branches are shown after the shortest routes': first those that arrive and then those that are lost, each by a chain with the fewest links, and the shorter chains first. One that ends at the same subject, with the same finding, as a branch already shown is left out.
 - A link that uses a category's row says so, and has a `category` in JSON. One that uses a member's row has a `member`, says that the category `includes` it, and adds that the category has no row only if that's so.
 
