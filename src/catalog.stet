@@ -55,14 +55,7 @@ pub fn Catalog.new(source: CatalogSource) -> Catalog {
   bridges = build_bridges(editions, source.mappings)
   var routes = Routes()
   for at, edition in source.editions {
-    invariant every earlier in source.editions[..at] {
-      every level in earlier.levels {
-        has_routes_from(source.mappings, routes, level, earlier.edition)
-      }
-    }
-
     for level in edition.levels {
-      invariant are_made_of(bridges, routes)
       invariant every earlier in source.editions[..at] {
         every other in earlier.levels {
           has_routes_from(source.mappings, routes, other, earlier.edition)

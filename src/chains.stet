@@ -133,6 +133,7 @@ pub fn follows_own_rows(route: [Frozen<Mapping>], start: Subject) -> Bool {
 
   var subjects = Set.of([start])
   for at, mapping in route {
+    // Going forward, `subjects` has the end of each branch so far.
     invariant every editions: Editions {
       if goes(route, :forward) { own_rows_lead_to(editions, route[..at], start, subjects) }
     }
@@ -204,10 +205,6 @@ fn cross(editions: Editions, mapping: Mapping, chains: Map<Subject, List<Link>>)
 
   var reached = Map<Subject, List<Link>>(), dead_ends = List<DeadEnd>()
   for subject, chain in chains {
-    invariant every done, _ in chains {
-      _rest.has(done) or every link in links_of(editions, mapping, done) { reached.has(link.to) }
-    }
-
     links = new_links(editions, mapping, subject, reached) else {
       dead_ends.push(DeadEnd { chain, subject, edition: mapping.to })
       continue

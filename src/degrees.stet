@@ -232,9 +232,7 @@ fn branches_along_each(
   }
 
   // Joining the routes' branches loses none of them.
-  claim every route in routes { covers(editions, route, degree, result) } by {
-    prove every branch in branches_along(editions, route, majors, degree) { result.has(branch) }
-  }
+  claim every route in routes { covers(editions, route, degree, result) }
 
   routes.flat_map(route => branches_along(editions, route, majors, degree))
 }

@@ -85,11 +85,7 @@ pub fn level_verdict(level: Level, counted: [DegreeVerdict]) -> Verdict {
   }
 
   var verdict = Verdict.ineligible
-  for at, each in counted {
-    invariant every assumed: Answer {
-      is_enough(verdict, assumed) == has_enough(counted[..at], level, assumed)
-    }
-
+  for each in counted {
     if each.degree.level == level { verdict = best([verdict, each.verdict]) }
   }
 

@@ -197,7 +197,6 @@ fn advance(
   var added = List<Subject>()
   for link in links {
     invariant trace.reached.get(subject) == (old trace).reached.get(subject)
-    invariant is_advanced(editions, mapping, subject, old trace, trace)
 
     if trace.reached.has(link.to) { continue }
     trace.reached[link.to] = trace.reached[subject] + [link]

@@ -212,10 +212,6 @@ proof fn the_networks_are_one_way(sources: [MappingSource], networks: Networks) 
     a_route_forward_leads_onward(sources, level, forward, onward, from, out.route, to)
     no_route_back_leads_onward(sources, level, backward, onward, from, back.route, to)
   }
-
-  prove every journey: Journey { goes_one_way(networks, journey) } by {
-    prove has_no_circle(sources, journey.level, journey.from)
-  }
 }
 
 pub proof fn the_mappings_are_the_offices(source: CatalogSource, catalog: Catalog, level: Level) {
@@ -256,10 +252,8 @@ pub proof fn no_route_is_missed(
 
   earlier = in_order_of_time(journey, direction).from
   prove catalog.editions.has_edition(earlier, journey.level)
-  prove has_routes_from(source.mappings, catalog.routes, journey.level, earlier)
   no_path_leads_back(source.mappings, in_order_of_time(journey, direction), legs)
   prove catalog.routes.has(journey)
-  prove are_routes(source.mappings, journey, catalog.routes_for(journey))
 }
 
 // If the office maps one edition straight to another, that mapping is the whole route.

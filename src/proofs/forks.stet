@@ -154,13 +154,15 @@ proof fn another_route_would_turn_off(
     if connects(mappings, journey.from, way.route, journey.to) { identical(way, Way { route }) }
   } by {
     other = way.route
-    prove connects(mappings, journey.from, Way { route }.route, journey.to)
     a_route_connects_if_it_has_no_gap(mappings, journey, route)
     a_route_connects_if_it_has_no_gap(mappings, journey, other)
     the_exits_lead_along_the_route(exits, journey, route, other, min(route.size, other.size))
-    a_route_stops_at_its_end(mappings, journey, route, other.size)
-    a_route_stops_at_its_end(mappings, journey, other, route.size)
-    prove other.size == route.size
+
+    // Neither can go on after the other has arrived.
+    prove other.size == route.size by {
+      a_route_stops_at_its_end(mappings, journey, route, other.size)
+      a_route_stops_at_its_end(mappings, journey, other, route.size)
+    }
   }
 }
 
@@ -184,7 +186,6 @@ proof fn the_exits_lead_along_the_route(
 
   if count > 0 {
     the_exits_lead_along_the_route(exits, journey, route, other, count - 1)
-    prove other[count - 1].from == route[count - 1].from
   }
 }
 
@@ -203,6 +204,8 @@ proof fn a_route_stops_at_its_end(
     rest = Way { route: route[count..] }
     a_route_connects_if_it_has_no_gap(mappings, journey, route)
     a_route_connects_if_it_has_no_gap(mappings, Journey { ..journey, from: journey.to }, rest.route)
+
+    // The rest of the route would be a circle.
     prove connects(mappings, journey.to, rest.route, journey.to)
   }
 }

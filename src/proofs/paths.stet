@@ -72,6 +72,7 @@ pub proof fn no_path_leads_back(sources: [MappingSource], journey: Journey, legs
       }
     }
   } by {
+    // The journey ends among the onward editions, and none of those leads to its start.
     a_path_stays_onward(sources, journey.from, onward, journey, legs)
     a_path_stays_onward(sources, journey.from, onward, back, others)
   }
