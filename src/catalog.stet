@@ -4,8 +4,7 @@ part proofs/catalog
 import json { Json }
 import ./editions { EditionSource, Editions }
 import ./forks {
-  Forks, are_all_on, find_forks, has_every_fork, has_no_other, goes_one_way, is_on, is_one_way,
-  lead_both_ways,
+  Forks, are_all_on, find_forks, has_every_fork, has_no_other, is_on, is_one_way, lead_both_ways,
 }
 import ./mappings { Direction, Mapping, MappingSource, goes }
 import ./network {

@@ -6,7 +6,7 @@ import ./catalog { Catalog }
 import ./degrees { Assessment, assess, passes }
 import ./majors { Majors }
 import ./postings { DegreeRule, Posting }
-import ./rulings { Answer, Ruling, Rulings }
+import ./rulings { Answer, Rulings }
 import ./subjects { Level, Subject }
 import ./verdicts { Verdict, best, worst }
 

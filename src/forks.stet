@@ -30,6 +30,9 @@ pub fn find_forks(routes: Routes, networks: Networks) -> Forks {
 
     route = shortest[0]
     proof a_journey_has_one_direction(networks, journey, route)
+
+    // The mappings have no circle, so all of a journey's routes go the same way, and an edition's
+    // empty route to itself is its only one.
     direction = route.first()?.direction else continue
     mappings = networks[(journey.level, direction)]
     exits = toward.get_or_insert_by((journey.level, direction, journey.to), () => {

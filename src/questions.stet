@@ -1,5 +1,4 @@
 // Gathers what an employer still has to be asked, so that each question is put only once.
-import arrays
 import ./catalog { Catalog }
 import ./degrees { Assessment, Branch, assess, has_every_branch, has_real_chains, is_rejected }
 import ./eligibility {
@@ -7,10 +6,9 @@ import ./eligibility {
   pairing_verdict, qualifies, right_degrees_make_right_levels,
 }
 import ./inputs { Student }
-import ./majors { Majors }
 import ./postings { Posting }
-import ./rulings { Answer, Rulings }
-import ./subjects { Level, Subject }
+import ./rulings { Rulings }
+import ./subjects { Subject }
 
 // Whether a posting accepts this degree. `waiting` has the indexes of the students who wait on the
 // answer, in the list that `open_questions` was given.
@@ -132,10 +130,13 @@ fn awaited_degrees(
   )
   if pairing_verdict(posting, counted) != :needs_ruling { return [] }
 
-  levels = arrays.map(Level.all, level => level_verdict(level, counted))
+  unsettled_levels = posting.lists.filter_map(list => {
+    if level_verdict(list.level, counted) == :needs_ruling { some(list.level) } else { none }
+  })
+
   prove every each in counted {
     waits(catalog, posting, student, rulings, each.degree)
-      == (each.verdict == :needs_ruling and levels[Int(each.degree.level)] == :needs_ruling)
+      == (each.verdict == :needs_ruling and unsettled_levels.has(each.degree.level))
   }
 
   var awaited = List<Subject>()
@@ -146,9 +147,7 @@ fn awaited_degrees(
           and waits(catalog, posting, student, rulings, other))
     }
 
-    if verdict == :needs_ruling and levels[Int(degree.level)] == :needs_ruling {
-      awaited.push(degree)
-    }
+    if verdict == :needs_ruling and unsettled_levels.has(degree.level) { awaited.push(degree) }
   }
 
   awaited

@@ -54,7 +54,7 @@ pub spec fn lead_both_ways(networks: Networks, journey: Journey, out: Way, back:
 }
 
 // Only a journey that takes no mapping can be made both forward and backward in time.
-pub spec fn goes_one_way(networks: Networks, journey: Journey) -> Bool {
+spec fn goes_one_way(networks: Networks, journey: Journey) -> Bool {
   every out: Way {
     every back: Way {
       if lead_both_ways(networks, journey, out, back) {
