@@ -36,7 +36,9 @@ A posting has a **list** for each degree level that it asks about. The list belo
 
 A major that has no row in a mapping follows the nearest of its categories that has one. If none has, that branch is **lost**.
 
-A degree is eligible if all of its branches end at accepted subjects, and ineligible if they all end at excluded or unlisted ones. Otherwise it needs a ruling, as it does if it has no route or isn't in the catalog, like a foreign degree. The posting's rule then says which degree must match:
+A degree is eligible if all of its branches end at accepted subjects, and ineligible if they all end at excluded or unlisted ones. It needs a ruling if they disagree, if one is lost, or if the list only partly accepts what one ends at, or both accepts it and excludes a broader category. So does a degree that has no route or isn't in the catalog, like a foreign one. NOTES.md has the finer rules.
+
+The posting's rule then says which degree must match:
 
 | `rule` | What must match |
 |-|-|
@@ -140,7 +142,7 @@ Take care over two things:
 
 These things are proved for every input, from the office's decoded data to the decision or question that's returned. The first four are about a degree's verdict before any ruling.
 
-- A degree is eligible exactly when its list is open, or its major can be followed to the list's edition and all that it became there is accepted.
+- A degree is eligible exactly when its list is open, or its major can be followed to the list's edition and all that it became there is accepted. A subject is accepted if the list takes it, and doesn't exclude it, a category that it's in or anything inside it.
 - A major that split into accepted and unaccepted subjects needs a ruling. So does one that meets a gap in the catalog or its mappings, unless the list is open.
 - For a list that excludes anything, a degree is eligible only if all of its branches reach the list's edition, clear of every exclusion.
 - A reused number never matches. A code counts only in its own edition and at its own level.
